@@ -1,0 +1,20 @@
+# Notes
+
+## Open questions about the spec
+- **It speaks of "the stated tolerance", and states none.** We chose a scale of 2^30 for the four
+  integers, so one output unit is 2^-30, and a tolerance of 2 units on the length. Rounding four
+  parts can cost a whole unit by itself.
+- **It doesn't say how a gyroscope's turn is written.** We chose a rotation vector about the body's
+  own axes, in units of 2^-60 radians, so that a turn can be far smaller than an output unit.
+- **It doesn't say which blend.** We chose the shorter arc at a steady speed (slerp).
+- **It doesn't name the boards' processor.** Stet builds only for 64-bit ones, so the double-width
+  products are 64 by 64 bits.
+
+## Rules that must always hold
+1. A rotation's length is within 2 units of one, after any number of updates.
+2. No turn is dropped for being small. Turns below one output unit add up until they show.
+3. A quaternion and its negative rotate every vector to exactly the same integers.
+4. Boards that are given the same turns hold the same bits. Nothing uses floating point or
+   divides at run time.
+5. An answer is the true rotation's, to within its last unit or two.
+6. No gyroscope reading crashes or hangs a board.
