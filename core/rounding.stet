@@ -1,0 +1,20 @@
+// The one way that this package drops bits.
+
+// Returns wide / 2^bits, to the nearest integer. A half goes away from zero, so that rounding has
+// no bias and a negated number rounds to the negated answer.
+pub inline fn rounded(wide: i128, bits: Int) -> Int {
+  require 1 <= bits <= 125
+
+  sign = wide >> 127  // This is -1 or 0.
+  Int((wide + (i128(1) << (bits - 1)) + sign) >> bits)
+}
+
+test rounded {
+  5, 2  => 1
+  6, 2  => 2
+  7, 2  => 2
+  0, 2  => 0
+  -5, 2 => -1
+  -6, 2 => -2
+  -7, 2 => -2
+}

@@ -1,0 +1,51 @@
+// The textbook's rotations, in floating point, for the tests to compare with. None of this calls
+// the package's arithmetic.
+
+import quaternion { Rotation, Vector }
+import random
+
+pub const scale = 1_073_741_824.0
+
+pub data Plain { w: F64, x: F64, y: F64, z: F64 }
+
+// The unit quaternion that a Rotation stands for.
+pub fn of(q: Rotation) -> Plain {
+  Plain { w: F64(q.w), x: F64(q.x), y: F64(q.y), z: F64(q.z) }.normalized()
+}
+
+pub fn Plain.dot(self, b: Plain) -> F64 { @w * b.w + @x * b.x + @y * b.y + @z * b.z }
+
+pub fn Plain.scaled(self, k: F64) -> Plain { Plain { w: @w * k, x: @x * k, y: @y * k, z: @z * k } }
+
+pub fn Plain.normalized(self) -> Plain { @scaled(1.0 / @dot(self).sqrt()) }
+
+pub fn Plain.times(self, b: Plain) -> Plain {
+  Plain {
+    w: @w * b.w - (@x * b.x + @y * b.y + @z * b.z),
+    x: @w * b.x + b.w * @x + (@y * b.z - @z * b.y),
+    y: @w * b.y + b.w * @y + (@z * b.x - @x * b.z),
+    z: @w * b.z + b.w * @z + (@x * b.y - @y * b.x),
+  }
+}
+
+pub fn Plain.rotate(self, v: Vector) -> Plain {
+  conjugate = Plain { w: @w, x: -@x, y: -@y, z: -@z }
+  @times(Plain { w: 0.0, x: F64(v.x), y: F64(v.y), z: F64(v.z) }).times(conjugate)
+}
+
+pub fn nearest(value: F64) -> Int { value.round().to_int() else panic("it's too large") }
+
+// A random rotation. Its length may be anywhere in the tolerance, and parts are often 0.
+pub fn any_rotation(edit rng: random.Rng) -> Rotation {
+  loop {
+    (w, x, y, z) = (any_part(edit rng), any_part(edit rng), any_part(edit rng), any_part(edit rng))
+    if [w, x, y, z].all(n => n == 0.0) { continue }
+    q = Plain { w, x, y, z }.normalized().scaled(scale + 4.0 * rng.float() - 2.0)
+    found = Rotation.of(nearest(q.w), nearest(q.x), nearest(q.y), nearest(q.z))
+    if found is some(rotation) { return rotation }
+  }
+}
+
+fn any_part(edit rng: random.Rng) -> F64 {
+  if rng.below(5) == 0 { 0.0 } else { 2.0 * rng.float() - 1.0 }
+}

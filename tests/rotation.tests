@@ -1,0 +1,70 @@
+import quaternion { Rotation, Vector, max_coordinate, one }
+import random
+import ./plain
+
+test "four integers are a rotation only if their length is within two units" {
+  expect Rotation.of(one, 0, 0, 0) == Rotation.identity()
+  expect Rotation.of(0, each(one - 2, one + 2, -one - 2), 0, 0) is not none
+  expect Rotation.of(0, 0, each(0, one - 3, one + 3, Int.min_value()), 0) is none
+  expect Rotation.of(one + 2, 0, 0, 1) is none
+  expect Rotation.of(one, one, one, one) is none
+}
+
+test "a rotation prints as its four integers" {
+  expect "{Rotation.of(1, -2, 3, one) else panic("it's in tolerance")}" == "(1, -2, 3, 1073741824)"
+}
+
+test "a quarter turn about z takes x to y" {
+  q = Rotation.of(759_250_125, 0, 0, 759_250_125) else panic("it's in tolerance")
+  expect q.rotate(Vector { x: 1000, y: 20, z: 3 }) == Vector { x: -20, y: 1000, z: 3 }
+  expect q.inverse().rotate(Vector { x: -20, y: 1000, z: 3 }) == Vector { x: 1000, y: 20, z: 3 }
+  expect q.matrix().rows == [[0, -one, 0], [one, 0, 0], [0, 0, one]]
+}
+
+test "a rotated vector is the true one, rounded" (seed: Int, x: i32, y: i32, z: i32) {
+  var rng = random.new(seed)
+  q = plain.any_rotation(edit rng)
+  v = Vector { x, y, z }
+  got = q.rotate(v)
+  want = plain.of(q).rotate(v)
+  for error in [F64(got.x) - want.x, F64(got.y) - want.y, F64(got.z) - want.z] {
+    expect error.abs() <= 0.5001
+  }
+}
+
+test "the largest vectors rotate without overflow" (seed: Int, is_negative: [Bool; 3]) {
+  var rng = random.new(seed)
+  q = plain.any_rotation(edit rng)
+  ends = is_negative.map(it_is => if it_is { -max_coordinate } else { max_coordinate })
+  v = Vector { x: ends[0], y: ends[1], z: ends[2] }
+  got = q.rotate(v)
+  want = plain.of(q).rotate(v)
+  for error in [F64(got.x) - want.x, F64(got.y) - want.y, F64(got.z) - want.z] {
+    expect error.abs() <= 1e-14 * F64(max_coordinate)  // This is the floats' own error.
+  }
+
+  expect q.negated().rotate(v) == got
+  expect Rotation.identity().rotate(v) == v
+}
+
+test "a quaternion and its negative give the same integers" (seed: Int, x: i32, y: i32, z: i32) {
+  var rng = random.new(seed)
+  q = plain.any_rotation(edit rng)
+  expect q.negated() != q
+  expect q.negated().rotate(Vector { x, y, z }) == q.rotate(Vector { x, y, z })
+  expect q.negated().matrix() == q.matrix()
+}
+
+test "a matrix's columns are the rotated axes" (seed: Int) {
+  var rng = random.new(seed)
+  q = plain.any_rotation(edit rng)
+  rows = q.matrix().rows
+  axes = [
+    Vector { x: one, y: 0, z: 0 },
+    Vector { x: 0, y: one, z: 0 },
+    Vector { x: 0, y: 0, z: one },
+  ]
+  for k, axis in axes {
+    expect q.rotate(axis) == Vector { x: rows[0][k], y: rows[1][k], z: rows[2][k] }
+  }
+}
