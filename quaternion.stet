@@ -6,6 +6,7 @@ pub module
 
 part vectors
 
+import ./core/fine { Quad }
 import ./core/rounding { rounded }
 
 // The integer that stands for 1 in a Rotation or a Matrix. One output unit is 1 / one.
@@ -52,6 +53,12 @@ pub fn Rotation.of(w: Int, x: Int, y: Int, z: Int) -> Rotation? {
   Rotation { w: a, x: b, y: c, z: d }
 }
 
+// The rotation in the direction of four integers of any scale, such as a sensor's 14-bit ones.
+// Returns none if they're all 0.
+pub fn Rotation.normalized(w: Int, x: Int, y: Int, z: Int) -> Rotation? {
+  from_fine(try Quad { w, x, y, z }.normalized())
+}
+
 // A quaternion's norm is the sum of its squares.
 const min_norm = (one - tolerance) * (one - tolerance)
 const max_norm = (one + tolerance) * (one + tolerance)
@@ -63,3 +70,37 @@ pub fn Rotation.inverse(self) -> Rotation { Rotation { w: @w, x: -@x, y: -@y, z:
 
 // The other quaternion for the same rotation.
 pub fn Rotation.negated(self) -> Rotation { Rotation { w: -@w, x: -@x, y: -@y, z: -@z } }
+
+// The quaternion product: `a.compose(b).rotate(v)` is `a.rotate(b.rotate(v))`, apart from rounding.
+// Each call rounds, so use a Tracker for a long chain.
+pub fn Rotation.compose(self, first: Rotation) -> Rotation {
+  (w, x, y, z) = (Int(@w), Int(@x), Int(@y), Int(@z))
+  product = Quad {
+    w: w * first.w - x * first.x - y * first.y - z * first.z,
+    x: w * first.x + x * first.w + y * first.z - z * first.y,
+    y: w * first.y - x * first.z + y * first.w + z * first.x,
+    z: w * first.z + x * first.y - y * first.x + z * first.w,
+  }
+
+  nearest = Rotation.of(
+    rounded(product.w, 30),
+    rounded(product.x, 30),
+    rounded(product.y, 30),
+    rounded(product.z, 30),
+  )
+
+  // The length is corrected only if it has strayed, so composing with the identity is exact.
+  nearest else from_fine(product.normalized() else panic("a product of rotations isn't zero"))
+}
+
+// How many more fraction bits a fine quaternion has than a Rotation.
+const extra_bits = fine.bits - 30
+
+fn from_fine(q: Quad) -> Rotation {
+  Rotation {
+    w: i32(rounded(q.w, extra_bits)),
+    x: i32(rounded(q.x, extra_bits)),
+    y: i32(rounded(q.y, extra_bits)),
+    z: i32(rounded(q.z, extra_bits)),
+  }
+}

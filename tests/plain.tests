@@ -8,10 +8,13 @@ pub const scale = 1_073_741_824.0
 
 pub data Plain { w: F64, x: F64, y: F64, z: F64 }
 
-// The unit quaternion that a Rotation stands for.
-pub fn of(q: Rotation) -> Plain {
-  Plain { w: F64(q.w), x: F64(q.x), y: F64(q.y), z: F64(q.z) }.normalized()
+// A Rotation's integers as fractions of 1, with their error in length left in.
+pub fn parts(q: Rotation) -> Plain {
+  Plain { w: F64(q.w), x: F64(q.x), y: F64(q.y), z: F64(q.z) }.scaled(1.0 / scale)
 }
+
+// The unit quaternion that a Rotation stands for.
+pub fn of(q: Rotation) -> Plain { parts(q).normalized() }
 
 pub fn Plain.dot(self, b: Plain) -> F64 { @w * b.w + @x * b.x + @y * b.y + @z * b.z }
 
@@ -49,3 +52,11 @@ pub fn any_rotation(edit rng: random.Rng) -> Rotation {
 fn any_part(edit rng: random.Rng) -> F64 {
   if rng.below(5) == 0 { 0.0 } else { 2.0 * rng.float() - 1.0 }
 }
+
+// The largest difference between the parts of the two, in output units.
+pub fn Plain.distance(self, b: Plain) -> F64 {
+  scale * max(max((@w - b.w).abs(), (@x - b.x).abs()), max((@y - b.y).abs(), (@z - b.z).abs()))
+}
+
+// How far the length is from `one`, in output units.
+pub fn length_error(q: Rotation) -> F64 { (parts(q).dot(parts(q)).sqrt() - 1.0).abs() * scale }

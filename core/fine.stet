@@ -1,0 +1,84 @@
+// Quaternions with 61 fraction bits, in which all composing is done. A product has 122, and those
+// that don't fit are kept as a residue and added to the next product.
+
+import ./rounding { rounded }
+
+pub const bits = 61
+pub const one = 1 << bits
+
+// The norm is the sum of the squares, so its scale is one * one.
+const unit_norm = i128(1) << 122
+
+// A norm has strayed once it's off by more than 2^-50. That's far too little to show in an output,
+// and far more than one product's rounding adds, so most updates need no correction.
+const max_stray = i128(1) << 72
+
+// The correction converges from any norm between these two.
+const min_norm = unit_norm / 4
+const max_norm = unit_norm * 2
+
+pub data Quad { w: Int, x: Int, y: Int, z: Int }
+
+const zero = Quad { w: 0, x: 0, y: 0, z: 0 }
+
+// Stands for value + residue / one.
+pub data Carried { value: Quad, residue: Quad = zero }
+
+inline fn Quad.norm(self) -> i128 {
+  i128(@w) * @w + i128(@x) * @x + i128(@y) * @y + i128(@z) * @z
+}
+
+// Whether no part is above 2, so that the norm fits in an i128.
+inline fn Quad.fits(self) -> Bool {
+  limit = 2 * one
+  -limit <= @w <= limit
+    and -limit <= @x <= limit
+    and -limit <= @y <= limit
+    and -limit <= @z <= limit
+}
+
+// The unit quaternion in this one's direction, whatever its scale. Returns none if it's zero.
+pub fn Quad.normalized(self) -> Quad? {
+  if self == zero { return none }
+
+  var q = self
+  while not q.fits() or q.norm() > max_norm {
+    q = Quad { w: rounded(q.w, 1), x: rounded(q.x, 1), y: rounded(q.y, 1), z: rounded(q.z, 1) }
+  }
+
+  while q.norm() < min_norm { q = Quad { w: 2 * q.w, x: 2 * q.x, y: 2 * q.y, z: 2 * q.z } }
+
+  Carried { value: q }.restored().value
+}
+
+// Rounds four double-width numbers with the old residues added, and keeps what's left over.
+inline fn Carried.carry(self, w: i128, x: i128, y: i128, z: i128) -> Carried {
+  (high_w, low_w) = split(w + @residue.w)
+  (high_x, low_x) = split(x + @residue.x)
+  (high_y, low_y) = split(y + @residue.y)
+  (high_z, low_z) = split(z + @residue.z)
+  Carried {
+    value: Quad { w: high_w, x: high_x, y: high_y, z: high_z },
+    residue: Quad { w: low_w, x: low_x, y: low_y, z: low_z },
+  }
+}
+
+inline fn split(wide: i128) -> (Int, Int) {
+  high = rounded(wide, bits)
+  (high, Int(wide - i128(high) * one))
+}
+
+// Corrects the length for as long as it has strayed.
+inline fn Carried.restored(self) -> Carried {
+  var q = self
+  while (q.value.norm() - unit_norm).abs() > max_stray { q = q.corrected() }
+  q
+}
+
+// One step of Newton's method for 1 / sqrt(norm), from a guess of 1: it multiplies by
+// (3 - norm) / 2. Near 1, that squares the error.
+fn Carried.corrected(self) -> Carried {
+  q = @value
+  factor = i128(rounded(3 * unit_norm - q.norm(), bits + 1))
+  @carry(factor * q.w, factor * q.x, factor * q.y, factor * q.z)
+}
