@@ -4,10 +4,11 @@
 
 pub module
 
-part vectors
+part tracker, vectors
 
-import ./core/fine { Quad }
+import ./core/fine { Carried, Quad }
 import ./core/rounding { rounded }
+import ./core/step
 
 // The integer that stands for 1 in a Rotation or a Matrix. One output unit is 1 / one.
 pub const one = 1 << 30
@@ -95,6 +96,11 @@ pub fn Rotation.compose(self, first: Rotation) -> Rotation {
 
 // How many more fraction bits a fine quaternion has than a Rotation.
 const extra_bits = fine.bits - 30
+
+fn Rotation.to_fine(self) -> Quad {
+  scale = 1 << extra_bits
+  Quad { w: @w * scale, x: @x * scale, y: @y * scale, z: @z * scale }
+}
 
 fn from_fine(q: Quad) -> Rotation {
   Rotation {

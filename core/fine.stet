@@ -51,6 +51,19 @@ pub fn Quad.normalized(self) -> Quad? {
   Carried { value: q }.restored().value
 }
 
+// Multiplies by `b` on the right, and restores the length if it strays.
+pub inline fn Carried.times(self, b: Quad) -> Carried { @folded(b).restored() }
+
+inline fn Carried.folded(self, b: Quad) -> Carried {
+  (w, x, y, z) = (i128(@value.w), i128(@value.x), i128(@value.y), i128(@value.z))
+  @carry(
+    w * b.w - x * b.x - y * b.y - z * b.z,
+    w * b.x + x * b.w + y * b.z - z * b.y,
+    w * b.y - x * b.z + y * b.w + z * b.x,
+    w * b.z + x * b.y - y * b.x + z * b.w,
+  )
+}
+
 // Rounds four double-width numbers with the old residues added, and keeps what's left over.
 inline fn Carried.carry(self, w: i128, x: i128, y: i128, z: i128) -> Carried {
   (high_w, low_w) = split(w + @residue.w)
@@ -69,7 +82,7 @@ inline fn split(wide: i128) -> (Int, Int) {
 }
 
 // Corrects the length for as long as it has strayed.
-inline fn Carried.restored(self) -> Carried {
+pub inline fn Carried.restored(self) -> Carried {
   var q = self
   while (q.value.norm() - unit_norm).abs() > max_stray { q = q.corrected() }
   q

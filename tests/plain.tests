@@ -1,7 +1,7 @@
 // The textbook's rotations, in floating point, for the tests to compare with. None of this calls
 // the package's arithmetic.
 
-import quaternion { Rotation, Vector }
+import quaternion { Rotation, Turn, Vector }
 import random
 
 pub const scale = 1_073_741_824.0
@@ -60,3 +60,20 @@ pub fn Plain.distance(self, b: Plain) -> F64 {
 
 // How far the length is from `one`, in output units.
 pub fn length_error(q: Rotation) -> F64 { (parts(q).dot(parts(q)).sqrt() - 1.0).abs() * scale }
+
+pub fn of_turn(turn: Turn) -> Plain {
+  v = Plain { w: 0.0, x: F64(turn.x), y: F64(turn.y), z: F64(turn.z) }.scaled(1.0 / (scale * scale))
+  angle = v.dot(v).sqrt()
+  if angle == 0.0 { return Plain { ..v, w: 1.0 } }
+  Plain { ..v.scaled((angle / 2.0).sin() / angle), w: (angle / 2.0).cos() }
+}
+
+// A random turn of up to 2^bits units about each axis.
+pub fn any_turn(edit rng: random.Rng, bits: Int) -> Turn {
+  limit = 1 << bits
+  Turn {
+    x: rng.below(2 * limit) - limit,
+    y: rng.below(2 * limit) - limit,
+    z: rng.below(2 * limit) - limit,
+  }
+}

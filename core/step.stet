@@ -1,0 +1,55 @@
+// The quaternion for one turn: (cos a, sin a * axis), where a is half the angle.
+//
+// A turn's parts are in units of 2^-60 radians, so the same integers are half the turn in a fine
+// quaternion's units. No bit is lost in halving it.
+
+import ./fine { Carried, Quad, one }
+import ./rounding { rounded }
+
+// Up to 1/16 radian about each axis, the terms that the series leave out are below the last bit.
+// That's 3,580 degrees a second at 1 kHz, so a gyroscope seldom goes past it.
+const max_small = 1 << 56
+
+pub inline fn of_turn(x: Int, y: Int, z: Int) -> Quad {
+  if is_small(x, y, z) { of_small_turn(x, y, z) } else { of_large_turn(x, y, z) }
+}
+
+inline fn is_small(x: Int, y: Int, z: Int) -> Bool {
+  -max_small <= x <= max_small and -max_small <= y <= max_small and -max_small <= z <= max_small
+}
+
+// Both series are in a^2, so they need no square root. Each works out how far it falls short of 1,
+// which leaves a tiny turn's own bits untouched.
+inline fn of_small_turn(x: Int, y: Int, z: Int) -> Quad {
+  // This has 64 fraction bits, so that multiplying by it just takes a product's high word.
+  square = Int((i128(x) * x + i128(y) * y + i128(z) * z) >> 58)
+  cos_shortfall = series(square, cos_terms)
+  sinc_shortfall = i128(series(square, sinc_terms))
+  Quad {
+    w: one - cos_shortfall,
+    x: x - rounded(sinc_shortfall * x, fine.bits),
+    y: y - rounded(sinc_shortfall * y, fine.bits),
+    z: z - rounded(sinc_shortfall * z, fine.bits),
+  }
+}
+
+// The Taylor series of 1 - cos(a) and of 1 - sin(a) / a. The compiler does these divisions.
+const cos_terms = [one / 2, one / 24, one / 720, one / 40_320]
+const sinc_terms = [one / 6, one / 120, one / 5_040, one / 362_880]
+
+// Returns t0 s - t1 s^2 + t2 s^3 - t3 s^4.
+inline fn series(s: Int, t: [Int; 4]) -> Int {
+  high_word(s, t[0] - high_word(s, t[1] - high_word(s, t[2] - high_word(s, t[3]))))
+}
+
+inline fn high_word(a: Int, b: Int) -> Int { Int((i128(a) * b) >> 64) }
+
+// This many halvings make any Int small.
+const halvings = 7
+
+// Takes a small share of the turn, and doubles it back up by squaring.
+fn of_large_turn(x: Int, y: Int, z: Int) -> Quad {
+  var q = of_small_turn(rounded(x, halvings), rounded(y, halvings), rounded(z, halvings))
+  for _ in 0..halvings { q = Carried { value: q }.times(q).value }
+  q
+}

@@ -1,0 +1,88 @@
+import quaternion { Rotation, Tracker, Turn, Vector, degree, one, radian }
+import random
+import ./plain
+
+test "turns are about the body's own axes" {
+  var tracker = Tracker.new()
+  tracker.turn(Turn { z: 90 * degree })
+  tracker.turn(Turn { x: 90 * degree })
+  expect tracker.rotation().rotate(Vector { x: 1, y: 20, z: 300 }) == Vector { x: 300, y: 1, z: 20 }
+}
+
+test "a full circle gives the identity's negative" {
+  expect Rotation.of_turn(Turn { y: 360 * degree }) == Rotation.identity().negated()
+  expect Rotation.of_turn(Turn {}) == Rotation.identity()
+}
+
+test "a turn of any size gives the true rotation" (turn: Turn) {
+  expect plain.of_turn(turn).distance(plain.parts(Rotation.of_turn(turn))) <= 0.5001
+}
+
+test "turns of a thousandth of an output unit add up" (seed: Int) {
+  // It takes 2^-29 radians to move a part by one output unit.
+  tiny = (radian >> 29) / 1000
+  var rng = random.new(seed)
+  start = plain.any_rotation(edit rng)
+  var tracker = Tracker.new(start)
+  for _ in 0..10_000 { tracker.turn(Turn { x: tiny, z: -tiny }) }
+
+  want = plain.of(start).times(plain.of_turn(Turn { x: 10_000 * tiny, z: -10_000 * tiny }))
+  expect want.distance(plain.of(start)) > 5.0
+  expect want.distance(plain.parts(tracker.rotation())) <= 0.5001
+}
+
+test "the smallest turn that can be written isn't dropped" (seed: Int) {
+  var rng = random.new(seed)
+  before = Tracker.new(plain.any_rotation(edit rng))
+  var after = copy before
+  after.turn(Turn {})
+  expect after == before
+  after.turn(each(Turn { x: 1 }, Turn { y: -1 }, Turn { z: 1 }))
+  expect after != before
+}
+
+type TurnBits = Int where 0 <= it <= 61
+type Update = turns(TurnBits) | turn(Turn) | compose
+
+test "a tracker agrees with floating point, and so does its negative" (
+  seed: Int,
+  updates: List<Update>,
+) {
+  var rng = random.new(seed)
+  start = plain.any_rotation(edit rng)
+  var tracker = Tracker.new(start), opposite = Tracker.new(start.negated()), model = plain.of(start)
+  for update in updates {
+    turns: List<Turn> = match update {
+      :turns(bits) => List.filled_by(50, _ => plain.any_turn(edit rng, bits))
+      :turn(turn) => [turn]
+      :compose => []
+    }
+
+    for turn in turns {
+      tracker.turn(turn)
+      opposite.turn(turn)
+      model = model.times(plain.of_turn(turn)).normalized()
+    }
+
+    if update is :compose {
+      by = plain.any_rotation(edit rng)
+      tracker.compose(by)
+      opposite.compose(by)
+      model = model.times(plain.of(by))
+    }
+
+    expect model.distance(plain.parts(tracker.rotation())) <= 0.501
+    expect plain.length_error(tracker.rotation()) <= 2.0
+    expect opposite.rotation() == tracker.rotation().negated()
+  }
+}
+
+test "a hundred thousand turns, undone in reverse, leave no drift" {
+  var rng = random.new(7)
+  turns = List.filled_by(100_000, _ => plain.any_turn(edit rng, 55))
+  var tracker = Tracker.new()
+  for turn in turns { tracker.turn(turn) }
+  expect tracker.rotation().w != one
+  for turn in reverse turns { tracker.turn(Turn { x: -turn.x, y: -turn.y, z: -turn.z }) }
+  expect tracker.rotation() == Rotation.identity()
+}
