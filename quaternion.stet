@@ -4,8 +4,9 @@
 
 pub module
 
-part tracker, vectors
+part blend, tracker, vectors
 
+import ./core/arc
 import ./core/fine { Carried, Quad }
 import ./core/rounding { rounded }
 import ./core/step
@@ -101,6 +102,9 @@ fn Rotation.to_fine(self) -> Quad {
   scale = 1 << extra_bits
   Quad { w: @w * scale, x: @x * scale, y: @y * scale, z: @z * scale }
 }
+
+// The same, with its error in length taken out.
+fn Rotation.to_unit(self) -> Quad { Carried { value: @to_fine() }.restored().value }
 
 fn from_fine(q: Quad) -> Rotation {
   Rotation {

@@ -19,7 +19,7 @@ pub Tracker is Equal
 // Starts in the direction of `start`, with its error in length taken out. So `rotation()` may
 // differ from `start` in the last unit or two.
 pub fn Tracker.new(start: Rotation = Rotation.identity()) -> Tracker {
-  Tracker { state: Carried { value: start.to_fine() }.restored() }
+  Tracker { state: Carried { value: start.to_unit() } }
 }
 
 // Folds in one turn, of any size.

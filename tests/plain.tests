@@ -77,3 +77,16 @@ pub fn any_turn(edit rng: random.Rng, bits: Int) -> Turn {
     z: rng.below(2 * limit) - limit,
   }
 }
+
+// The point a share t of the way along the arc from this quaternion to b.
+pub fn Plain.slerp(self, b: Plain, t: F64) -> Plain {
+  across = b.plus(@scaled(-@dot(b)))
+  sine = across.dot(across).sqrt()
+  if sine == 0.0 { return self }
+  angle = t * sine.atan2(@dot(b))
+  @scaled(angle.cos()).plus(across.scaled(angle.sin() / sine))
+}
+
+fn Plain.plus(self, b: Plain) -> Plain {
+  Plain { w: @w + b.w, x: @x + b.x, y: @y + b.y, z: @z + b.z }
+}
