@@ -32,6 +32,24 @@ pub fn Tracker.compose(edit self, by: Rotation) { @state = @state.times(by.to_fi
 // The orientation so far, rounded to output units. Reading it loses nothing.
 pub fn Tracker.rotation(self) -> Rotation { from_fine(@state.value) }
 
+// All of a tracker's bits, to save or to send to another board. A Rotation alone leaves out the
+// residues, so a board that started from one would soon differ in a last unit.
+pub fn Tracker.words(self) -> [Int; 8] {
+  (q, r) = (@state.value, @state.residue)
+  [q.w, q.x, q.y, q.z, r.w, r.x, r.y, r.z]
+}
+
+// The tracker that gave these words. Returns none if its length or a residue is out of range, but
+// that's no checksum.
+pub fn Tracker.of_words(words: [Int; 8]) -> Tracker? {
+  state = Carried {
+    value: Quad { w: words[0], x: words[1], y: words[2], z: words[3] },
+    residue: Quad { w: words[4], x: words[5], y: words[6], z: words[7] },
+  }
+
+  if state.is_settled() { Tracker { state } } else { none }
+}
+
 // The rotation that one turn makes, such as `Turn { z: 90 * degree }`.
 pub fn Rotation.of_turn(turn: Turn) -> Rotation {
   var tracker = Tracker.new()

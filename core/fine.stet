@@ -17,6 +17,9 @@ const max_stray = i128(1) << 72
 const min_norm = unit_norm / 4
 const max_norm = unit_norm * 2
 
+// Up to this, a norm fits in an i128.
+const max_part = 2 * one
+
 pub data Quad { w: Int, x: Int, y: Int, z: Int }
 
 const zero = Quad { w: 0, x: 0, y: 0, z: 0 }
@@ -28,13 +31,18 @@ inline fn Quad.norm(self) -> i128 {
   i128(@w) * @w + i128(@x) * @x + i128(@y) * @y + i128(@z) * @z
 }
 
-// Whether no part is above 2, so that the norm fits in an i128.
-inline fn Quad.fits(self) -> Bool {
-  limit = 2 * one
+inline fn Quad.has_strayed(self) -> Bool { (@norm() - unit_norm).abs() > max_stray }
+
+inline fn Quad.is_within(self, limit: Int) -> Bool {
   -limit <= @w <= limit
     and -limit <= @x <= limit
     and -limit <= @y <= limit
     and -limit <= @z <= limit
+}
+
+// Whether an update could have left this state.
+pub fn Carried.is_settled(self) -> Bool {
+  @residue.is_within(one / 2) and @value.is_within(max_part) and not @value.has_strayed()
 }
 
 // The unit quaternion in this one's direction, whatever its scale. Returns none if it's zero.
@@ -42,7 +50,7 @@ pub fn Quad.normalized(self) -> Quad? {
   if self == zero { return none }
 
   var q = self
-  while not q.fits() or q.norm() > max_norm {
+  while not q.is_within(max_part) or q.norm() > max_norm {
     q = Quad { w: rounded(q.w, 1), x: rounded(q.x, 1), y: rounded(q.y, 1), z: rounded(q.z, 1) }
   }
 
@@ -84,7 +92,7 @@ inline fn split(wide: i128) -> (Int, Int) {
 // Corrects the length for as long as it has strayed.
 pub inline fn Carried.restored(self) -> Carried {
   var q = self
-  while (q.value.norm() - unit_norm).abs() > max_stray { q = q.corrected() }
+  while q.value.has_strayed() { q = q.corrected() }
   q
 }
 
