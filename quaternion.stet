@@ -4,12 +4,13 @@
 
 pub module
 
-part blend, tracker, vectors
+part blend, tracker, vectors, proofs/length
 
 import ./core/arc
 import ./core/fine { Carried, Quad }
 import ./core/rounding { rounded }
 import ./core/step
+import ./proofs/numbers { is_near, product_is_bounded, square_is_not_negative }
 
 // The integer that stands for 1 in a Rotation or a Matrix. One output unit is 1 / one.
 pub const one = 1 << 30
@@ -107,6 +108,9 @@ fn Rotation.to_fine(self) -> Quad {
 fn Rotation.to_unit(self) -> Quad { Carried { value: @to_fine() }.restored().value }
 
 fn from_fine(q: Quad) -> Rotation {
+  proved require fine.is_unit(q)
+
+  proof rounding_keeps_length(q)
   Rotation {
     w: i32(rounded(q.w, extra_bits)),
     x: i32(rounded(q.x, extra_bits)),

@@ -13,6 +13,7 @@ pub const degree = 20_122_276_272_436_452
 // An orientation with 92 more bits in each part than a Rotation has. Two trackers that are equal
 // stay equal for as long as they're given the same updates.
 pub type Tracker { state: Carried }
+  claim fine.is_unit(@state.value)
 
 pub Tracker is Equal
 

@@ -10,6 +10,8 @@ import ./rounding { rounded }
 
 // The series converges quickly only up to a right angle, so a and b must be no further apart.
 pub fn point(a: Quad, b: Quad, share: Int) -> Quad {
+  claim fine.is_unit(result)
+
   cosine = i128(a.w) * b.w + i128(a.x) * b.x + i128(a.y) * b.y + i128(a.z) * b.z
   gap = one - rounded(cosine, fine.bits)
   of_a = i128(weight(one - share, gap))

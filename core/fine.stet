@@ -1,6 +1,7 @@
 // Quaternions with 61 fraction bits, in which all composing is done. A product has 122, and those
 // that don't fit are kept as a residue and added to the next product.
 
+import ../proofs/numbers { is_near }
 import ./rounding { rounded }
 
 pub const bits = 61
@@ -27,6 +28,10 @@ const zero = Quad { w: 0, x: 0, y: 0, z: 0 }
 // Stands for value + residue / one.
 pub data Carried { value: Quad, residue: Quad = zero }
 
+pub spec fn exact_norm(q: Quad) -> Int { q.w * q.w + q.x * q.x + q.y * q.y + q.z * q.z }
+
+pub spec fn is_unit(q: Quad) -> Bool { is_near(exact_norm(q), unit_norm, max_stray) }
+
 inline fn Quad.norm(self) -> i128 {
   i128(@w) * @w + i128(@x) * @x + i128(@y) * @y + i128(@z) * @z
 }
@@ -47,6 +52,9 @@ pub fn Carried.is_settled(self) -> Bool {
 
 // The unit quaternion in this one's direction, whatever its scale. Returns none if it's zero.
 pub fn Quad.normalized(self) -> Quad? {
+  claim (result is none) == (self == zero)
+  claim if result is some(q) { is_unit(q) }
+
   if self == zero { return none }
 
   var q = self
@@ -60,7 +68,11 @@ pub fn Quad.normalized(self) -> Quad? {
 }
 
 // Multiplies by `b` on the right, and restores the length if it strays.
-pub inline fn Carried.times(self, b: Quad) -> Carried { @folded(b).restored() }
+pub inline fn Carried.times(self, b: Quad) -> Carried {
+  claim is_unit(result.value)
+
+  @folded(b).restored()
+}
 
 inline fn Carried.folded(self, b: Quad) -> Carried {
   (w, x, y, z) = (i128(@value.w), i128(@value.x), i128(@value.y), i128(@value.z))
@@ -91,6 +103,8 @@ inline fn split(wide: i128) -> (Int, Int) {
 
 // Corrects the length for as long as it has strayed.
 pub inline fn Carried.restored(self) -> Carried {
+  claim is_unit(result.value)
+
   var q = self
   while q.value.has_strayed() { q = q.corrected() }
   q
