@@ -4,9 +4,10 @@
 
 pub module
 
-part blend, tracker, vectors, proofs/length
+part blend, tracker, vectors, proofs/length, proofs/vectors
 
 import ./core/arc
+import ./core/exact { Exact, norm, product }
 import ./core/fine { Carried, Quad }
 import ./core/rounding { rounded }
 import ./core/step
@@ -72,7 +73,11 @@ fn as_part(n: Int) -> Part? { Part.of(try i32.of(n)) }
 pub fn Rotation.inverse(self) -> Rotation { Rotation { w: @w, x: -@x, y: -@y, z: -@z } }
 
 // The other quaternion for the same rotation.
-pub fn Rotation.negated(self) -> Rotation { Rotation { w: -@w, x: -@x, y: -@y, z: -@z } }
+pub fn Rotation.negated(self) -> Rotation {
+  claim result.w == -@w and result.x == -@x and result.y == -@y and result.z == -@z
+
+  Rotation { w: -@w, x: -@x, y: -@y, z: -@z }
+}
 
 // The quaternion product: `a.compose(b).rotate(v)` is `a.rotate(b.rotate(v))`, apart from rounding.
 // Each call rounds, so use a Tracker for a long chain.

@@ -12,11 +12,27 @@ pub const max_coordinate = 1 << 61
 // Entries are scaled by `one`, and the matrix multiplies a column vector on its right.
 pub data Matrix { rows: [[i32; 3]; 3] }
 
+pub spec fn Vector.is_within(self, limit: Int) -> Bool {
+  is_near(@x, 0, limit) and is_near(@y, 0, limit) and is_near(@z, 0, limit)
+}
+
+// Whether x, y and z are each within 2/3 of the true rotation of v, which is q v q* / |q|^2.
+pub spec fn is_rotated(q: Rotation, v: Vector, x: Int, y: Int, z: Int) -> Bool {
+  forward = Exact { w: q.w, x: q.x, y: q.y, z: q.z }
+  back = Exact { w: q.w, x: -q.x, y: -q.y, z: -q.z }
+  wide = product(product(forward, Exact { w: 0, x: v.x, y: v.y, z: v.z }), back)
+  n = norm(forward)
+  is_near(3 * x * n, 3 * wide.x, 2 * n)
+    and is_near(3 * y * n, 3 * wide.y, 2 * n)
+    and is_near(3 * z * n, 3 * wide.z, 2 * n)
+}
+
 // Rotates a vector, with the quaternion's own error in length taken out.
 pub fn Rotation.rotate(self, v: Vector) -> Vector {
   require -max_coordinate <= v.x <= max_coordinate
   require -max_coordinate <= v.y <= max_coordinate
   require -max_coordinate <= v.z <= max_coordinate
+  claim if v.is_within(1 << 47) { is_rotated(self, v, result.x, result.y, result.z) }
 
   rows = @wide_rows()
   excess = @excess()
@@ -29,6 +45,11 @@ pub fn Rotation.rotate(self, v: Vector) -> Vector {
 
 // Each column is what `rotate` makes of an axis whose length is `one`.
 pub fn Rotation.matrix(self) -> Matrix {
+  spec m = result.rows
+  claim is_rotated(self, Vector { x: one, y: 0, z: 0 }, m[0][0], m[1][0], m[2][0])
+  claim is_rotated(self, Vector { x: 0, y: one, z: 0 }, m[0][1], m[1][1], m[2][1])
+  claim is_rotated(self, Vector { x: 0, y: 0, z: one }, m[0][2], m[1][2], m[2][2])
+
   rows = @wide_rows()
   excess = @excess()
   Matrix {
@@ -38,12 +59,21 @@ pub fn Rotation.matrix(self) -> Matrix {
 
 // The rotation's matrix times the quaternion's norm, exactly.
 inline fn Rotation.wide_rows(self) -> [[Int; 3]; 3] {
+  claim is_row(result[0]) and is_row(result[1]) and is_row(result[2])
+
   (w, x, y, z) = (Int(@w), Int(@x), Int(@y), Int(@z))
+  proof products_are_within_norm(x, y, w, z)
+  proof products_are_within_norm(x, z, w, y)
+  proof products_are_within_norm(y, z, w, x)
   [
     [w * w + x * x - y * y - z * z, 2 * (x * y - w * z), 2 * (x * z + w * y)],
     [2 * (x * y + w * z), w * w - x * x + y * y - z * z, 2 * (y * z - w * x)],
     [2 * (x * z - w * y), 2 * (y * z + w * x), w * w - x * x - y * y + z * z],
   ]
+}
+
+spec fn is_row(row: [Int; 3]) -> Bool {
+  is_near(row[0], 0, max_norm) and is_near(row[1], 0, max_norm) and is_near(row[2], 0, max_norm)
 }
 
 // How far the norm is above 2^60.
@@ -52,6 +82,9 @@ inline fn Rotation.excess(self) -> Int {
 }
 
 inline fn row_times(row: [Int; 3], v: Vector) -> i128 {
+  proved require is_row(row)
+  claim if v.is_within(1 << 47) { is_near(result, 0, 1 << 110) }
+
   i128(row[0]) * v.x + i128(row[1]) * v.y + i128(row[2]) * v.z
 }
 
@@ -64,5 +97,13 @@ inline fn entry(wide: Int, excess: Int) -> i32 { i32(over_norm(i128(wide) * one,
 // Stands in for wide / (2^60 + excess). The excess is so small a share of the norm that
 // multiplying by 1 - e is within about 2^-56 of dividing by 1 + e.
 inline fn over_norm(wide: i128, excess: Int) -> Int {
-  rounded(wide - i128(rounded(wide, 60)) * excess, 60)
+  proved require is_near(excess, 0, 1 << 33)
+  claim if is_near(wide, 0, 1 << 110) {
+    is_near(result * ((1 << 60) + excess), wide, (1 << 59) + (1 << 57))
+  }
+
+  rough = rounded(wide, 60)
+  answer = rounded(wide - i128(rough) * excess, 60)
+  proof if is_near(wide, 0, 1 << 110) { over_norm_is_near(wide, excess, rough, answer) }
+  answer
 }
