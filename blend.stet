@@ -11,15 +11,5 @@ pub fn Rotation.blend(self, to: Rotation, share: Fraction) -> Rotation {
   if share == 0 { return self }
   if share == one { return to }
 
-  end = if @is_on_far_side(to) { to.negated() } else { to }
-  from_fine(arc.point(@to_unit(), end.to_unit(), share << extra_bits))
+  from_fine(arc.point(@to_unit(), to.to_unit(), share << extra_bits))
 }
-
-// Whether the other's negative is the nearer of its two quaternions. Poses that are exactly half a
-// circle apart are a tie, which is broken so that the arc doesn't depend on their signs.
-fn Rotation.is_on_far_side(self, other: Rotation) -> Bool {
-  dot = Int(@w) * other.w + Int(@x) * other.x + Int(@y) * other.y + Int(@z) * other.z
-  if dot != 0 { dot < 0 } else { @leads_with_minus() != other.leads_with_minus() }
-}
-
-fn Rotation.leads_with_minus(self) -> Bool { (@w, @x, @y, @z) < (0, 0, 0, 0) }

@@ -8,12 +8,12 @@
 import ./fine { Quad, one }
 import ./rounding { rounded }
 
-// The series converges quickly only up to a right angle, so a and b must be no further apart.
-pub fn point(a: Quad, b: Quad, share: Int) -> Quad {
+// The arc goes from a to whichever of `end` and its negative is nearer.
+pub fn point(a: Quad, end: Quad, share: Int) -> Quad {
   claim fine.is_unit(result)
 
-  cosine = i128(a.w) * b.w + i128(a.x) * b.x + i128(a.y) * b.y + i128(a.z) * b.z
-  gap = one - rounded(cosine, fine.bits)
+  b = nearer(a, end)
+  gap = one - rounded(dot(a, b), fine.bits)
   of_a = i128(weight(one - share, gap))
   of_b = i128(weight(share, gap))
   sum = Quad {
@@ -26,22 +26,41 @@ pub fn point(a: Quad, b: Quad, share: Int) -> Quad {
   sum.normalized() else panic("quaternions within a right angle of each other can't cancel")
 }
 
-// Each term is under half of the last, so this many take one down to `last_term`, which is a
-// thousandth of an output unit.
+// Poses that are half a circle apart are a tie, which is broken so that the arc doesn't depend on
+// their signs.
+fn nearer(a: Quad, b: Quad) -> Quad {
+  cosine = dot(a, b)
+  is_far = if cosine != 0 { cosine < 0 } else { leads_with_minus(a) != leads_with_minus(b) }
+  if is_far { Quad { w: -b.w, x: -b.x, y: -b.y, z: -b.z } } else { b }
+}
+
+fn leads_with_minus(q: Quad) -> Bool { (q.w, q.x, q.y, q.z) < (0, 0, 0, 0) }
+
+inline fn dot(a: Quad, b: Quad) -> i128 {
+  i128(a.w) * b.w + i128(a.x) * b.x + i128(a.y) * b.y + i128(a.z) * b.z
+}
+
+// Up to a right angle, each term is under half of the last, so this many take one down to
+// `last_term`, which is a thousandth of an output unit.
 const max_terms = 40
 const last_term = one >> max_terms
 
-// Term n is the one before it times gap * (n^2 - t^2) / (n * (2n + 1)). The compiler does the
-// divisions.
-const reciprocals: List<Int> = List.filled_by(max_terms, i => one / ((i + 1) * (2 * i + 3)))
+// Term n is the one before it times gap * (base - slope * t^2).
+data Ratio { base: UpToHalf, slope: UpToHalf }
+type UpToHalf = Int where 0 <= it <= one / 2
+
+// The compiler does these divisions.
+const ratios: List<Ratio> = List.filled_by(max_terms, i => {
+  n = i + 1
+  Ratio { base: one / (2 * n + 1) * n, slope: one / (2 * n + 1) / n }
+})
 
 // Returns sin(tθ) / sin θ, where gap is 1 - cos θ.
 fn weight(t: Int, gap: Int) -> Int {
   t_squared = times(t, t)
   var term = t, sum = t
-  for i, reciprocal in reciprocals {
-    n = i + 1
-    term = times(term, times(gap, n * n * reciprocal - times(t_squared, reciprocal)))
+  for ratio in ratios {
+    term = times(term, times(gap, ratio.base - times(t_squared, ratio.slope)))
     if term < last_term { break }
     sum += term
   }
