@@ -4,6 +4,8 @@
 
 pub module
 
+must not panic
+
 part blend, tracker, vectors, proofs/length, proofs/vectors
 
 import ./core/arc
@@ -11,6 +13,7 @@ import ./core/exact { Exact, norm, product }
 import ./core/fine { Carried, Quad }
 import ./core/rounding { rounded }
 import ./core/step
+import ./proofs/norms
 import ./proofs/numbers { is_near, product_is_bounded, square_is_not_negative }
 
 // The integer that stands for 1 in a Rotation or a Matrix. One output unit is 1 / one.
@@ -43,6 +46,8 @@ pub spec fn has_unit_length(w: Int, x: Int, y: Int, z: Int) -> Bool {
   shortest * shortest <= w * w + x * x + y * y + z * z <= longest * longest
 }
 
+spec fn Rotation.exact(self) -> Exact { Exact { w: @w, x: @x, y: @y, z: @z } }
+
 pub fn Rotation.identity() -> Rotation { Rotation { w: one, x: 0, y: 0, z: 0 } }
 
 // Takes four integers exactly as they are, such as those that another board sent. Returns none if
@@ -51,15 +56,23 @@ pub fn Rotation.of(w: Int, x: Int, y: Int, z: Int) -> Rotation? {
   claim (result is not none) == has_unit_length(w, x, y, z)
   claim if result is some(q) { q.w == w and q.x == x and q.y == y and q.z == z }
 
+  proof if has_unit_length(w, x, y, z) {
+    norms.norm_bounds_parts(Exact { w, x, y, z }, one + tolerance)
+  }
+
   (a, b, c, d) = (try as_part(w), try as_part(x), try as_part(y), try as_part(z))
-  norm = Int(a) * a + Int(b) * b + Int(c) * c + Int(d) * d
-  if norm < min_norm or norm > max_norm { return none }
+  squares = Int(a) * a + Int(b) * b + Int(c) * c + Int(d) * d
+  if squares < min_norm or squares > max_norm { return none }
   Rotation { w: a, x: b, y: c, z: d }
 }
 
 // The rotation in the direction of four integers of any scale, such as a sensor's 14-bit ones.
 // Returns none if they're all 0.
 pub fn Rotation.normalized(w: Int, x: Int, y: Int, z: Int) -> Rotation? {
+  claim (result is none) == (w == 0 and x == 0 and y == 0 and z == 0)
+  claim terminates
+  claim never allocates
+
   from_fine(try Quad { w, x, y, z }.normalized())
 }
 
@@ -82,40 +95,47 @@ pub fn Rotation.negated(self) -> Rotation {
 // The quaternion product: `a.compose(b).rotate(v)` is `a.rotate(b.rotate(v))`, apart from rounding.
 // Each call rounds, so use a Tracker for a long chain.
 pub fn Rotation.compose(self, first: Rotation) -> Rotation {
+  claim terminates
+  claim never allocates
+
   (w, x, y, z) = (Int(@w), Int(@x), Int(@y), Int(@z))
-  product = Quad {
+  proof norms.norms_multiply(@exact(), first.exact(), min_norm, max_norm)
+  wide = Quad {
     w: w * first.w - x * first.x - y * first.y - z * first.z,
     x: w * first.x + x * first.w + y * first.z - z * first.y,
     y: w * first.y - x * first.z + y * first.w + z * first.x,
     z: w * first.z + x * first.y - y * first.x + z * first.w,
   }
 
-  nearest = Rotation.of(
-    rounded(product.w, 30),
-    rounded(product.x, 30),
-    rounded(product.y, 30),
-    rounded(product.z, 30),
-  )
+  nearest =
+    Rotation.of(rounded(wide.w, 30), rounded(wide.x, 30), rounded(wide.y, 30), rounded(wide.z, 30))
 
   // The length is corrected only if it has strayed, so composing with the identity is exact.
-  nearest else from_fine(product.normalized() else panic("a product of rotations isn't zero"))
+  nearest else from_fine(wide.normalized() else panic("a product of rotations isn't zero"))
 }
 
 // How many more fraction bits a fine quaternion has than a Rotation.
 const extra_bits = fine.bits - 30
 
 fn Rotation.to_fine(self) -> Quad {
+  claim fine.is_roughly_unit(result)
+
   scale = 1 << extra_bits
   Quad { w: @w * scale, x: @x * scale, y: @y * scale, z: @z * scale }
 }
 
 // The same, with its error in length taken out.
-fn Rotation.to_unit(self) -> Quad { Carried { value: @to_fine() }.restored().value }
+fn Rotation.to_unit(self) -> Quad {
+  claim fine.is_unit(result)
+
+  Carried { value: @to_fine() }.restored().value
+}
 
 fn from_fine(q: Quad) -> Rotation {
   proved require fine.is_unit(q)
 
   proof rounding_keeps_length(q)
+  proof norms.norm_bounds_parts(q.exact(), fine.one + (1 << 20))
   Rotation {
     w: i32(rounded(q.w, extra_bits)),
     x: i32(rounded(q.x, extra_bits)),

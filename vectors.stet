@@ -18,7 +18,7 @@ pub spec fn Vector.is_within(self, limit: Int) -> Bool {
 
 // Whether x, y and z are each within 2/3 of the true rotation of v, which is q v q* / |q|^2.
 pub spec fn is_rotated(q: Rotation, v: Vector, x: Int, y: Int, z: Int) -> Bool {
-  forward = Exact { w: q.w, x: q.x, y: q.y, z: q.z }
+  forward = q.exact()
   back = Exact { w: q.w, x: -q.x, y: -q.y, z: -q.z }
   wide = product(product(forward, Exact { w: 0, x: v.x, y: v.y, z: v.z }), back)
   n = norm(forward)
@@ -57,6 +57,15 @@ pub fn Rotation.matrix(self) -> Matrix {
   }
 }
 
+pub proof fn negatives_rotate_alike(a: Rotation, b: Rotation, v: Vector) {
+  require b.w == -a.w, b.x == -a.x, b.y == -a.y, b.z == -a.z
+  claim if v.is_within(max_coordinate) { a.rotate(v) == b.rotate(v) }
+  claim a.matrix() == b.matrix()
+
+  // Everything else is worked out from these two.
+  prove a.wide_rows() == b.wide_rows() and a.excess() == b.excess()
+}
+
 // The rotation's matrix times the quaternion's norm, exactly.
 inline fn Rotation.wide_rows(self) -> [[Int; 3]; 3] {
   claim is_row(result[0]) and is_row(result[1]) and is_row(result[2])
@@ -82,7 +91,8 @@ inline fn Rotation.excess(self) -> Int {
 }
 
 inline fn row_times(row: [Int; 3], v: Vector) -> i128 {
-  proved require is_row(row)
+  proved require is_row(row), v.is_within(max_coordinate)
+  claim is_near(result, 0, 13 << 119)
   claim if v.is_within(1 << 47) { is_near(result, 0, 1 << 110) }
 
   i128(row[0]) * v.x + i128(row[1]) * v.y + i128(row[2]) * v.z
@@ -97,7 +107,7 @@ inline fn entry(wide: Int, excess: Int) -> i32 { i32(over_norm(i128(wide) * one,
 // Stands in for wide / (2^60 + excess). The excess is so small a share of the norm that
 // multiplying by 1 - e is within about 2^-56 of dividing by 1 + e.
 inline fn over_norm(wide: i128, excess: Int) -> Int {
-  proved require is_near(excess, 0, 1 << 33)
+  proved require is_near(wide, 0, 13 << 119), is_near(excess, 0, 1 << 33)
   claim if is_near(wide, 0, 1 << 110) {
     is_near(result * ((1 << 60) + excess), wide, (1 << 59) + (1 << 57))
   }

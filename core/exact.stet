@@ -1,8 +1,16 @@
 // Quaternions of unlimited integers, which the claims are written in. None of this is compiled.
 
+import ../proofs/numbers { is_near }
+
 pub spec data Exact { w: Int, x: Int, y: Int, z: Int }
 
 pub spec fn norm(q: Exact) -> Int { q.w * q.w + q.x * q.x + q.y * q.y + q.z * q.z }
+
+pub spec fn dot(a: Exact, b: Exact) -> Int { a.w * b.w + a.x * b.x + a.y * b.y + a.z * b.z }
+
+pub spec fn plus(a: Exact, b: Exact) -> Exact {
+  Exact { w: a.w + b.w, x: a.x + b.x, y: a.y + b.y, z: a.z + b.z }
+}
 
 // Hamilton's product, as (ab - u.v, av + bu + u x v).
 pub spec fn product(a: Exact, b: Exact) -> Exact {
@@ -12,4 +20,15 @@ pub spec fn product(a: Exact, b: Exact) -> Exact {
     y: a.w * b.y + b.w * a.y + (a.z * b.x - a.x * b.z),
     z: a.w * b.z + b.w * a.z + (a.x * b.y - a.y * b.x),
   }
+}
+
+pub spec fn scaled(q: Exact, k: Int) -> Exact {
+  Exact { w: k * q.w, x: k * q.x, y: k * q.y, z: k * q.z }
+}
+
+pub spec fn is_within(q: Exact, limit: Int) -> Bool {
+  is_near(q.w, 0, limit)
+    and is_near(q.x, 0, limit)
+    and is_near(q.y, 0, limit)
+    and is_near(q.z, 0, limit)
 }

@@ -1,7 +1,9 @@
 // Quaternions with 61 fraction bits, in which all composing is done. A product has 122, and those
 // that don't fit are kept as a residue and added to the next product.
 
+import ../proofs/norms
 import ../proofs/numbers { is_near }
+import ./exact { Exact, is_within, norm, product, scaled }
 import ./rounding { rounded }
 
 pub const bits = 61
@@ -28,17 +30,37 @@ const zero = Quad { w: 0, x: 0, y: 0, z: 0 }
 // Stands for value + residue / one.
 pub data Carried { value: Quad, residue: Quad = zero }
 
-pub spec fn exact_norm(q: Quad) -> Int { q.w * q.w + q.x * q.x + q.y * q.y + q.z * q.z }
+pub spec fn Quad.exact(self) -> Exact { Exact { w: @w, x: @x, y: @y, z: @z } }
+
+pub spec fn exact_norm(q: Quad) -> Int { norm(q.exact()) }
 
 pub spec fn is_unit(q: Quad) -> Bool { is_near(exact_norm(q), unit_norm, max_stray) }
 
+// Two of these multiply to a quaternion that can be corrected.
+pub spec fn is_roughly_unit(q: Quad) -> Bool { is_near(exact_norm(q), unit_norm, 1 << 120) }
+
+spec fn is_correctable(q: Quad) -> Bool { min_norm <= exact_norm(q) <= max_norm }
+
+spec fn stray(q: Quad) -> Int { (exact_norm(q) - unit_norm).abs() }
+
+pub spec fn Carried.has_small_residue(self) -> Bool { is_within(@residue.exact(), one / 2) }
+
 inline fn Quad.norm(self) -> i128 {
+  proved require is_within(@exact(), max_part)
+
   i128(@w) * @w + i128(@x) * @x + i128(@y) * @y + i128(@z) * @z
 }
 
-inline fn Quad.has_strayed(self) -> Bool { (@norm() - unit_norm).abs() > max_stray }
+inline fn Quad.has_strayed(self) -> Bool {
+  proved require is_within(@exact(), max_part)
+  claim result == not is_unit(self)
+
+  (@norm() - unit_norm).abs() > max_stray
+}
 
 inline fn Quad.is_within(self, limit: Int) -> Bool {
+  require limit >= 0
+
   -limit <= @w <= limit
     and -limit <= @x <= limit
     and -limit <= @y <= limit
@@ -47,6 +69,9 @@ inline fn Quad.is_within(self, limit: Int) -> Bool {
 
 // Whether an update could have left this state.
 pub fn Carried.is_settled(self) -> Bool {
+  claim result == (@has_small_residue() and is_unit(@value))
+
+  proof if is_unit(@value) { norms.norm_bounds_parts(@value.exact(), max_part) }
   @residue.is_within(one / 2) and @value.is_within(max_part) and not @value.has_strayed()
 }
 
@@ -59,22 +84,41 @@ pub fn Quad.normalized(self) -> Quad? {
 
   var q = self
   while not q.is_within(max_part) or q.norm() > max_norm {
+    invariant q != zero
+    decreases size_of(q)
+
+    proof norms.parts_bound_norm(q.exact(), 1)
     q = Quad { w: rounded(q.w, 1), x: rounded(q.x, 1), y: rounded(q.y, 1), z: rounded(q.z, 1) }
   }
 
-  while q.norm() < min_norm { q = Quad { w: 2 * q.w, x: 2 * q.x, y: 2 * q.y, z: 2 * q.z } }
+  while q.norm() < min_norm {
+    invariant 0 < exact_norm(q) <= max_norm and is_within(q.exact(), max_part)
+    decreases max_norm - exact_norm(q)
+
+    proof norms.norm_bounds_parts(q.exact(), one / 2)
+    q = Quad { w: 2 * q.w, x: 2 * q.x, y: 2 * q.y, z: 2 * q.z }
+  }
 
   Carried { value: q }.restored().value
 }
 
+spec fn size_of(q: Quad) -> Int { q.w.abs() + q.x.abs() + q.y.abs() + q.z.abs() }
+
 // Multiplies by `b` on the right, and restores the length if it strays.
 pub inline fn Carried.times(self, b: Quad) -> Carried {
-  claim is_unit(result.value)
+  proved require @has_small_residue(), is_roughly_unit(@value), is_roughly_unit(b)
+  claim is_unit(result.value) and result.has_small_residue()
 
   @folded(b).restored()
 }
 
 inline fn Carried.folded(self, b: Quad) -> Carried {
+  proved require @has_small_residue(), is_roughly_unit(@value), is_roughly_unit(b)
+  claim is_correctable(result.value) and result.has_small_residue()
+
+  proof norms.norm_bounds_parts(@value.exact(), max_part)
+  proof norms.norm_bounds_parts(b.exact(), max_part)
+  proof norms.norms_multiply(@value.exact(), b.exact(), 3 << 120, 5 << 120)
   (w, x, y, z) = (i128(@value.w), i128(@value.x), i128(@value.y), i128(@value.z))
   @carry(
     w * b.w - x * b.x - y * b.y - z * b.z,
@@ -86,10 +130,17 @@ inline fn Carried.folded(self, b: Quad) -> Carried {
 
 // Rounds four double-width numbers with the old residues added, and keeps what's left over.
 inline fn Carried.carry(self, w: i128, x: i128, y: i128, z: i128) -> Carried {
+  spec wide = Exact { w, x, y, z }
+  proved require @has_small_residue(), norm(wide) <= 1 << 246
+  claim result.has_small_residue()
+    and is_near(exact_norm(result.value) * unit_norm, norm(wide), 1 << 188)
+
+  proof norms.norm_bounds_parts(wide, 1 << 123)
   (high_w, low_w) = split(w + @residue.w)
   (high_x, low_x) = split(x + @residue.x)
   (high_y, low_y) = split(y + @residue.y)
   (high_z, low_z) = split(z + @residue.z)
+  proof norms.carrying_keeps_norm(wide, Exact { w: high_w, x: high_x, y: high_y, z: high_z })
   Carried {
     value: Quad { w: high_w, x: high_x, y: high_y, z: high_z },
     residue: Quad { w: low_w, x: low_x, y: low_y, z: low_z },
@@ -97,23 +148,43 @@ inline fn Carried.carry(self, w: i128, x: i128, y: i128, z: i128) -> Carried {
 }
 
 inline fn split(wide: i128) -> (Int, Int) {
+  proved require is_near(wide, 0, 3 << 122)
+  claim result.0 * one + result.1 == wide and is_near(result.1, 0, one / 2)
+
   high = rounded(wide, bits)
   (high, Int(wide - i128(high) * one))
 }
 
 // Corrects the length for as long as it has strayed.
 pub inline fn Carried.restored(self) -> Carried {
-  claim is_unit(result.value)
+  proved require @has_small_residue(), is_correctable(@value)
+  claim is_unit(result.value) and result.has_small_residue()
 
   var q = self
-  while q.value.has_strayed() { q = q.corrected() }
+  proof norms.norm_bounds_parts(q.value.exact(), max_part)
+  while q.value.has_strayed() {
+    invariant q.has_small_residue()
+      and is_correctable(q.value)
+      and is_within(q.value.exact(), max_part)
+    decreases stray(q.value)
+
+    q = q.corrected()
+    proof norms.norm_bounds_parts(q.value.exact(), max_part)
+  }
+
   q
 }
 
 // One step of Newton's method for 1 / sqrt(norm), from a guess of 1: it multiplies by
 // (3 - norm) / 2. Near 1, that squares the error.
 fn Carried.corrected(self) -> Carried {
+  proved require @has_small_residue(), is_correctable(@value)
+  claim result.has_small_residue()
+  claim 64 * stray(result.value) <= 45 * stray(@value) + (1 << 73)
+
   q = @value
+  proof norms.norm_bounds_parts(q.exact(), max_part)
   factor = i128(rounded(3 * unit_norm - q.norm(), bits + 1))
+  proof norms.correction_converges(q.exact(), factor)
   @carry(factor * q.w, factor * q.x, factor * q.y, factor * q.z)
 }

@@ -1,9 +1,13 @@
 // The one way that this package drops bits.
 
+import ../proofs/numbers { is_near }
+
 // Returns wide / 2^bits, to the nearest integer. A half goes away from zero, so that rounding has
 // no bias and a negated number rounds to the negated answer.
 pub inline fn rounded(wide: i128, bits: Int) -> Int {
-  require 1 <= bits <= 125
+  require 1 <= bits <= 62
+  proved require is_near(wide, 0, (7 << 60) << bits)
+  claim is_near(result * (1 << bits), wide, 1 << (bits - 1))
 
   sign = wide >> 127  // This is -1 or 0.
   Int((wide + (i128(1) << (bits - 1)) + sign) >> bits)

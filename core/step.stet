@@ -3,6 +3,7 @@
 // A turn's parts are in units of 2^-60 radians, so the same integers are half the turn in a fine
 // quaternion's units. No bit is lost in halving it.
 
+import ../proofs/numbers { is_near, product_is_bounded }
 import ./fine { Carried, Quad, one }
 import ./rounding { rounded }
 
@@ -11,6 +12,8 @@ import ./rounding { rounded }
 const max_small = 1 << 56
 
 pub inline fn of_turn(x: Int, y: Int, z: Int) -> Quad {
+  claim fine.is_roughly_unit(result)
+
   if is_small(x, y, z) { of_small_turn(x, y, z) } else { of_large_turn(x, y, z) }
 }
 
@@ -21,16 +24,33 @@ inline fn is_small(x: Int, y: Int, z: Int) -> Bool {
 // Both series are in a^2, so they need no square root. Each works out how far it falls short of 1,
 // which leaves a tiny turn's own bits untouched.
 inline fn of_small_turn(x: Int, y: Int, z: Int) -> Quad {
+  require is_small(x, y, z)
+  claim fine.is_roughly_unit(result)
+
   // This has 64 fraction bits, so that multiplying by it just takes a product's high word.
   square = Int((i128(x) * x + i128(y) * y + i128(z) * z) >> 58)
   cos_shortfall = series(square, cos_terms)
   sinc_shortfall = i128(series(square, sinc_terms))
-  Quad {
+  q = Quad {
     w: one - cos_shortfall,
     x: x - rounded(sinc_shortfall * x, fine.bits),
     y: y - rounded(sinc_shortfall * y, fine.bits),
     z: z - rounded(sinc_shortfall * z, fine.bits),
   }
+
+  proof short_steps_are_roughly_unit(q)
+  q
+}
+
+proof fn short_steps_are_roughly_unit(q: Quad) {
+  require is_near(q.w, one, 1 << 55)
+  require is_near(q.x, 0, 1 << 57), is_near(q.y, 0, 1 << 57), is_near(q.z, 0, 1 << 57)
+  claim fine.is_roughly_unit(q)
+
+  product_is_bounded(q.w - one, q.w - one, 1 << 55, 1 << 55)
+  product_is_bounded(q.x, q.x, 1 << 57, 1 << 57)
+  product_is_bounded(q.y, q.y, 1 << 57, 1 << 57)
+  product_is_bounded(q.z, q.z, 1 << 57, 1 << 57)
 }
 
 // The Taylor series of 1 - cos(a) and of 1 - sin(a) / a. The compiler does these divisions.
@@ -39,17 +59,31 @@ const sinc_terms = [one / 6, one / 120, one / 5_040, one / 362_880]
 
 // Returns t0 s - t1 s^2 + t2 s^3 - t3 s^4.
 inline fn series(s: Int, t: [Int; 4]) -> Int {
+  proved require 0 <= s <= 1 << 56, every term in t { 0 <= term <= one / 2 }
+  claim is_near(result, 0, 1 << 53)
+
   high_word(s, t[0] - high_word(s, t[1] - high_word(s, t[2] - high_word(s, t[3]))))
 }
 
-inline fn high_word(a: Int, b: Int) -> Int { Int((i128(a) * b) >> 64) }
+inline fn high_word(a: Int, b: Int) -> Int {
+  claim if is_near(a, 0, 1 << 56) and is_near(b, 0, one) { is_near(result, 0, 1 << 53) }
+
+  Int((i128(a) * b) >> 64)
+}
 
 // This many halvings make any Int small.
 const halvings = 7
 
 // Takes a small share of the turn, and doubles it back up by squaring.
 fn of_large_turn(x: Int, y: Int, z: Int) -> Quad {
+  claim fine.is_roughly_unit(result)
+
   var q = of_small_turn(rounded(x, halvings), rounded(y, halvings), rounded(z, halvings))
-  for _ in 0..halvings { q = Carried { value: q }.times(q).value }
+  for _ in 0..halvings {
+    invariant fine.is_roughly_unit(q)
+
+    q = Carried { value: q }.times(q).value
+  }
+
   q
 }

@@ -1,0 +1,106 @@
+// What products, rounding and the correction do to a fine quaternion's norm.
+
+import ../core/exact { Exact, is_within, norm, product, scaled }
+import ./numbers { is_near, product_is_bounded, square_is_not_negative }
+
+spec fn unit() -> Int { 1 << 122 }
+
+pub proof fn norm_bounds_parts(q: Exact, limit: Int) {
+  require limit >= 0, norm(q) <= limit * limit
+  claim is_within(q, limit)
+
+  square_is_not_negative(q.w)
+  square_is_not_negative(q.x)
+  square_is_not_negative(q.y)
+  square_is_not_negative(q.z)
+  square_bounds_root(q.w, limit)
+  square_bounds_root(q.x, limit)
+  square_bounds_root(q.y, limit)
+  square_bounds_root(q.z, limit)
+}
+
+proof fn square_bounds_root(n: Int, limit: Int) {
+  require limit >= 0, n * n <= limit * limit
+  claim is_near(n, 0, limit)
+
+  product_grows(limit + 1, limit + 1, n.abs(), n.abs())
+}
+
+pub proof fn parts_bound_norm(q: Exact, limit: Int) {
+  claim if is_within(q, limit) { norm(q) <= 4 * limit * limit }
+
+  if is_within(q, limit) {
+    product_is_bounded(q.w, q.w, limit, limit)
+    product_is_bounded(q.x, q.x, limit, limit)
+    product_is_bounded(q.y, q.y, limit, limit)
+    product_is_bounded(q.z, q.z, limit, limit)
+  }
+}
+
+// Euler's four-square identity.
+pub proof fn norms_multiply(a: Exact, b: Exact, least: Int, most: Int) {
+  require 0 <= least <= norm(a) <= most, least <= norm(b) <= most
+  claim least * least <= norm(product(a, b)) <= most * most
+
+  prove norm(product(a, b)) == norm(a) * norm(b)
+
+  product_grows(least, least, norm(a), norm(b))
+  product_grows(norm(a), norm(b), most, most)
+}
+
+// With the old residue in and the new one out, each part is within a unit of the wide one.
+pub proof fn carrying_keeps_norm(wide: Exact, q: Exact) {
+  require is_within(wide, 1 << 123)
+  require is_near(q.w * (1 << 61), wide.w, 1 << 61), is_near(q.x * (1 << 61), wide.x, 1 << 61)
+  require is_near(q.y * (1 << 61), wide.y, 1 << 61), is_near(q.z * (1 << 61), wide.z, 1 << 61)
+  claim is_near(norm(q) * unit(), norm(wide), 1 << 188)
+
+  product_is_bounded(q.w * (1 << 61) - wide.w, q.w * (1 << 61) + wide.w, 1 << 61, 1 << 125)
+  product_is_bounded(q.x * (1 << 61) - wide.x, q.x * (1 << 61) + wide.x, 1 << 61, 1 << 125)
+  product_is_bounded(q.y * (1 << 61) - wide.y, q.y * (1 << 61) + wide.y, 1 << 61, 1 << 125)
+  product_is_bounded(q.z * (1 << 61) - wide.z, q.z * (1 << 61) + wide.z, 1 << 61, 1 << 125)
+}
+
+// From a norm between 1/4 and 2, the correction leaves at most 45/64 of the error.
+pub proof fn correction_converges(q: Exact, factor: Int) {
+  require unit() / 4 <= norm(q) <= 2 * unit()
+  require is_near(factor * (1 << 62), 3 * unit() - norm(q), 1 << 61)
+  claim is_near(
+    64 * norm(scaled(q, factor)),
+    64 * unit() * unit(),
+    45 * unit() * (norm(q) - unit()).abs() + (1 << 192),
+  )
+
+  prove norm(scaled(q, factor)) == norm(q) * (factor * factor)
+
+  newton_step(norm(q), factor)
+}
+
+proof fn newton_step(n: Int, factor: Int) {
+  require unit() / 4 <= n <= 2 * unit()
+  require is_near(factor * (1 << 62), 3 * unit() - n, 1 << 61)
+  claim is_near(
+    64 * n * (factor * factor),
+    64 * unit() * unit(),
+    45 * unit() * (n - unit()).abs() + (1 << 192),
+  )
+
+  // Rounding the factor changes little.
+  ideal = 3 * unit() - n
+  product_is_bounded(factor * (1 << 62) - ideal, factor * (1 << 62) + ideal, 1 << 61, 1 << 125)
+  product_is_bounded(n, factor * factor * (1 << 124) - ideal * ideal, 1 << 123, 1 << 186)
+
+  // With the ideal factor, an error e becomes e * e * (e - 3) / 4.
+  e = n - unit()
+  prove n * ideal * ideal - 4 * unit() * unit() * unit() == e * (e * (e - 3 * unit()))
+  shrinkage_is_bounded(e)
+  product_is_bounded(e, e * (e - 3 * unit()), e.abs(), 45 * (1 << 240))
+}
+
+proof fn shrinkage_is_bounded(e: Int) {
+  require -3 * (1 << 120) <= e <= unit()
+  claim is_near(e * (e - 3 * unit()), 0, 45 * (1 << 240))
+
+  square_is_not_negative(e - 3 * (1 << 121))
+  mul_nonnegative(e + 3 * (1 << 120), 15 * (1 << 120) - e)
+}
