@@ -9,7 +9,7 @@ must not panic
 part blend, tracker, vectors, proofs/length, proofs/vectors
 
 import ./core/arc
-import ./core/exact { Exact, norm, product }
+import ./core/exact { Exact, conjugate, norm, product }
 import ./core/fine { Carried, Quad }
 import ./core/rounding { rounded }
 import ./core/step
@@ -131,8 +131,13 @@ fn Rotation.to_unit(self) -> Quad {
   Carried { value: @to_fine() }.restored().value
 }
 
+spec fn is_rounding_of(output: Rotation, q: Quad) -> Bool {
+  exact.is_within(exact.minus(exact.scaled(output.exact(), 1 << 31), q.exact()), 1 << 30)
+}
+
 fn from_fine(q: Quad) -> Rotation {
   proved require fine.is_unit(q)
+  claim is_rounding_of(result, q)
 
   proof rounding_keeps_length(q)
   proof norms.norm_bounds_parts(q.exact(), fine.one + (1 << 20))

@@ -28,6 +28,10 @@ pub fn Tracker.new(start: Rotation = Rotation.identity()) -> Tracker {
 
 // Folds in one turn, of any size.
 pub fn Tracker.turn(edit self, by: Turn) {
+  claim if fine.is_tiny(by.x, by.y, by.z) {
+    fine.has_turned_by(old @state, @state, by.x, by.y, by.z)
+  }
+
   claim terminates
   claim never allocates
 
@@ -44,7 +48,11 @@ pub fn Tracker.compose(edit self, by: Rotation) {
 }
 
 // The orientation so far, rounded to output units. Reading it loses nothing.
-pub fn Tracker.rotation(self) -> Rotation { from_fine(@state.value) }
+pub fn Tracker.rotation(self) -> Rotation {
+  claim is_rounding_of(result, @state.value)
+
+  from_fine(@state.value)
+}
 
 // All of a tracker's bits, to save or to send to another board. A Rotation alone leaves out the
 // residues, so a board that started from one would soon differ in a last unit.

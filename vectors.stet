@@ -19,8 +19,7 @@ pub spec fn Vector.is_within(self, limit: Int) -> Bool {
 // Whether x, y and z are each within 2/3 of the true rotation of v, which is q v q* / |q|^2.
 pub spec fn is_rotated(q: Rotation, v: Vector, x: Int, y: Int, z: Int) -> Bool {
   forward = q.exact()
-  back = Exact { w: q.w, x: -q.x, y: -q.y, z: -q.z }
-  wide = product(product(forward, Exact { w: 0, x: v.x, y: v.y, z: v.z }), back)
+  wide = product(product(forward, Exact { w: 0, x: v.x, y: v.y, z: v.z }), conjugate(forward))
   n = norm(forward)
   is_near(3 * x * n, 3 * wide.x, 2 * n)
     and is_near(3 * y * n, 3 * wide.y, 2 * n)

@@ -12,6 +12,10 @@ pub spec fn plus(a: Exact, b: Exact) -> Exact {
   Exact { w: a.w + b.w, x: a.x + b.x, y: a.y + b.y, z: a.z + b.z }
 }
 
+pub spec fn minus(a: Exact, b: Exact) -> Exact { plus(a, scaled(b, -1)) }
+
+pub spec fn conjugate(q: Exact) -> Exact { Exact { w: q.w, x: -q.x, y: -q.y, z: -q.z } }
+
 // Hamilton's product, as (ab - u.v, av + bu + u x v).
 pub spec fn product(a: Exact, b: Exact) -> Exact {
   Exact {

@@ -3,7 +3,8 @@
 
 import ../proofs/norms
 import ../proofs/numbers { is_near }
-import ./exact { Exact, is_within, norm, product, scaled }
+import ../proofs/turns
+import ./exact { Exact, conjugate, is_within, minus, norm, plus, product, scaled }
 import ./rounding { rounded }
 
 pub const bits = 61
@@ -44,6 +45,22 @@ spec fn is_correctable(q: Quad) -> Bool { min_norm <= exact_norm(q) <= max_norm 
 spec fn stray(q: Quad) -> Int { (exact_norm(q) - unit_norm).abs() }
 
 pub spec fn Carried.has_small_residue(self) -> Bool { is_within(@residue.exact(), one / 2) }
+
+// All of the state's bits, at a scale of one * one.
+spec fn Carried.total(self) -> Exact { plus(scaled(@value.exact(), one), @residue.exact()) }
+
+// Whether a turn is at most one output unit about each axis.
+pub spec fn is_tiny(x: Int, y: Int, z: Int) -> Bool { is_within(Exact { w: 0, x, y, z }, 1 << 31) }
+
+// Whether the state's change, seen from the body, is this turn to within a thousandth of a Turn's
+// own unit.
+pub spec fn has_turned_by(before: Carried, after: Carried, x: Int, y: Int, z: Int) -> Bool {
+  turned = product(conjugate(before.value.exact()), minus(after.total(), before.total()))
+  unit = exact_norm(before.value)
+  is_near(turned.x, x * unit, 1 << 110)
+    and is_near(turned.y, y * unit, 1 << 110)
+    and is_near(turned.z, z * unit, 1 << 110)
+}
 
 inline fn Quad.norm(self) -> i128 {
   proved require is_within(@exact(), max_part)
@@ -108,12 +125,28 @@ spec fn size_of(q: Quad) -> Int { q.w.abs() + q.x.abs() + q.y.abs() + q.z.abs() 
 pub inline fn Carried.times(self, b: Quad) -> Carried {
   proved require @has_small_residue(), is_roughly_unit(@value), is_roughly_unit(b)
   claim is_unit(result.value) and result.has_small_residue()
+  spec is_tiny_step = is_unit(@value) and is_near(b.w, one, 8) and is_tiny(b.x, b.y, b.z)
+  claim if is_tiny_step { has_turned_by(self, result, b.x, b.y, b.z) }
 
-  @folded(b).restored()
+  next = @folded(b)
+  proof if is_tiny_step {
+    q = @value.exact()
+    change = Exact { ..b.exact(), w: b.w - one }
+    norms.norm_bounds_parts(q, max_part)
+    turns.tiny_step_keeps_norm(q, change)
+    turns.product_is_within(q, change, max_part, 1 << 31)
+    prove stray(next.value) <= 5 << 70
+    turns.correction_hardly_turns(q, change, minus(next.value.exact(), q), stretch(next.value))
+  }
+
+  next.restored()
 }
 
 inline fn Carried.folded(self, b: Quad) -> Carried {
   proved require @has_small_residue(), is_roughly_unit(@value), is_roughly_unit(b)
+  spec wide = product(@value.exact(), b.exact())
+  claim result.total() == plus(wide, @residue.exact())
+  claim is_near(exact_norm(result.value) * unit_norm, norm(wide), 1 << 188)
   claim is_correctable(result.value) and result.has_small_residue()
 
   proof norms.norm_bounds_parts(@value.exact(), max_part)
@@ -132,6 +165,7 @@ inline fn Carried.folded(self, b: Quad) -> Carried {
 inline fn Carried.carry(self, w: i128, x: i128, y: i128, z: i128) -> Carried {
   spec wide = Exact { w, x, y, z }
   proved require @has_small_residue(), norm(wide) <= 1 << 246
+  claim result.total() == plus(wide, @residue.exact())
   claim result.has_small_residue()
     and is_near(exact_norm(result.value) * unit_norm, norm(wide), 1 << 188)
 
@@ -159,6 +193,8 @@ inline fn split(wide: i128) -> (Int, Int) {
 pub inline fn Carried.restored(self) -> Carried {
   proved require @has_small_residue(), is_correctable(@value)
   claim is_unit(result.value) and result.has_small_residue()
+  spec needs_at_most_one = stray(@value) <= 5 << 70
+  claim if needs_at_most_one { is_stretched(self, result) }
 
   var q = self
   proof norms.norm_bounds_parts(q.value.exact(), max_part)
@@ -166,6 +202,7 @@ pub inline fn Carried.restored(self) -> Carried {
     invariant q.has_small_residue()
       and is_correctable(q.value)
       and is_within(q.value.exact(), max_part)
+    invariant if needs_at_most_one { q == self or is_unit(q.value) and is_stretched(self, q) }
     decreases stray(q.value)
 
     q = q.corrected()
@@ -175,11 +212,22 @@ pub inline fn Carried.restored(self) -> Carried {
   q
 }
 
+// What a correction multiplies by, less 1.
+spec fn stretch(q: Quad) -> Int {
+  if is_unit(q) { 0 } else { (3 * unit_norm - exact_norm(q) + one) / (2 * one) - one }
+}
+
+// A correction only adds a multiple of the value, and drops none of that product's bits.
+spec fn is_stretched(before: Carried, after: Carried) -> Bool {
+  after.total() == plus(before.total(), scaled(before.value.exact(), stretch(before.value)))
+}
+
 // One step of Newton's method for 1 / sqrt(norm), from a guess of 1: it multiplies by
 // (3 - norm) / 2. Near 1, that squares the error.
 fn Carried.corrected(self) -> Carried {
   proved require @has_small_residue(), is_correctable(@value)
   claim result.has_small_residue()
+  claim if not is_unit(@value) { is_stretched(self, result) }
   claim 64 * stray(result.value) <= 45 * stray(@value) + (1 << 73)
 
   q = @value

@@ -13,8 +13,13 @@ const max_small = 1 << 56
 
 pub inline fn of_turn(x: Int, y: Int, z: Int) -> Quad {
   claim fine.is_roughly_unit(result)
+  claim if fine.is_tiny(x, y, z) { is_untouched(result, x, y, z) }
 
   if is_small(x, y, z) { of_small_turn(x, y, z) } else { of_large_turn(x, y, z) }
+}
+
+spec fn is_untouched(q: Quad, x: Int, y: Int, z: Int) -> Bool {
+  is_near(q.w, one, 8) and q.x == x and q.y == y and q.z == z
 }
 
 inline fn is_small(x: Int, y: Int, z: Int) -> Bool {
@@ -26,6 +31,7 @@ inline fn is_small(x: Int, y: Int, z: Int) -> Bool {
 inline fn of_small_turn(x: Int, y: Int, z: Int) -> Quad {
   require is_small(x, y, z)
   claim fine.is_roughly_unit(result)
+  claim if fine.is_tiny(x, y, z) { is_untouched(result, x, y, z) }
 
   // This has 64 fraction bits, so that multiplying by it just takes a product's high word.
   square = Int((i128(x) * x + i128(y) * y + i128(z) * z) >> 58)
@@ -61,12 +67,14 @@ const sinc_terms = [one / 6, one / 120, one / 5_040, one / 362_880]
 inline fn series(s: Int, t: [Int; 4]) -> Int {
   proved require 0 <= s <= 1 << 56, every term in t { 0 <= term <= one / 2 }
   claim is_near(result, 0, 1 << 53)
+  claim if s <= 64 { is_near(result, 0, 8) }
 
   high_word(s, t[0] - high_word(s, t[1] - high_word(s, t[2] - high_word(s, t[3]))))
 }
 
 inline fn high_word(a: Int, b: Int) -> Int {
   claim if is_near(a, 0, 1 << 56) and is_near(b, 0, one) { is_near(result, 0, 1 << 53) }
+  claim if is_near(a, 0, 64) and is_near(b, 0, one) { is_near(result, 0, 8) }
 
   Int((i128(a) * b) >> 64)
 }
