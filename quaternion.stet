@@ -56,10 +56,6 @@ pub fn Rotation.of(w: Int, x: Int, y: Int, z: Int) -> Rotation? {
   claim (result is not none) == has_unit_length(w, x, y, z)
   claim if result is some(q) { q.w == w and q.x == x and q.y == y and q.z == z }
 
-  proof if has_unit_length(w, x, y, z) {
-    norms.norm_bounds_parts(Exact { w, x, y, z }, one + tolerance)
-  }
-
   (a, b, c, d) = (try as_part(w), try as_part(x), try as_part(y), try as_part(z))
   squares = Int(a) * a + Int(b) * b + Int(c) * c + Int(d) * d
   if squares < min_norm or squares > max_norm { return none }
@@ -140,7 +136,6 @@ fn from_fine(q: Quad) -> Rotation {
   claim is_rounding_of(result, q)
 
   proof rounding_keeps_length(q)
-  proof norms.norm_bounds_parts(q.exact(), fine.one + (1 << 20))
   Rotation {
     w: i32(rounded(q.w, extra_bits)),
     x: i32(rounded(q.x, extra_bits)),

@@ -70,9 +70,6 @@ inline fn Rotation.wide_rows(self) -> [[Int; 3]; 3] {
   claim is_row(result[0]) and is_row(result[1]) and is_row(result[2])
 
   (w, x, y, z) = (Int(@w), Int(@x), Int(@y), Int(@z))
-  proof products_are_within_norm(x, y, w, z)
-  proof products_are_within_norm(x, z, w, y)
-  proof products_are_within_norm(y, z, w, x)
   [
     [w * w + x * x - y * y - z * z, 2 * (x * y - w * z), 2 * (x * z + w * y)],
     [2 * (x * y + w * z), w * w - x * x + y * y - z * z, 2 * (y * z - w * x)],

@@ -40,7 +40,6 @@ fn nearer(a: Quad, b: Quad) -> Quad {
   proved require is_unit(a), is_unit(b)
   claim is_unit(result) and exact.dot(a.exact(), result.exact()) >= 0
 
-  proof norms.norm_bounds_parts(b.exact(), 2 * one)
   cosine = dot(a, b)
   is_far = if cosine != 0 { cosine < 0 } else { leads_with_minus(a) != leads_with_minus(b) }
   if is_far { Quad { w: -b.w, x: -b.x, y: -b.y, z: -b.z } } else { b }

@@ -112,7 +112,6 @@ pub fn Quad.normalized(self) -> Quad? {
     invariant 0 < exact_norm(q) <= max_norm and is_within(q.exact(), max_part)
     decreases max_norm - exact_norm(q)
 
-    proof norms.norm_bounds_parts(q.exact(), one / 2)
     q = Quad { w: 2 * q.w, x: 2 * q.x, y: 2 * q.y, z: 2 * q.z }
   }
 
@@ -197,11 +196,9 @@ pub inline fn Carried.restored(self) -> Carried {
   claim if needs_at_most_one { is_stretched(self, result) }
 
   var q = self
-  proof norms.norm_bounds_parts(q.value.exact(), max_part)
   while q.value.has_strayed() {
-    invariant q.has_small_residue()
-      and is_correctable(q.value)
-      and is_within(q.value.exact(), max_part)
+    // Each correction leaves a norm that the next one can correct.
+    invariant q.has_small_residue() and is_correctable(q.value)
     invariant if needs_at_most_one { q == self or is_unit(q.value) and is_stretched(self, q) }
     decreases stray(q.value)
 

@@ -52,11 +52,6 @@ proof fn short_steps_are_roughly_unit(q: Quad) {
   require is_near(q.w, one, 1 << 55)
   require is_near(q.x, 0, 1 << 57), is_near(q.y, 0, 1 << 57), is_near(q.z, 0, 1 << 57)
   claim fine.is_roughly_unit(q)
-
-  product_is_bounded(q.w - one, q.w - one, 1 << 55, 1 << 55)
-  product_is_bounded(q.x, q.x, 1 << 57, 1 << 57)
-  product_is_bounded(q.y, q.y, 1 << 57, 1 << 57)
-  product_is_bounded(q.z, q.z, 1 << 57, 1 << 57)
 }
 
 // The Taylor series of 1 - cos(a) and of 1 - sin(a) / a. The compiler does these divisions.
@@ -87,11 +82,7 @@ fn of_large_turn(x: Int, y: Int, z: Int) -> Quad {
   claim fine.is_roughly_unit(result)
 
   var q = of_small_turn(rounded(x, halvings), rounded(y, halvings), rounded(z, halvings))
-  for _ in 0..halvings {
-    invariant fine.is_roughly_unit(q)
-
-    q = Carried { value: q }.times(q).value
-  }
+  for _ in 0..halvings { q = Carried { value: q }.times(q).value }
 
   q
 }

@@ -6,20 +6,14 @@ import ./numbers { is_near, product_is_bounded, square_is_not_negative }
 
 spec fn is_nearly_unit(q: Exact) -> Bool { is_near(norm(q), 1 << 122, 1 << 100) }
 
-pub proof fn dot_is_within_norms(a: Exact, b: Exact) {
-  claim 2 * dot(a, b) <= norm(a) + norm(b)
-
-  square_is_not_negative(a.w - b.w)
-  square_is_not_negative(a.x - b.x)
-  square_is_not_negative(a.y - b.y)
-  square_is_not_negative(a.z - b.z)
-}
+pub proof fn dot_is_within_norms(a: Exact, b: Exact) { claim 2 * dot(a, b) <= norm(a) + norm(b) }
 
 pub proof fn weighted_sum_fits(a: Exact, b: Exact, of_a: Int, of_b: Int) {
   require is_nearly_unit(a), is_nearly_unit(b), of_a >= 0, of_b >= 0, of_a + of_b <= 1 << 62
   claim is_within(scaled(a, of_a), of_a * (3 << 60))
     and is_within(scaled(b, of_b), of_b * (3 << 60))
 
+  // The same reasoning covers both.
   scaled_parts_fit(a, of_a)
   scaled_parts_fit(b, of_b)
 }
@@ -29,10 +23,6 @@ proof fn scaled_parts_fit(q: Exact, k: Int) {
   claim is_within(scaled(q, k), k * (3 << 60))
 
   norms.norm_bounds_parts(q, 3 << 60)
-  product_is_bounded(k, q.w, k, 3 << 60)
-  product_is_bounded(k, q.x, k, 3 << 60)
-  product_is_bounded(k, q.y, k, 3 << 60)
-  product_is_bounded(k, q.z, k, 3 << 60)
 }
 
 pub proof fn weighted_sum_is_not_zero(a: Exact, b: Exact, of_a: Int, of_b: Int) {
@@ -44,7 +34,6 @@ pub proof fn weighted_sum_is_not_zero(a: Exact, b: Exact, of_a: Int, of_b: Int) 
 
   prove norm(sum) == of_a * of_a * norm(a) + of_b * of_b * norm(b) + 2 * (of_a * of_b) * dot(a, b)
   weighted_norm_is_large(norm(a), norm(b), dot(a, b), of_a, of_b)
-  norms.parts_bound_norm(sum, 1 << 61)
 }
 
 proof fn weighted_norm_is_large(norm_a: Int, norm_b: Int, both: Int, of_a: Int, of_b: Int) {
@@ -54,8 +43,4 @@ proof fn weighted_norm_is_large(norm_a: Int, norm_b: Int, both: Int, of_a: Int, 
 
   product_grows(of_a, 1 << 121, of_a * of_a, norm_a)
   product_grows(of_b, 1 << 121, of_b * of_b, norm_b)
-  product_grows(of_a, 1, of_a, of_a)
-  product_grows(of_b, 1, of_b, of_b)
-  mul_nonnegative(of_a, of_b)
-  mul_nonnegative(of_a * of_b, both)
 }

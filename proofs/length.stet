@@ -23,7 +23,6 @@ proof fn square_moves_little(part: Int, output: Int) {
   )
 
   error = output * (1 << 31) - part
-  prove output * output * (1 << 62) - part * part == 2 * (part * error) + error * error
   product_is_bounded(error, error, 1 << 30, 1 << 30)
   square_is_not_negative(part - error * (1 << 30))
   square_is_not_negative(part + error * (1 << 30))

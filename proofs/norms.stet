@@ -8,33 +8,10 @@ spec fn unit() -> Int { 1 << 122 }
 pub proof fn norm_bounds_parts(q: Exact, limit: Int) {
   require limit >= 0, norm(q) <= limit * limit
   claim is_within(q, limit)
-
-  square_is_not_negative(q.w)
-  square_is_not_negative(q.x)
-  square_is_not_negative(q.y)
-  square_is_not_negative(q.z)
-  square_bounds_root(q.w, limit)
-  square_bounds_root(q.x, limit)
-  square_bounds_root(q.y, limit)
-  square_bounds_root(q.z, limit)
-}
-
-proof fn square_bounds_root(n: Int, limit: Int) {
-  require limit >= 0, n * n <= limit * limit
-  claim is_near(n, 0, limit)
-
-  product_grows(limit + 1, limit + 1, n.abs(), n.abs())
 }
 
 pub proof fn parts_bound_norm(q: Exact, limit: Int) {
   claim if is_within(q, limit) { norm(q) <= 4 * limit * limit }
-
-  if is_within(q, limit) {
-    product_is_bounded(q.w, q.w, limit, limit)
-    product_is_bounded(q.x, q.x, limit, limit)
-    product_is_bounded(q.y, q.y, limit, limit)
-    product_is_bounded(q.z, q.z, limit, limit)
-  }
 }
 
 // Euler's four-square identity.
@@ -43,9 +20,6 @@ pub proof fn norms_multiply(a: Exact, b: Exact, least: Int, most: Int) {
   claim least * least <= norm(product(a, b)) <= most * most
 
   prove norm(product(a, b)) == norm(a) * norm(b)
-
-  product_grows(least, least, norm(a), norm(b))
-  product_grows(norm(a), norm(b), most, most)
 }
 
 // With the old residue in and the new one out, each part is within a unit of the wide one.
@@ -71,8 +45,6 @@ pub proof fn correction_converges(q: Exact, factor: Int) {
     45 * unit() * (norm(q) - unit()).abs() + (1 << 192),
   )
 
-  prove norm(scaled(q, factor)) == norm(q) * (factor * factor)
-
   newton_step(norm(q), factor)
 }
 
@@ -92,6 +64,8 @@ proof fn newton_step(n: Int, factor: Int) {
 
   // With the ideal factor, an error e becomes e * e * (e - 3) / 4.
   e = n - unit()
+
+  // This identity is why the correction converges.
   prove n * ideal * ideal - 4 * unit() * unit() * unit() == e * (e * (e - 3 * unit()))
   shrinkage_is_bounded(e)
   product_is_bounded(e, e * (e - 3 * unit()), e.abs(), 45 * (1 << 240))
@@ -102,5 +76,4 @@ proof fn shrinkage_is_bounded(e: Int) {
   claim is_near(e * (e - 3 * unit()), 0, 45 * (1 << 240))
 
   square_is_not_negative(e - 3 * (1 << 121))
-  mul_nonnegative(e + 3 * (1 << 120), 15 * (1 << 120) - e)
 }

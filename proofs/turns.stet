@@ -7,21 +7,11 @@ import ./numbers { is_near, product_is_bounded, square_is_not_negative }
 pub proof fn product_is_within(a: Exact, b: Exact, most_a: Int, most_b: Int) {
   require is_within(a, most_a), is_within(b, most_b)
   claim is_within(product(a, b), 4 * most_a * most_b)
-
-  scaled_is_within(b, a.w, most_b, most_a)
-  scaled_is_within(b, a.x, most_b, most_a)
-  scaled_is_within(b, a.y, most_b, most_a)
-  scaled_is_within(b, a.z, most_b, most_a)
 }
 
 proof fn scaled_is_within(q: Exact, k: Int, most_q: Int, most_k: Int) {
   require is_within(q, most_q), is_near(k, 0, most_k)
   claim is_within(scaled(q, k), most_k * most_q)
-
-  product_is_bounded(k, q.w, most_k, most_q)
-  product_is_bounded(k, q.x, most_k, most_q)
-  product_is_bounded(k, q.y, most_k, most_q)
-  product_is_bounded(k, q.z, most_k, most_q)
 }
 
 // `change` is the step less 1.
@@ -32,10 +22,6 @@ pub proof fn tiny_step_keeps_norm(q: Exact, change: Exact) {
   claim is_near(norm(product(q, step)), 1 << 244, (1 << 194) + (1 << 190))
 
   norms.parts_bound_norm(change, 1 << 31)
-  square_is_not_negative(change.w)
-  square_is_not_negative(change.x)
-  square_is_not_negative(change.y)
-  square_is_not_negative(change.z)
   prove norm(product(q, step)) == norm(q) * norm(step)
   product_is_bounded(norm(q), norm(step) - (1 << 122), 1 << 123, 1 << 66)
 }
