@@ -18,3 +18,13 @@
    divides at run time.
 5. An answer is the true rotation's, to within its last unit or two.
 6. No gyroscope reading crashes or hangs a board.
+
+## Other rules
+- Halves round away from zero, so negating a quaternion negates what's composed or tracked from it.
+- A tracker never flips its sign to keep `w` positive. One full circle gives the negative.
+- `Rotation.compose` corrects the length only if it has left the tolerance, so composing with the
+  identity changes nothing. `Tracker.new` always takes the error in length out, so the rotation
+  that's read back may differ from the one given in the last unit or two.
+- A blend returns its own poses exactly at 0 and at `one`. In between it has the first pose's sign.
+- Poses that are half a circle apart have two arcs. Which is taken doesn't depend on the poses'
+  signs or their order.

@@ -32,6 +32,8 @@ pub fn Rotation.rotate(self, v: Vector) -> Vector {
   require -max_coordinate <= v.y <= max_coordinate
   require -max_coordinate <= v.z <= max_coordinate
   claim if v.is_within(1 << 47) { is_rotated(self, v, result.x, result.y, result.z) }
+  claim terminates
+  claim never allocates
 
   rows = @wide_rows()
   excess = @excess()
@@ -48,6 +50,8 @@ pub fn Rotation.matrix(self) -> Matrix {
   claim is_rotated(self, Vector { x: one, y: 0, z: 0 }, m[0][0], m[1][0], m[2][0])
   claim is_rotated(self, Vector { x: 0, y: one, z: 0 }, m[0][1], m[1][1], m[2][1])
   claim is_rotated(self, Vector { x: 0, y: 0, z: one }, m[0][2], m[1][2], m[2][2])
+  claim terminates
+  claim never allocates
 
   rows = @wide_rows()
   excess = @excess()

@@ -62,10 +62,9 @@ proof fn newton_step(n: Int, factor: Int) {
   product_is_bounded(factor * (1 << 62) - ideal, factor * (1 << 62) + ideal, 1 << 61, 1 << 125)
   product_is_bounded(n, factor * factor * (1 << 124) - ideal * ideal, 1 << 123, 1 << 186)
 
-  // With the ideal factor, an error e becomes e * e * (e - 3) / 4.
   e = n - unit()
 
-  // This identity is why the correction converges.
+  // With the ideal factor, an error e becomes e * e * (e - 3) / 4, which is why it converges.
   prove n * ideal * ideal - 4 * unit() * unit() * unit() == e * (e * (e - 3 * unit()))
   shrinkage_is_bounded(e)
   product_is_bounded(e, e * (e - 3 * unit()), e.abs(), 45 * (1 << 240))
