@@ -61,8 +61,8 @@ gyroscope's bias out first.
   that turn, to within a thousandth of 2^-60 radians, even if a correction follows. `rotation()` is
   the top bits of that state, rounded.
 - A quaternion and its negative give exactly the same rotated vectors and the same matrix.
-- Each matrix entry, and each coordinate of a rotated vector whose coordinates were within ±2^47, is
-  within 2/3 of a unit of the true value for that quaternion.
+- Each matrix entry, and each coordinate of a rotated vector of any allowed size, is within 0.501 of
+  a unit of the true value for that quaternion.
 - A tracker's words restore exactly that tracker.
 - No call panics, given a vector and a share that are in range. Turning, composing, normalizing,
   rotating and blending always finish, and never allocate.

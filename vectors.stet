@@ -16,14 +16,18 @@ pub spec fn Vector.is_within(self, limit: Int) -> Bool {
   is_near(@x, 0, limit) and is_near(@y, 0, limit) and is_near(@z, 0, limit)
 }
 
-// Whether x, y and z are each within 2/3 of the true rotation of v, which is q v q* / |q|^2.
+// Whether x, y and z are each within 0.501 of the true rotation of v, which is q v q* / |q|^2.
 pub spec fn is_rotated(q: Rotation, v: Vector, x: Int, y: Int, z: Int) -> Bool {
+  opaque
   forward = q.exact()
   wide = product(product(forward, Exact { w: 0, x: v.x, y: v.y, z: v.z }), conjugate(forward))
   n = norm(forward)
-  is_near(3 * x * n, 3 * wide.x, 2 * n)
-    and is_near(3 * y * n, 3 * wide.y, 2 * n)
-    and is_near(3 * z * n, 3 * wide.z, 2 * n)
+  is_quotient(x, wide.x, n) and is_quotient(y, wide.y, n) and is_quotient(z, wide.z, n)
+}
+
+pub spec fn is_quotient(answer: Int, wide: Int, divisor: Int) -> Bool {
+  opaque
+  is_near(1000 * answer * divisor, 1000 * wide, 501 * divisor)
 }
 
 // Rotates a vector, with the quaternion's own error in length taken out.
@@ -31,17 +35,17 @@ pub fn Rotation.rotate(self, v: Vector) -> Vector {
   require -max_coordinate <= v.x <= max_coordinate
   require -max_coordinate <= v.y <= max_coordinate
   require -max_coordinate <= v.z <= max_coordinate
-  claim if v.is_within(1 << 47) { is_rotated(self, v, result.x, result.y, result.z) }
+  claim is_rotated(self, v, result.x, result.y, result.z)
   claim terminates
   claim never allocates
 
   rows = @wide_rows()
-  excess = @excess()
-  Vector {
-    x: over_norm(row_times(rows[0], v), excess),
-    y: over_norm(row_times(rows[1], v), excess),
-    z: over_norm(row_times(rows[2], v), excess),
-  }
+  divisor = divisor_for(@excess())
+  x = over_norm(row_times(rows[0], v), divisor)
+  y = over_norm(row_times(rows[1], v), divisor)
+  z = over_norm(row_times(rows[2], v), divisor)
+  proof rows_rotate(self, v, x, y, z)
+  Vector { x, y, z }
 }
 
 // Each column is what `rotate` makes of an axis whose length is `one`.
@@ -54,9 +58,13 @@ pub fn Rotation.matrix(self) -> Matrix {
   claim never allocates
 
   rows = @wide_rows()
-  excess = @excess()
+  divisor = divisor_for(@excess())
   Matrix {
-    rows: [matrix_row(rows[0], excess), matrix_row(rows[1], excess), matrix_row(rows[2], excess)],
+    rows: [
+      matrix_row(rows[0], divisor),
+      matrix_row(rows[1], divisor),
+      matrix_row(rows[2], divisor),
+    ],
   }
 }
 
@@ -90,30 +98,48 @@ inline fn Rotation.excess(self) -> Int {
   Int(@w) * @w + Int(@x) * @x + Int(@y) * @y + Int(@z) * @z - one * one
 }
 
+// Stands in for dividing by a norm of 1 + e. `excess` is e, with 60 fraction bits, and `shrink` is
+// the share that dividing takes off a number, with 90.
+data Divisor { excess: Int, shrink: Int }
+
+// e is so small that multiplying by 1 - (e - e^2) is within about 2^-84 of dividing by 1 + e.
+fn divisor_for(excess: Int) -> Divisor {
+  proved require is_near(excess, 0, 5 << 30)
+  claim result.is_accurate() and result.excess == excess
+
+  proof product_is_bounded(excess, excess, 5 << 30, 5 << 30)
+  divisor = Divisor { excess, shrink: excess * (1 << 30) - Int((i128(excess) * excess) >> 30) }
+  proof two_terms_are_enough(divisor)
+  divisor
+}
+
 inline fn row_times(row: [Int; 3], v: Vector) -> i128 {
   proved require is_row(row), v.is_within(max_coordinate)
   claim is_near(result, 0, 13 << 119)
-  claim if v.is_within(1 << 47) { is_near(result, 0, 1 << 110) }
 
   i128(row[0]) * v.x + i128(row[1]) * v.y + i128(row[2]) * v.z
 }
 
-inline fn matrix_row(row: [Int; 3], excess: Int) -> [i32; 3] {
-  [entry(row[0], excess), entry(row[1], excess), entry(row[2], excess)]
+inline fn matrix_row(row: [Int; 3], divisor: Divisor) -> [i32; 3] {
+  [entry(row[0], divisor), entry(row[1], divisor), entry(row[2], divisor)]
 }
 
-inline fn entry(wide: Int, excess: Int) -> i32 { i32(over_norm(i128(wide) * one, excess)) }
+fn entry(wide: Int, divisor: Divisor) -> i32 {
+  proved require is_near(wide, 0, max_norm), divisor.is_accurate()
+  claim is_quotient(result, wide * one, divisor.norm())
 
-// Stands in for wide / (2^60 + excess). The excess is so small a share of the norm that
-// multiplying by 1 - e is within about 2^-56 of dividing by 1 + e.
-inline fn over_norm(wide: i128, excess: Int) -> Int {
-  proved require is_near(wide, 0, 13 << 119), is_near(excess, 0, 1 << 33)
-  claim if is_near(wide, 0, 1 << 110) {
-    is_near(result * ((1 << 60) + excess), wide, (1 << 59) + (1 << 57))
-  }
+  answer = rounded(wide - Int((i128(wide) * divisor.shrink) >> 90), 30)
+  proof reciprocal_divides(wide * one, divisor, answer)
+  i32(answer)
+}
+
+inline fn over_norm(wide: i128, divisor: Divisor) -> Int {
+  proved require is_near(wide, 0, 13 << 119), divisor.is_accurate()
+  claim is_quotient(result, wide, divisor.norm())
 
   rough = rounded(wide, 60)
-  answer = rounded(wide - i128(rough) * excess, 60)
-  proof if is_near(wide, 0, 1 << 110) { over_norm_is_near(wide, excess, rough, answer) }
+  answer = rounded(wide - ((i128(rough) * divisor.shrink) >> 30), 60)
+  proof product_is_bounded(rough * (1 << 60) - wide, divisor.shrink, 1 << 59, 1 << 63)
+  proof reciprocal_divides(wide, divisor, answer)
   answer
 }

@@ -1,6 +1,7 @@
 import quaternion { Rotation, Vector, max_coordinate, one }
 import random
 import ./plain
+import ./precise
 
 test "four integers are a rotation only if their length is within two units" {
   expect Rotation.of(one, 0, 0, 0) == Rotation.identity()
@@ -32,17 +33,29 @@ test "a rotated vector is the true one, rounded" (seed: Int, x: i32, y: i32, z: 
   }
 }
 
+test "a vector of any size is rotated to the nearest unit" (seed: Int) {
+  var rng = random.new(seed)
+  for bits in 0..=61 {
+    q = plain.any_rotation(edit rng)
+    parts = plain.any_turn(edit rng, bits)
+    v = Vector { x: parts.x, y: parts.y, z: parts.z }
+    expect precise.rotation_error(q, v, q.rotate(v)) <= 0.5001
+  }
+}
+
+test "an error in length doesn't shorten even the largest vector" {
+  q = Rotation.of(one + each(-2..=2), 0, 0, 0) else panic("it's in tolerance")
+  v = Vector { x: max_coordinate, y: each(0, 1 - max_coordinate), z: 0 }
+  expect q.rotate(v) == v
+}
+
 test "the largest vectors rotate without overflow" (seed: Int, is_negative: [Bool; 3]) {
   var rng = random.new(seed)
   q = plain.any_rotation(edit rng)
   ends = is_negative.map(it_is => if it_is { -max_coordinate } else { max_coordinate })
   v = Vector { x: ends[0], y: ends[1], z: ends[2] }
   got = q.rotate(v)
-  want = plain.of(q).rotate(v)
-  for error in [F64(got.x) - want.x, F64(got.y) - want.y, F64(got.z) - want.z] {
-    expect error.abs() <= 1e-14 * F64(max_coordinate)  // This is the floats' own error.
-  }
-
+  expect precise.rotation_error(q, v, got) <= 0.5001
   expect q.negated().rotate(v) == got
   expect Rotation.identity().rotate(v) == v
 }
