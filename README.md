@@ -75,5 +75,6 @@ gyroscope's bias out first.
   or tumbling at 1 kHz end on exactly the right integers.
 - That negating a quaternion doesn't change the rotation that's composed, tracked or blended from it.
 - That boards agree. One test pins the exact bits that a stream of turns gives.
-
-That nothing divides or uses floating point at run time was checked by searching the machine code.
+- That nothing divides or uses floating point at run time. test/machine_code.py builds every call in
+  the table for x86-64, and allows only listed integer instructions in it. It needs Python and
+  binutils. Other processors' code isn't read, and nor is the code that prints a Rotation.
