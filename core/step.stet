@@ -4,7 +4,7 @@
 // quaternion's units. No bit is lost in halving it.
 
 import ../proofs/numbers { is_near, product_is_bounded }
-import ./fine { Carried, Quad, one }
+import ./fine { Quad, one }
 import ./rounding { rounded }
 
 // Up to 1/16 radian about each axis, the terms that the series leave out are below the last bit.
@@ -64,7 +64,12 @@ inline fn series(s: Int, t: [Int; 4]) -> Int {
   claim is_near(result, 0, 1 << 53)
   claim if s <= 64 { is_near(result, 0, 8) }
 
-  high_word(s, t[0] - high_word(s, t[1] - high_word(s, t[2] - high_word(s, t[3]))))
+  high_word(s, cubic(s, t))
+}
+
+// Returns t0 - t1 s + t2 s^2 - t3 s^3.
+inline fn cubic(s: Int, t: [Int; 4]) -> Int {
+  t[0] - high_word(s, t[1] - high_word(s, t[2] - high_word(s, t[3])))
 }
 
 inline fn high_word(a: Int, b: Int) -> Int {
@@ -74,15 +79,31 @@ inline fn high_word(a: Int, b: Int) -> Int {
   Int((i128(a) * b) >> 64)
 }
 
-// This many halvings make any Int small.
-const halvings = 7
+// After this many halvings, the series are exact enough for any turn to be doubled back up.
+const halvings = 8
 
-// Takes a small share of the turn, and doubles it back up by squaring.
+// Halves the angle, and doubles it back up. The turn's own parts are never halved, so a tiny one
+// keeps its bits beside a large one.
 fn of_large_turn(x: Int, y: Int, z: Int) -> Quad {
   claim fine.is_roughly_unit(result)
 
-  var q = of_small_turn(rounded(x, halvings), rounded(y, halvings), rounded(z, halvings))
-  for _ in 0..halvings { q = Carried { value: q }.times(q).value }
+  // This is the halved angle's square, with 73 fraction bits.
+  square = Int((((i128(x) * x) >> 1) + ((i128(y) * y) >> 1) + ((i128(z) * z) >> 1)) >> 64)
+  var sinc = one - series(square >> 9, sinc_terms)
 
-  q
+  // The versine is 1 - cos. It starts with 74 fraction bits, and has two fewer after each doubling.
+  var versine = rounded(i128(square) * cubic(square >> 9, cos_terms), 60)
+  for left in reverse 0..halvings {
+    // sinc(2a) is sinc(a) (1 - vers(a)), and vers(2a) is 4 vers(a) (1 - vers(a) / 2).
+    share = i128(versine >> (2 * left))
+    sinc -= rounded(share * sinc, 60)
+    versine -= rounded(share * versine, 61)
+  }
+
+  Quad {
+    w: one - 8 * versine,
+    x: rounded(i128(sinc) * x, fine.bits),
+    y: rounded(i128(sinc) * y, fine.bits),
+    z: rounded(i128(sinc) * z, fine.bits),
+  }
 }

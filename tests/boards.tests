@@ -33,8 +33,19 @@ test "a fixed stream of turns always gives the same bits" {
   }
 
   expect tracker.words() == [
-    1_739_838_964_689_261_239, -53_963_065_979_273_093, 288_168_042_620_568_991,
-    -1_484_560_381_665_565_631, -1_104_262_966_805_633_247, 1_032_398_594_889_670_913,
-    -32_224_301_648_844_328, -401_720_053_673_199_672,
+    1_739_838_964_689_261_291, -53_963_065_979_273_652, 288_168_042_620_568_710,
+    -1_484_560_381_665_565_524, -1_135_558_334_623_079_190, -796_785_940_320_155_502,
+    -857_935_008_813_698_148, -233_885_574_445_830_538,
+  ]
+}
+
+test "a fixed stream of ordinary samples always gives the same bits" {
+  var rng = random.new(3), tracker = Tracker.new()
+  for i in 0..5000 { tracker.turn(plain.any_turn(edit rng, i % 57)) }
+
+  expect tracker.words() == [
+    2_295_492_817_162_748_300, 3_942_444_709_387_469, 202_990_462_687_911_021,
+    -80_025_237_777_561_513, 56_403_080_025_123_280, 791_606_676_326_963_209,
+    1_042_602_575_454_299_195, -1_120_877_734_974_298_038,
   ]
 }

@@ -1,8 +1,9 @@
 // The textbook's rotations in integers of any size, for errors that floating point is too coarse to
 // show. None of this calls the package's arithmetic.
 
+import arrays
 import big { Integer }
-import quaternion { Rotation, Vector }
+import quaternion { Rotation, Tracker, Turn, Vector }
 
 pub data Precise { w: Integer, x: Integer, y: Integer, z: Integer }
 
@@ -32,6 +33,16 @@ pub fn Precise.times(self, b: Precise) -> Precise {
 
 fn Precise.norm(self) -> Integer { @times(@conjugate()).w }
 
+fn Precise.plus(self, b: Precise) -> Precise {
+  Precise { w: @w.add(b.w), x: @x.add(b.x), y: @y.add(b.y), z: @z.add(b.z) }
+}
+
+fn Precise.map(self, f: fn(Integer) -> Integer) -> Precise {
+  Precise { w: f(@w), x: f(@x), y: f(@y), z: f(@z) }
+}
+
+fn quotient(a: Integer, b: Integer) -> Integer { a.div_rounded(b, :half_even) else panic("b is 0") }
+
 fn ratio(a: Integer, b: Integer) -> F64 { a.divide_to_float(b) else panic("it's out of range") }
 
 // The largest difference between a coordinate of `got` and that of v truly rotated by q.
@@ -44,4 +55,39 @@ pub fn rotation_error(q: Rotation, v: Vector, got: Vector) -> F64 {
   }
 
   worst
+}
+
+// What `of_turn` and `step_between` scale their quaternions by.
+const bits = 256
+
+// A turn's quaternion, as the exponential of half of it: 1 + h + h^2 / 2! + h^3 / 3! + ...
+pub fn of_turn(turn: Turn) -> Precise {
+  half = of_parts(0, turn.x, turn.y, turn.z)
+  var term = of_parts(1, 0, 0, 0).map(n => n.shl(bits)), sum = of_parts(0, 0, 0, 0)
+  for k in 1..=70 {
+    sum = sum.plus(term)
+    term = term.times(half).map(n => quotient(n, Integer.from_int(k).shl(61)))
+  }
+
+  sum
+}
+
+// The quaternion that was folded into `before` to make `after`, from all of their bits.
+pub fn step_between(before: Tracker, after: Tracker) -> Precise {
+  [w, x, y, z, ..] = before.words()
+  value = of_parts(w, x, y, z)
+  product = value.map(n => n.shl(61)).plus(total(after)).plus(total(before).map(n => n.neg()))
+  value.conjugate().times(product).map(n => quotient(n.shl(bits - 61), value.norm()))
+}
+
+fn total(tracker: Tracker) -> Precise {
+  [w, x, y, z, low_w, low_x, low_y, low_z] = tracker.words()
+  of_parts(w, x, y, z).map(n => n.shl(61)).plus(of_parts(low_w, low_x, low_y, low_z))
+}
+
+// The size of each part's difference, in a Turn's units.
+pub fn step_errors(got: Precise, want: Precise) -> [F64; 4] {
+  error = got.plus(want.map(n => n.neg()))
+  unit = Integer.from_int(1).shl(bits - 61)
+  arrays.map([error.w, error.x, error.y, error.z], n => ratio(n, unit).abs())
 }

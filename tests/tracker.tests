@@ -1,6 +1,7 @@
 import quaternion { Rotation, Tracker, Turn, Vector, degree, one, radian }
 import random
 import ./plain
+import ./precise
 
 test "turns are about the body's own axes" {
   var tracker = Tracker.new()
@@ -39,6 +40,47 @@ test "the smallest turn that can be written isn't dropped" (seed: Int) {
   expect after == before
   after.turn(each(Turn { x: 1 }, Turn { y: -1 }, Turn { z: 1 }))
   expect after != before
+}
+
+test "a tiny turn about one axis isn't dropped beside a larger one about another" {
+  x = each(1 << 40, 1 << 56, (1 << 56) + 1, 1 << 57, radian, -180 * degree)
+  var with_it = Tracker.new(), without = Tracker.new()
+  with_it.turn(Turn { x, y: each(1, -1, 63, 64) })
+  without.turn(Turn { x })
+  expect with_it.words() != without.words()
+}
+
+test "tiny turns beside larger ones add up" {
+  // Each pair swings 1/8 radian about x and back, and turns by 63 units about y on the way out.
+  var tracker = Tracker.new()
+  for _ in 0..1000 {
+    tracker.turn(Turn { x: 1 << 57, y: 63 })
+    tracker.turn(Turn { x: -(1 << 57) })
+  }
+
+  // The true total is 1000 * 63 * sin(1/8) / (1/8), and each sample rounds by up to half a unit.
+  expect (tracker.words()[2] - 62_836).abs() <= 500
+}
+
+test "each axis gets its true share of a turn, whatever the others' sizes" (seed: Int, odd: Turn) {
+  var rng = random.new(seed)
+  mixed = Turn {
+    x: plain.any_turn(edit rng, rng.below(62)).x,
+    y: plain.any_turn(edit rng, rng.below(62)).y,
+    z: plain.any_turn(edit rng, 50 + rng.below(12)).z,
+  }
+
+  var tracker = Tracker.new(plain.any_rotation(edit rng))
+  for turn in [plain.any_turn(edit rng, 56), mixed, odd] {
+    before = copy tracker
+    tracker.turn(turn)
+    errors = precise.step_errors(precise.step_between(before, tracker), precise.of_turn(turn))
+
+    // Correcting the length scales every part, by up to about 2^-50.
+    for k, size in [2 * radian, turn.x, turn.y, turn.z] {
+      expect errors[k] <= 0.501 + F64(size).abs() / F64(1 << 50)
+    }
+  }
 }
 
 type TurnBits = Int where 0 <= it <= 61
