@@ -37,6 +37,9 @@ pub spec fn exact_norm(q: Quad) -> Int { norm(q.exact()) }
 
 pub spec fn is_unit(q: Quad) -> Bool { is_near(exact_norm(q), unit_norm, max_stray) }
 
+// A turn's quaternion is at least this near to unit length.
+pub spec fn is_nearly_unit(q: Quad) -> Bool { is_near(exact_norm(q), unit_norm, 5 * max_stray) }
+
 // Two of these multiply to a quaternion that can be corrected.
 pub spec fn is_roughly_unit(q: Quad) -> Bool { is_near(exact_norm(q), unit_norm, 1 << 120) }
 
