@@ -6,15 +6,18 @@ pub module
 
 must not panic
 
-part blend, tracker, vectors, proofs/length, proofs/vectors
+part blend, tracker, vectors, proofs/length, proofs/tracking, proofs/vectors
 
 import ./core/arc
 import ./core/exact { Exact, conjugate, norm, product }
 import ./core/fine { Carried, Quad }
 import ./core/rounding { rounded }
 import ./core/step
+import ./core/trig
+import ./proofs/angles
 import ./proofs/norms
 import ./proofs/numbers { is_near, product_is_bounded, square_is_not_negative }
+import ./proofs/turns
 
 // The integer that stands for 1 in a Rotation or a Matrix. One output unit is 1 / one.
 pub const one = 1 << 30

@@ -26,8 +26,55 @@ pub fn Tracker.new(start: Rotation = Rotation.identity()) -> Tracker {
   Tracker { state: Carried { value: start.to_unit() } }
 }
 
+// Up to 1/16 radian about each axis, which is 3,580 degrees a second at 1 kHz.
+spec fn Turn.is_ordinary(self) -> Bool { exact.is_within(@exact(), radian / 16) }
+
+spec fn Turn.is_within_half_circle(self) -> Bool {
+  norm(@exact()) <= (180 * degree) * (180 * degree)
+}
+
+spec fn Turn.exact(self) -> Exact { Exact { w: 0, x: @x, y: @y, z: @z } }
+
+// Whether the state was multiplied by the turn's true quaternion, to 2^-48 in w.
+spec fn has_made_turn(before: Carried, after: Carried, by: Turn) -> Bool {
+  opaque
+  half = trig.half_angle(by.x, by.y, by.z)
+  change = fine.change(before, after)
+  n = fine.exact_norm(before.value)
+  is_true_move(change.w + n * fine.one, n, fine.one, half.cos)
+    and is_true_move(change.x, n, by.x, half.sinc)
+    and is_true_move(change.y, n, by.y, half.sinc)
+    and is_true_move(change.z, n, by.z, half.sinc)
+}
+
+// Whether moved / n is `size` times a true ratio, to within 0.501 and 2^-48 of `size`.
+spec fn is_true_move(moved: Int, n: Int, size: Int, ratio: Int) -> Bool {
+  error = trig.unit() * 501 / 1000 + size.abs() * (trig.unit() >> 48)
+  is_near(moved * trig.unit(), n * size * ratio, n * error)
+}
+
+// Whether the state moved about each axis by that axis's own turn, give or take some thousandths of
+// it. This doesn't depend on core/trig, or on how large the other axes' turns are.
+spec fn has_kept_each_axis(before: Carried, after: Carried, by: Turn, thousandths: Int) -> Bool {
+  opaque
+  change = fine.change(before, after)
+  n = fine.exact_norm(before.value)
+  is_kept(change.x, n, by.x, thousandths)
+    and is_kept(change.y, n, by.y, thousandths)
+    and is_kept(change.z, n, by.z, thousandths)
+}
+
+spec fn is_kept(moved: Int, n: Int, turn: Int, thousandths: Int) -> Bool {
+  is_near(1000 * moved, 1000 * n * turn, n * (thousandths * turn.abs() + 1))
+}
+
 // Folds in one turn, of any size.
 pub fn Tracker.turn(edit self, by: Turn) {
+  claim has_made_turn(old @state, @state, by)
+
+  // No axis's turn is dropped. At half a circle, its true share is only 2 / pi.
+  claim if by.is_within_half_circle() { has_kept_each_axis(old @state, @state, by, 501) }
+  claim if by.is_ordinary() { has_kept_each_axis(old @state, @state, by, 1) }
   claim if fine.is_tiny(by.x, by.y, by.z) {
     fine.has_turned_by(old @state, @state, by.x, by.y, by.z)
   }
@@ -35,7 +82,10 @@ pub fn Tracker.turn(edit self, by: Turn) {
   claim terminates
   claim never allocates
 
-  @state = @state.times(step.of_turn(by.x, by.y, by.z))
+  q = step.of_turn(by.x, by.y, by.z)
+  next = @state.times(q)
+  proof true_step_makes_turn(@state, next, by, q)
+  @state = next
 }
 
 // Folds in a rotation about the body's own axes, as `Rotation.compose` does, but keeps the bits

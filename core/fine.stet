@@ -2,7 +2,7 @@
 // that don't fit are kept as a residue and added to the next product.
 
 import ../proofs/norms
-import ../proofs/numbers { is_near }
+import ../proofs/numbers { is_near, product_is_bounded }
 import ../proofs/turns
 import ./exact { Exact, conjugate, is_within, minus, norm, plus, product, scaled }
 import ./rounding { rounded }
@@ -55,10 +55,15 @@ spec fn Carried.total(self) -> Exact { plus(scaled(@value.exact(), one), @residu
 // Whether a turn is at most one output unit about each axis.
 pub spec fn is_tiny(x: Int, y: Int, z: Int) -> Bool { is_within(Exact { w: 0, x, y, z }, 1 << 31) }
 
-// Whether the state's change, seen from the body, is this turn to within a thousandth of a Turn's
-// own unit.
+// The state's change, seen from the body. Its x, y and z are in a Turn's units, times the old norm.
+pub spec fn change(before: Carried, after: Carried) -> Exact {
+  opaque
+  product(conjugate(before.value.exact()), minus(after.total(), before.total()))
+}
+
+// Whether the change is this turn, to within a thousandth of a Turn's own unit.
 pub spec fn has_turned_by(before: Carried, after: Carried, x: Int, y: Int, z: Int) -> Bool {
-  turned = product(conjugate(before.value.exact()), minus(after.total(), before.total()))
+  turned = change(before, after)
   unit = exact_norm(before.value)
   is_near(turned.x, x * unit, 1 << 110)
     and is_near(turned.y, y * unit, 1 << 110)
@@ -127,21 +132,42 @@ spec fn size_of(q: Quad) -> Int { q.w.abs() + q.x.abs() + q.y.abs() + q.z.abs() 
 pub inline fn Carried.times(self, b: Quad) -> Carried {
   proved require @has_small_residue(), is_roughly_unit(@value), is_roughly_unit(b)
   claim is_unit(result.value) and result.has_small_residue()
-  spec is_tiny_step = is_unit(@value) and is_near(b.w, one, 8) and is_tiny(b.x, b.y, b.z)
-  claim if is_tiny_step { has_turned_by(self, result, b.x, b.y, b.z) }
-
-  next = @folded(b)
-  proof if is_tiny_step {
-    q = @value.exact()
-    change = Exact { ..b.exact(), w: b.w - one }
-    norms.norm_bounds_parts(q, max_part)
-    turns.tiny_step_keeps_norm(q, change)
-    turns.product_is_within(q, change, max_part, 1 << 31)
-    prove stray(next.value) <= 5 << 70
-    turns.correction_hardly_turns(q, change, minus(next.value.exact(), q), stretch(next.value))
+  spec is_step = is_unit(@value) and is_nearly_unit(b)
+  claim if is_step {
+    turns.is_step(change(self, result), exact_norm(@value), b.exact())
   }
 
-  next.restored()
+  next = @folded(b)
+  restored = next.restored()
+  proof if is_step { step_reaches_state(self, b, next, restored) }
+  restored
+}
+
+proof fn step_reaches_state(before: Carried, b: Quad, next: Carried, after: Carried) {
+  spec q = before.value.exact()
+  spec wide = product(q, b.exact())
+
+  require is_unit(before.value), is_nearly_unit(b), is_correctable(next.value)
+  require before.has_small_residue(), next.has_small_residue()
+  require next.total() == plus(wide, before.residue.exact())
+  require is_near(exact_norm(next.value) * unit_norm, norm(wide), 1 << 188)
+  require if stray(next.value) <= 1 << 96 { is_stretched(next, after) }
+
+  claim turns.is_step(change(before, after), norm(q), b.exact())
+
+  turns.step_keeps_norm(q, b.exact())
+  prove stray(next.value) <= 7 << 72
+  prove is_near(stretch(next.value), 0, (7 << 10) + 1)
+  rounding = minus(before.residue.exact(), next.residue.exact())
+  added = minus(after.total(), before.total())
+  turns.correction_hardly_turns(
+    q,
+    b.exact(),
+    next.value.exact(),
+    rounding,
+    stretch(next.value),
+    added,
+  )
 }
 
 inline fn Carried.folded(self, b: Quad) -> Carried {
@@ -195,7 +221,7 @@ inline fn split(wide: i128) -> (Int, Int) {
 pub inline fn Carried.restored(self) -> Carried {
   proved require @has_small_residue(), is_correctable(@value)
   claim is_unit(result.value) and result.has_small_residue()
-  spec needs_at_most_one = stray(@value) <= 5 << 70
+  spec needs_at_most_one = stray(@value) <= 1 << 96
   claim if needs_at_most_one { is_stretched(self, result) }
 
   var q = self
@@ -229,10 +255,13 @@ fn Carried.corrected(self) -> Carried {
   claim result.has_small_residue()
   claim if not is_unit(@value) { is_stretched(self, result) }
   claim 64 * stray(result.value) <= 45 * stray(@value) + (1 << 73)
+  claim if stray(@value) <= 1 << 96 { is_unit(result.value) }
 
   q = @value
   proof norms.norm_bounds_parts(q.exact(), max_part)
   factor = i128(rounded(3 * unit_norm - q.norm(), bits + 1))
   proof norms.correction_converges(q.exact(), factor)
+  spec error = exact_norm(q) - unit_norm
+  proof if stray(q) <= 1 << 96 { product_is_bounded(error, error, 1 << 96, 1 << 96) }
   @carry(factor * q.w, factor * q.x, factor * q.y, factor * q.z)
 }

@@ -35,7 +35,8 @@ pub proof fn carrying_keeps_norm(wide: Exact, q: Exact) {
   product_is_bounded(q.z * (1 << 61) - wide.z, q.z * (1 << 61) + wide.z, 1 << 61, 1 << 125)
 }
 
-// From a norm between 1/4 and 2, the correction leaves at most 45/64 of the error.
+// From a norm between 1/4 and 2, the correction leaves at most 45/64 of the error, and at most its
+// square.
 pub proof fn correction_converges(q: Exact, factor: Int) {
   require unit() / 4 <= norm(q) <= 2 * unit()
   require is_near(factor * (1 << 62), 3 * unit() - norm(q), 1 << 61)
@@ -44,6 +45,9 @@ pub proof fn correction_converges(q: Exact, factor: Int) {
     64 * unit() * unit(),
     45 * unit() * (norm(q) - unit()).abs() + (1 << 192),
   )
+
+  spec error = norm(q) - unit()
+  claim is_near(norm(scaled(q, factor)), unit() * unit(), error * error + (1 << 186))
 
   newton_step(norm(q), factor)
 }
@@ -57,6 +61,8 @@ proof fn newton_step(n: Int, factor: Int) {
     45 * unit() * (n - unit()).abs() + (1 << 192),
   )
 
+  claim is_near(n * (factor * factor), unit() * unit(), (n - unit()) * (n - unit()) + (1 << 186))
+
   // Rounding the factor changes little.
   ideal = 3 * unit() - n
   product_is_bounded(factor * (1 << 62) - ideal, factor * (1 << 62) + ideal, 1 << 61, 1 << 125)
@@ -68,6 +74,8 @@ proof fn newton_step(n: Int, factor: Int) {
   prove n * ideal * ideal - 4 * unit() * unit() * unit() == e * (e * (e - 3 * unit()))
   shrinkage_is_bounded(e)
   product_is_bounded(e, e * (e - 3 * unit()), e.abs(), 45 * (1 << 240))
+  square_is_not_negative(e)
+  product_is_bounded(e * e, e - 3 * unit(), e * e, 4 * unit())
 }
 
 proof fn shrinkage_is_bounded(e: Int) {

@@ -1,42 +1,69 @@
-// Why a turn below one output unit reaches the state whole, even if a correction follows it.
+// Why a turn's quaternion reaches the state whole, even if a correction follows it.
 
-import ../core/exact { Exact, conjugate, is_within, norm, plus, product, scaled }
+import ../core/exact { Exact, conjugate, is_within, minus, norm, plus, product, scaled }
 import ./norms
-import ./numbers { is_near, product_is_bounded, square_is_not_negative }
+import ./numbers { is_near, product_is_bounded }
 
-pub proof fn product_is_within(a: Exact, b: Exact, most_a: Int, most_b: Int) {
+// Whether `change`, of a state whose norm was n, is that of multiplying by `step`.
+pub spec fn is_step(change: Exact, n: Int, step: Exact) -> Bool {
+  opaque
+  is_part(change.w + n * (1 << 61), n, step.w)
+    and is_part(change.x, n, step.x)
+    and is_part(change.y, n, step.y)
+    and is_part(change.z, n, step.z)
+}
+
+// A correction scales a part by less than 2^-48, and adds next to nothing else.
+pub spec fn is_part(moved: Int, n: Int, part: Int) -> Bool {
+  is_near(moved, n * part, part.abs() * (15 << 70) + (1 << 77))
+}
+
+proof fn product_is_within(a: Exact, b: Exact, most_a: Int, most_b: Int) {
   require is_within(a, most_a), is_within(b, most_b)
   claim is_within(product(a, b), 4 * most_a * most_b)
 }
 
-proof fn scaled_is_within(q: Exact, k: Int, most_q: Int, most_k: Int) {
-  require is_within(q, most_q), is_near(k, 0, most_k)
-  claim is_within(scaled(q, k), most_k * most_q)
-}
+pub proof fn step_keeps_norm(q: Exact, step: Exact) {
+  require is_near(norm(q), 1 << 122, 1 << 72), is_near(norm(step), 1 << 122, 5 << 72)
+  claim is_near(norm(product(q, step)), 1 << 244, 13 << 193)
 
-// `change` is the step less 1.
-pub proof fn tiny_step_keeps_norm(q: Exact, change: Exact) {
-  require is_near(norm(q), 1 << 122, 1 << 72), is_within(change, 1 << 31), is_near(change.w, 0, 8)
-
-  spec step = Exact { ..change, w: change.w + (1 << 61) }
-  claim is_near(norm(product(q, step)), 1 << 244, (1 << 194) + (1 << 190))
-
-  norms.parts_bound_norm(change, 1 << 31)
   prove norm(product(q, step)) == norm(q) * norm(step)
-  product_is_bounded(norm(q), norm(step) - (1 << 122), 1 << 123, 1 << 66)
+
+  product_is_bounded(norm(q), norm(step) - (1 << 122), 17 << 118, 5 << 72)
 }
 
-// The fold adds q * change, and leaves the value at q + moved. The correction then adds a small
-// multiple of that value, which points almost along q, and so hardly turns it.
-pub proof fn correction_hardly_turns(q: Exact, change: Exact, moved: Exact, stretch: Int) {
-  require is_within(q, 1 << 62), is_within(moved, 1 << 35), is_near(stretch, 0, 1 << 11)
+// The fold leaves the value at `next`, which is q * step and a little rounding. The correction then
+// adds a small multiple of that value, which just scales the step.
+pub proof fn correction_hardly_turns(
+  q: Exact,
+  step: Exact,
+  next: Exact,
+  rounding: Exact,
+  stretch: Int,
+  added: Exact,
+) {
+  require is_near(norm(q), 1 << 122, 1 << 72), is_near(stretch, 0, (7 << 10) + 1)
+  require is_within(rounding, 1 << 61), rounding == minus(scaled(next, 1 << 61), product(q, step))
+  require added == plus(minus(product(q, step), scaled(q, 1 << 61)), scaled(next, stretch))
+  claim is_step(product(conjugate(q), added), norm(q), step)
 
-  spec added = plus(product(q, change), scaled(plus(q, moved), stretch))
-  spec turned = product(conjugate(q), added)
-  claim is_near(turned.x, change.x * norm(q), 1 << 110)
-  claim is_near(turned.y, change.y * norm(q), 1 << 110)
-  claim is_near(turned.z, change.z * norm(q), 1 << 110)
+  norms.norm_bounds_parts(q, 1 << 62)
+  product_is_within(conjugate(q), rounding, 1 << 62, 1 << 61)
+  change = product(conjugate(q), added)
+  noise = product(conjugate(q), rounding)
+  part_is_scaled(change.w + norm(q) * (1 << 61), norm(q), step.w, stretch, noise.w)
+  part_is_scaled(change.x, norm(q), step.x, stretch, noise.x)
+  part_is_scaled(change.y, norm(q), step.y, stretch, noise.y)
+  part_is_scaled(change.z, norm(q), step.z, stretch, noise.z)
+}
 
-  product_is_within(conjugate(q), moved, 1 << 62, 1 << 35)
-  scaled_is_within(product(conjugate(q), moved), stretch, 1 << 99, 1 << 11)
+proof fn part_is_scaled(moved: Int, n: Int, part: Int, stretch: Int, noise: Int) {
+  require is_near(n, 1 << 122, 1 << 72), is_near(stretch, 0, (7 << 10) + 1)
+  require is_near(noise, 0, 1 << 125)
+  require (moved - n * part) * (1 << 61) == stretch * (n * part + noise)
+  claim is_part(moved, n, part)
+
+  product_is_bounded(stretch, noise, 1 << 13, 1 << 125)
+  product_is_bounded(stretch, n, (7 << 10) + 1, 17 << 118)
+  product_is_bounded(stretch * n, part, 15 << 131, part.abs())
 }

@@ -1,0 +1,84 @@
+// Why folding in a turn's quaternion moves a tracker by that turn, about each axis by itself.
+
+part of quaternion
+
+proof fn true_step_makes_turn(before: Carried, after: Carried, by: Turn, q: Quad) {
+  spec change = fine.change(before, after)
+  spec n = fine.exact_norm(before.value)
+
+  require fine.is_unit(before.value), step.is_true_step(q, by.x, by.y, by.z)
+  require turns.is_step(change, n, q.exact())
+
+  claim has_made_turn(before, after, by)
+  claim if by.is_within_half_circle() { has_kept_each_axis(before, after, by, 501) }
+  claim if by.is_ordinary() { has_kept_each_axis(before, after, by, 1) }
+  claim if fine.is_tiny(by.x, by.y, by.z) { fine.has_turned_by(before, after, by.x, by.y, by.z) }
+
+  half = trig.half_angle(by.x, by.y, by.z)
+  sinc_is_large(by)
+  w_moves(change.w + n * fine.one, n, q.w, half.cos)
+  axis_moves(change.x, n, q.x, by.x, half.sinc)
+  axis_moves(change.y, n, q.y, by.y, half.sinc)
+  axis_moves(change.z, n, q.z, by.z, half.sinc)
+}
+
+proof fn sinc_is_large(by: Turn) {
+  spec half = trig.half_angle(by.x, by.y, by.z)
+  spec shortfall = trig.unit() - half.sinc
+  claim is_near(half.cos, 0, trig.unit()) and is_near(half.sinc, 0, trig.unit())
+  claim if by.is_within_half_circle() { 12 * shortfall <= 5 * trig.unit() }
+  claim if by.is_ordinary() { shortfall <= trig.unit() >> 11 }
+  claim if fine.is_tiny(by.x, by.y, by.z) { shortfall <= trig.unit() >> 60 }
+
+  angles.half_angle_is_on_circle(by.x, by.y, by.z)
+  angles.turn_has_norm(by.exact())
+  norms.parts_bound_norm(by.exact(), 1 << 31)
+}
+
+proof fn w_moves(moved: Int, n: Int, w: Int, cos: Int) {
+  require is_near(n, 1 << 122, 1 << 72), is_near(cos, 0, trig.unit()), turns.is_part(moved, n, w)
+  require is_near(w * trig.unit(), cos * fine.one, 512 * trig.unit())
+  claim is_true_move(moved, n, fine.one, cos)
+
+  product_is_bounded(w * trig.unit() - cos * fine.one, n, 512 * trig.unit(), n)
+}
+
+proof fn axis_moves(moved: Int, n: Int, part: Int, turn: Int, sinc: Int) {
+  require is_near(n, 1 << 122, 1 << 72), is_near(sinc, 0, trig.unit())
+  require turns.is_part(moved, n, part), step.is_true_part(part, turn, sinc)
+
+  spec shortfall = trig.unit() - sinc
+  claim is_true_move(moved, n, turn, sinc)
+  claim if 12 * shortfall <= 5 * trig.unit() { is_kept(moved, n, turn, 501) }
+  claim if shortfall <= trig.unit() >> 11 { is_kept(moved, n, turn, 1) }
+  claim if shortfall <= trig.unit() >> 60 and is_near(turn, 0, 1 << 31) {
+    is_near(moved, turn * n, 1 << 110)
+  }
+
+  size = turn.abs()
+  miss = (part - turn).abs()
+  product_is_bounded(n - (1 << 122), size, 1 << 72, size)
+  product_is_bounded(sinc, turn, trig.unit(), size)
+  prove part.abs() * (1 << 53) <= size * ((1 << 53) + 1) + (1 << 52)
+  prove is_near(moved, n * part, size * (61 << 68) + (1 << 78))
+  product_is_bounded(part * trig.unit() - sinc * turn, n, (1 << 137) + size * (1 << 85), n)
+
+  // The part and the turn are integers, so a miss of under a unit is none at all.
+  product_is_bounded(part - turn, n, miss, (1 << 122) + (1 << 72))
+  if 12 * shortfall <= 5 * trig.unit() {
+    product_is_bounded(12 * shortfall, turn, 5 * trig.unit(), size)
+    prove 100 * miss <= 50 + 42 * size
+    prove 2 * miss <= size
+  }
+
+  if shortfall <= trig.unit() >> 11 {
+    product_is_bounded(shortfall, turn, 1 << 127, size)
+    prove 2040 * miss <= 1020 + size
+    prove 1020 * miss <= size
+  }
+
+  if shortfall <= trig.unit() >> 60 and size <= 1 << 31 {
+    product_is_bounded(shortfall, turn, 1 << 78, size)
+    prove miss == 0
+  }
+}
