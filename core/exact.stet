@@ -36,3 +36,12 @@ pub spec fn is_within(q: Exact, limit: Int) -> Bool {
     and is_near(q.y, 0, limit)
     and is_near(q.z, 0, limit)
 }
+
+// Whether `a` is within `distance` of the ray from 0 through `target`, whatever the target's scale.
+pub spec fn is_along(a: Exact, target: Exact, distance: Int) -> Bool {
+  opaque
+  distance >= 0 and dot(a, target) > 0 and off_line(a, target) <= distance * distance * norm(target)
+}
+
+// The square of a's distance from the line through b, times b's norm.
+pub spec fn off_line(a: Exact, b: Exact) -> Int { norm(a) * norm(b) - dot(a, b) * dot(a, b) }
