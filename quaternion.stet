@@ -6,7 +6,7 @@ pub module
 
 must not panic
 
-part blend, tracker, vectors, proofs/length, proofs/tracking, proofs/vectors
+part blend, tracker, vectors, proofs/length, proofs/outputs, proofs/tracking, proofs/vectors
 
 import ./core/arc
 import ./core/exact { Exact, conjugate, norm, product }
@@ -15,6 +15,7 @@ import ./core/rounding { rounded }
 import ./core/step
 import ./core/trig
 import ./proofs/angles
+import ./proofs/directions
 import ./proofs/norms
 import ./proofs/numbers { is_near, product_is_bounded, square_is_not_negative }
 import ./proofs/turns
@@ -51,7 +52,17 @@ pub spec fn has_unit_length(w: Int, x: Int, y: Int, z: Int) -> Bool {
 
 spec fn Rotation.exact(self) -> Exact { Exact { w: @w, x: @x, y: @y, z: @z } }
 
-pub fn Rotation.identity() -> Rotation { Rotation { w: one, x: 0, y: 0, z: 0 } }
+// Whether it's within 1.001 output units of the ray from 0 through `target`. Rounding four parts
+// can cost a whole unit by itself.
+spec fn Rotation.points_along(self, target: Exact) -> Bool {
+  exact.is_along(exact.scaled(@exact(), 1000), target, 1001)
+}
+
+pub fn Rotation.identity() -> Rotation {
+  claim result.w == one and result.x == 0 and result.y == 0 and result.z == 0
+
+  Rotation { w: one, x: 0, y: 0, z: 0 }
+}
 
 // Takes four integers exactly as they are, such as those that another board sent. Returns none if
 // their length is out of tolerance.
@@ -69,10 +80,14 @@ pub fn Rotation.of(w: Int, x: Int, y: Int, z: Int) -> Rotation? {
 // Returns none if they're all 0.
 pub fn Rotation.normalized(w: Int, x: Int, y: Int, z: Int) -> Rotation? {
   claim (result is none) == (w == 0 and x == 0 and y == 0 and z == 0)
+  claim if result is some(q) { q.points_along(Exact { w, x, y, z }) }
   claim terminates
   claim never allocates
 
-  from_fine(try Quad { w, x, y, z }.normalized())
+  unit = try Quad { w, x, y, z }.normalized()
+  output = from_fine(unit)
+  proof output_keeps_direction(unit, output, Exact { w, x, y, z })
+  output
 }
 
 // A quaternion's norm is the sum of its squares.
@@ -82,7 +97,12 @@ const max_norm = (one + tolerance) * (one + tolerance)
 fn as_part(n: Int) -> Part? { Part.of(try i32.of(n)) }
 
 // The rotation that undoes this one.
-pub fn Rotation.inverse(self) -> Rotation { Rotation { w: @w, x: -@x, y: -@y, z: -@z } }
+pub fn Rotation.inverse(self) -> Rotation {
+  claim result.exact() == conjugate(@exact())
+  claim product(@exact(), result.exact()) == Exact { w: norm(@exact()), x: 0, y: 0, z: 0 }
+
+  Rotation { w: @w, x: -@x, y: -@y, z: -@z }
+}
 
 // The other quaternion for the same rotation.
 pub fn Rotation.negated(self) -> Rotation {
@@ -94,6 +114,9 @@ pub fn Rotation.negated(self) -> Rotation {
 // The quaternion product: `a.compose(b).rotate(v)` is `a.rotate(b.rotate(v))`, apart from rounding.
 // Each call rounds, so use a Tracker for a long chain.
 pub fn Rotation.compose(self, first: Rotation) -> Rotation {
+  claim result.points_along(product(@exact(), first.exact()))
+  claim if first == Rotation.identity() { result == self }
+  claim if self == Rotation.identity() { result == first }
   claim terminates
   claim never allocates
 
@@ -110,14 +133,17 @@ pub fn Rotation.compose(self, first: Rotation) -> Rotation {
     Rotation.of(rounded(wide.w, 30), rounded(wide.x, 30), rounded(wide.y, 30), rounded(wide.z, 30))
 
   // The length is corrected only if it has strayed, so composing with the identity is exact.
-  nearest else from_fine(wide.normalized() else panic("a product of rotations isn't zero"))
+  proof if nearest is some(q) { nearest_keeps_direction(wide.exact(), q) }
+  nearest
+    else Rotation.normalized(wide.w, wide.x, wide.y, wide.z)
+    else panic("a product of rotations isn't zero")
 }
 
 // How many more fraction bits a fine quaternion has than a Rotation.
 const extra_bits = fine.bits - 30
 
 fn Rotation.to_fine(self) -> Quad {
-  claim fine.is_roughly_unit(result)
+  claim fine.is_roughly_unit(result) and result.exact() == exact.scaled(@exact(), 1 << extra_bits)
 
   scale = 1 << extra_bits
   Quad { w: @w * scale, x: @x * scale, y: @y * scale, z: @z * scale }
@@ -125,9 +151,12 @@ fn Rotation.to_fine(self) -> Quad {
 
 // The same, with its error in length taken out.
 fn Rotation.to_unit(self) -> Quad {
-  claim fine.is_unit(result)
+  claim fine.is_unit(result) and fine.points_along(result, @exact())
+  claim if fine.is_unit(@to_fine()) { result == @to_fine() }
 
-  Carried { value: @to_fine() }.restored().value
+  unit = Carried { value: @to_fine() }.restored().value
+  proof widening_keeps_direction(unit, @exact(), @to_fine().exact(), 1 << 10)
+  unit
 }
 
 spec fn is_rounding_of(output: Rotation, q: Quad) -> Bool {

@@ -20,10 +20,15 @@ pub Tracker is Equal
 // Starts in the direction of `start`, with its error in length taken out. So `rotation()` may
 // differ from `start` in the last unit or two.
 pub fn Tracker.new(start: Rotation = Rotation.identity()) -> Tracker {
+  claim fine.points_along(result.state.value, start.exact())
+  claim exact.is_within(result.state.residue.exact(), 0)
+  claim result.rotation().points_along(start.exact())
   claim terminates
   claim never allocates
 
-  Tracker { state: Carried { value: start.to_unit() } }
+  tracker = Tracker { state: Carried { value: start.to_unit() } }
+  proof output_keeps_direction(tracker.state.value, tracker.rotation(), start.exact())
+  tracker
 }
 
 // Up to 1/16 radian about each axis, which is 3,580 degrees a second at 1 kHz.
@@ -91,10 +96,21 @@ pub fn Tracker.turn(edit self, by: Turn) {
 // Folds in a rotation about the body's own axes, as `Rotation.compose` does, but keeps the bits
 // that it would round away.
 pub fn Tracker.compose(edit self, by: Rotation) {
+  spec before = old @state.value.exact()
+  spec truth = product(before, by.exact())
+  claim fine.points_along(@state.value, truth)
+  claim @rotation().points_along(truth)
   claim terminates
   claim never allocates
 
   @state = @state.times(by.to_fine())
+  proof widening_keeps_direction(
+    @state.value,
+    truth,
+    product(before, by.to_fine().exact()),
+    1 << 11,
+  )
+  proof output_keeps_direction(@state.value, @rotation(), truth)
 }
 
 // The orientation so far, rounded to output units. Reading it loses nothing.

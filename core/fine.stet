@@ -1,10 +1,13 @@
 // Quaternions with 61 fraction bits, in which all composing is done. A product has 122, and those
 // that don't fit are kept as a residue and added to the next product.
 
+part proofs/corrections
+
+import ../proofs/directions
 import ../proofs/norms
-import ../proofs/numbers { is_near, product_is_bounded }
+import ../proofs/numbers { is_near, product_is_bounded, square_is_not_negative }
 import ../proofs/turns
-import ./exact { Exact, conjugate, is_within, minus, norm, plus, product, scaled }
+import ./exact { Exact, conjugate, is_along, is_within, minus, norm, plus, product, scaled }
 import ./rounding { rounded }
 
 pub const bits = 61
@@ -46,6 +49,9 @@ pub spec fn is_roughly_unit(q: Quad) -> Bool { is_near(exact_norm(q), unit_norm,
 spec fn is_correctable(q: Quad) -> Bool { min_norm <= exact_norm(q) <= max_norm }
 
 spec fn stray(q: Quad) -> Int { (exact_norm(q) - unit_norm).abs() }
+
+// Whether q is in the target's direction, to within a millionth of an output unit.
+pub spec fn points_along(q: Quad, target: Exact) -> Bool { is_along(q.exact(), target, 1 << 11) }
 
 pub spec fn Carried.has_small_residue(self) -> Bool { is_within(@residue.exact(), one / 2) }
 
@@ -103,27 +109,35 @@ pub fn Carried.is_settled(self) -> Bool {
 // The unit quaternion in this one's direction, whatever its scale. Returns none if it's zero.
 pub fn Quad.normalized(self) -> Quad? {
   claim (result is none) == (self == zero)
-  claim if result is some(q) { is_unit(q) }
+  claim if result is some(q) { is_unit(q) and points_along(q, @exact()) }
 
   if self == zero { return none }
 
   var q = self
+  proof scaling_starts(self)
   while not q.is_within(max_part) or q.norm() > max_norm {
-    invariant q != zero
+    invariant q != zero and is_rescaled(q, self)
     decreases size_of(q)
 
     proof norms.parts_bound_norm(q.exact(), 1)
-    q = Quad { w: rounded(q.w, 1), x: rounded(q.x, 1), y: rounded(q.y, 1), z: rounded(q.z, 1) }
+    half = Quad { w: rounded(q.w, 1), x: rounded(q.x, 1), y: rounded(q.y, 1), z: rounded(q.z, 1) }
+    proof halving_rescales(q, half, self)
+    q = half
   }
 
   while q.norm() < min_norm {
     invariant 0 < exact_norm(q) <= max_norm and is_within(q.exact(), max_part)
+    invariant is_rescaled(q, self)
     decreases max_norm - exact_norm(q)
 
-    q = Quad { w: 2 * q.w, x: 2 * q.x, y: 2 * q.y, z: 2 * q.z }
+    double = Quad { w: 2 * q.w, x: 2 * q.x, y: 2 * q.y, z: 2 * q.z }
+    proof doubling_rescales(q, double, self)
+    q = double
   }
 
-  Carried { value: q }.restored().value
+  unit = Carried { value: q }.restored().value
+  proof restoring_rescales(q, unit, self)
+  unit
 }
 
 spec fn size_of(q: Quad) -> Int { q.w.abs() + q.x.abs() + q.y.abs() + q.z.abs() }
@@ -132,6 +146,7 @@ spec fn size_of(q: Quad) -> Int { q.w.abs() + q.x.abs() + q.y.abs() + q.z.abs() 
 pub inline fn Carried.times(self, b: Quad) -> Carried {
   proved require @has_small_residue(), is_roughly_unit(@value), is_roughly_unit(b)
   claim is_unit(result.value) and result.has_small_residue()
+  claim points_along(result.value, product(@value.exact(), b.exact()))
   spec is_step = is_unit(@value) and is_nearly_unit(b)
   claim if is_step {
     turns.is_step(change(self, result), exact_norm(@value), b.exact())
@@ -139,35 +154,9 @@ pub inline fn Carried.times(self, b: Quad) -> Carried {
 
   next = @folded(b)
   restored = next.restored()
+  proof product_keeps_direction(self, b, next, restored.value)
   proof if is_step { step_reaches_state(self, b, next, restored) }
   restored
-}
-
-proof fn step_reaches_state(before: Carried, b: Quad, next: Carried, after: Carried) {
-  spec q = before.value.exact()
-  spec wide = product(q, b.exact())
-
-  require is_unit(before.value), is_nearly_unit(b), is_correctable(next.value)
-  require before.has_small_residue(), next.has_small_residue()
-  require next.total() == plus(wide, before.residue.exact())
-  require is_near(exact_norm(next.value) * unit_norm, norm(wide), 1 << 188)
-  require if stray(next.value) <= 1 << 96 { is_stretched(next, after) }
-
-  claim turns.is_step(change(before, after), norm(q), b.exact())
-
-  turns.step_keeps_norm(q, b.exact())
-  prove stray(next.value) <= 7 << 72
-  prove is_near(stretch(next.value), 0, (7 << 10) + 1)
-  rounding = minus(before.residue.exact(), next.residue.exact())
-  added = minus(after.total(), before.total())
-  turns.correction_hardly_turns(
-    q,
-    b.exact(),
-    next.value.exact(),
-    rounding,
-    stretch(next.value),
-    added,
-  )
 }
 
 inline fn Carried.folded(self, b: Quad) -> Carried {
@@ -221,20 +210,26 @@ inline fn split(wide: i128) -> (Int, Int) {
 pub inline fn Carried.restored(self) -> Carried {
   proved require @has_small_residue(), is_correctable(@value)
   claim is_unit(result.value) and result.has_small_residue()
+  claim is_along(result.value.exact(), @value.exact(), 1 << 10)
   spec needs_at_most_one = stray(@value) <= 1 << 96
   claim if needs_at_most_one { is_stretched(self, result) }
 
   var q = self
+  proof restoring_starts(@value)
   while q.value.has_strayed() {
     // Each correction leaves a norm that the next one can correct.
     invariant q.has_small_residue() and is_correctable(q.value)
     invariant if needs_at_most_one { q == self or is_unit(q.value) and is_stretched(self, q) }
+    invariant is_on_course(q.value, @value)
     decreases stray(q.value)
 
-    q = q.corrected()
+    next = q.corrected()
+    proof correction_stays_on_course(q, next, @value)
+    q = next
     proof norms.norm_bounds_parts(q.value.exact(), max_part)
   }
 
+  proof restoring_ends(q.value, @value)
   q
 }
 
@@ -256,6 +251,7 @@ fn Carried.corrected(self) -> Carried {
   claim if not is_unit(@value) { is_stretched(self, result) }
   claim 64 * stray(result.value) <= 45 * stray(@value) + (1 << 73)
   claim if stray(@value) <= 1 << 96 { is_unit(result.value) }
+  claim is_stray_squared(@value, result.value)
 
   q = @value
   proof norms.norm_bounds_parts(q.exact(), max_part)

@@ -47,8 +47,8 @@ pub proof fn rounding_keeps_direction(
   before: Int,
   after: Int,
 ) {
-  require is_along(a, target, before), before <= 1 << 40, norm(a) >= 1 << 100
-  require up > 0, down > 0, 0 < error <= up * (1 << 39)
+  require is_along(a, target, before), up > 0, down > 0, error > 0
+  require outweighs(norm(a), up, before, 2 * error)
   require is_within(minus(scaled(next, down), scaled(a, up)), error)
   require up * before + 2 * error <= down * after
   claim is_along(next, target, after)
@@ -70,6 +70,7 @@ pub proof fn directions_chain(a: Exact, b: Exact, target: Exact, from_b: Int, of
   prove norm(rest) == norm(b) * off_line(a, b)
   off_line_is_not_negative(a, b)
   shadow_is_long(norm(a), norm(b), dot(a, b), from_b, of_b)
+  large_norm_outweighs(norm(b), dot(a, b), of_b, from_b * norm(b))
   rescaling_keeps_direction(
     b,
     a,
@@ -109,8 +110,8 @@ proof fn rescaling_keeps_direction(
   before: Int,
   after: Int,
 ) {
-  require is_along(a, target, before), before <= 1 << 40, norm(a) >= 1 << 100
-  require up > 0, down > 0, 0 < error <= up * (1 << 40)
+  require is_along(a, target, before), up > 0, down > 0, error > 0
+  require outweighs(norm(a), up, before, error)
   require norm(minus(scaled(next, down), scaled(a, up))) <= error * error
   require up * before + error <= down * after
   claim is_along(next, target, after)
@@ -118,15 +119,19 @@ proof fn rescaling_keeps_direction(
   prove before >= 0
 
   scaling_keeps_direction(a, target, before, up)
-  scaled_norm_is_large(norm(a), up, before, error)
   nudge(scaled(a, up), scaled(next, down), target, up * before, error)
   widen(scaled(next, down), target, up * before + error, down * after)
   scaling_keeps_direction(next, target, after, down)
 }
 
-proof fn scaled_norm_is_large(n: Int, up: Int, distance: Int, error: Int) {
+// Whether a quaternion of norm n, scaled up, is too long for these errors to turn it round.
+pub spec fn outweighs(n: Int, up: Int, distance: Int, error: Int) -> Bool {
+  up * up * n > (up * distance) * (up * distance) + error * error
+}
+
+pub proof fn large_norm_outweighs(n: Int, up: Int, distance: Int, error: Int) {
   require n >= 1 << 100, up > 0, 0 <= distance <= 1 << 40, 0 < error <= up * (1 << 40)
-  claim up * up * n > (up * distance) * (up * distance) + error * error
+  claim outweighs(n, up, distance, error)
 
   product_is_bounded(error, error, up * (1 << 40), up * (1 << 40))
   product_is_bounded(distance, distance, 1 << 40, 1 << 40)

@@ -5,6 +5,8 @@ import ./numbers { is_near, product_is_bounded, square_is_not_negative }
 
 spec fn unit() -> Int { 1 << 122 }
 
+pub proof fn norm_is_not_negative(q: Exact) { claim norm(q) >= 0 }
+
 pub proof fn norm_bounds_parts(q: Exact, limit: Int) {
   require limit >= 0, norm(q) <= limit * limit
   claim is_within(q, limit)

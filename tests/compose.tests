@@ -45,6 +45,14 @@ test "composing with the identity changes nothing" (seed: Int) {
   expect Rotation.identity().compose(q) == q
 }
 
+test "a rotation's inverse undoes it, from either side" (seed: Int) {
+  var rng = random.new(seed)
+  q = plain.any_rotation(edit rng)
+  for rest in [q.compose(q.inverse()), q.inverse().compose(q)] {
+    expect rest.w > 0 and rest.x == 0 and rest.y == 0 and rest.z == 0
+  }
+}
+
 test "repeated squaring, which doubles any error in length, stays in tolerance" (seed: Int) {
   var rng = random.new(seed)
   var q = plain.any_rotation(edit rng)

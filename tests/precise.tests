@@ -80,7 +80,8 @@ pub fn step_between(before: Tracker, after: Tracker) -> Precise {
   value.conjugate().times(product).map(n => quotient(n.shl(bits - 61), value.norm()))
 }
 
-fn total(tracker: Tracker) -> Precise {
+// All of a tracker's bits, at a scale of 2^122.
+pub fn total(tracker: Tracker) -> Precise {
   [w, x, y, z, low_w, low_x, low_y, low_z] = tracker.words()
   of_parts(w, x, y, z).map(n => n.shl(61)).plus(of_parts(low_w, low_x, low_y, low_z))
 }
@@ -90,4 +91,11 @@ pub fn step_errors(got: Precise, want: Precise) -> [F64; 4] {
   error = got.plus(want.map(n => n.neg()))
   unit = Integer.from_int(1).shl(bits - 61)
   arrays.map([error.w, error.x, error.y, error.z], n => ratio(n, unit).abs())
+}
+
+// The angle between two quaternions of any scale, in units of 2^-61 radians.
+pub fn angle_between(a: Precise, b: Precise) -> F64 {
+  between = a.conjugate().times(b)
+  sine = ratio(Precise { ..between, w: Integer.from_int(0) }.norm(), between.norm()).sqrt()
+  sine.atan2(F64(between.w.sign()) * (1.0 - sine * sine).sqrt()) * F64(1 << 61)
 }

@@ -83,6 +83,17 @@ test "each axis gets its true share of a turn, whatever the others' sizes" (seed
   }
 }
 
+test "starting and composing keep the bits that an output leaves out" (seed: Int) {
+  var rng = random.new(seed)
+  (start, by) = (plain.any_rotation(edit rng), plain.any_rotation(edit rng))
+  var tracker = Tracker.new(start)
+  expect precise.angle_between(precise.total(tracker), precise.of(start)) <= 1.0
+
+  want = precise.total(tracker).times(precise.of(by))
+  tracker.compose(by)
+  expect precise.angle_between(precise.total(tracker), want) <= 0.001
+}
+
 type TurnBits = Int where 0 <= it <= 61
 type Update = turns(TurnBits) | turn(Turn) | compose
 

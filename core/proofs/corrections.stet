@@ -1,0 +1,179 @@
+// Why multiplying, rescaling and correcting the length leave a fine quaternion's direction alone.
+
+part of fine
+
+proof fn step_reaches_state(before: Carried, b: Quad, next: Carried, after: Carried) {
+  spec q = before.value.exact()
+  spec wide = product(q, b.exact())
+
+  require is_unit(before.value), is_nearly_unit(b), is_correctable(next.value)
+  require before.has_small_residue(), next.has_small_residue()
+  require next.total() == plus(wide, before.residue.exact())
+  require is_near(exact_norm(next.value) * unit_norm, norm(wide), 1 << 188)
+  require if stray(next.value) <= 1 << 96 { is_stretched(next, after) }
+
+  claim turns.is_step(change(before, after), norm(q), b.exact())
+
+  turns.step_keeps_norm(q, b.exact())
+  prove stray(next.value) <= 7 << 72
+  prove is_near(stretch(next.value), 0, (7 << 10) + 1)
+  rounding = minus(before.residue.exact(), next.residue.exact())
+  added = minus(after.total(), before.total())
+  turns.correction_hardly_turns(
+    q,
+    b.exact(),
+    next.value.exact(),
+    rounding,
+    stretch(next.value),
+    added,
+  )
+}
+
+proof fn product_keeps_direction(before: Carried, b: Quad, next: Carried, restored: Quad) {
+  spec wide = product(before.value.exact(), b.exact())
+
+  require before.has_small_residue(), next.has_small_residue()
+  require is_correctable(next.value), is_unit(restored)
+  require next.total() == plus(wide, before.residue.exact())
+  require is_near(exact_norm(next.value) * unit_norm, norm(wide), 1 << 188)
+  require is_along(restored.exact(), next.value.exact(), 1 << 10)
+
+  claim points_along(restored, wide)
+
+  directions.is_along_itself(wide)
+  directions.rounding_keeps_direction(wide, next.value.exact(), wide, 1, one, one, 0, 128)
+  directions.directions_chain(restored.exact(), next.value.exact(), wide, 1 << 10, 128)
+}
+
+spec fn is_stray_squared(before: Quad, after: Quad) -> Bool {
+  opaque
+  error = exact_norm(before) - unit_norm
+  is_near(exact_norm(after) * unit_norm, 1 << 244, error * error + (1 << 189))
+}
+
+// How far from its starting direction a quaternion can be, once its norm's error is down to this.
+// Each correction squares the error, which moves it up a line. It at most doubles the distance, and
+// adds 2.
+spec fn drift_at(error: Int) -> Int {
+  opaque
+
+  claim 0 <= result <= 1022
+
+  if error <= 1 << 72 { return 1022 }
+  if error <= 1 << 96 { return 510 }
+  if error <= 1 << 108 { return 254 }
+  if error <= 1 << 114 { return 126 }
+  if error <= 1 << 117 { return 62 }
+  if error <= 4 << 117 { return 30 }
+  if error <= 10 << 117 { return 14 }
+  if error <= 17 << 117 { return 6 }
+  if error <= 23 << 117 { return 2 }
+  0
+}
+
+spec fn norm_error(q: Quad) -> Int { exact_norm(q) - (1 << 122) }
+
+spec fn most_drift(q: Quad) -> Int { drift_at(norm_error(q).abs()) }
+
+spec fn is_on_course(q: Quad, start: Quad) -> Bool {
+  opaque
+  is_along(q.exact(), start.exact(), most_drift(q))
+}
+
+proof fn restoring_starts(start: Quad) {
+  require is_correctable(start)
+  claim is_on_course(start, start)
+
+  directions.is_along_itself(start.exact())
+  directions.widen(start.exact(), start.exact(), 0, most_drift(start))
+}
+
+proof fn correction_stays_on_course(q: Carried, next: Carried, start: Quad) {
+  require is_correctable(q.value), not is_unit(q.value), is_correctable(next.value)
+  require q.has_small_residue(), next.has_small_residue(), is_stretched(q, next)
+  require 64 * stray(next.value) <= 45 * stray(q.value) + (1 << 73)
+  require is_stray_squared(q.value, next.value), is_on_course(q.value, start)
+  claim is_on_course(next.value, start)
+
+  errors_count_down(norm_error(q.value), norm_error(next.value))
+  (before, after) = (most_drift(q.value), most_drift(next.value))
+  factor = one + stretch(q.value)
+  prove one / 2 <= factor <= 2 * one
+  product_is_bounded(factor, before, 2 * one, before)
+  directions.large_norm_outweighs(exact_norm(q.value), factor, before, 2 * one)
+  (from, to) = (q.value.exact(), next.value.exact())
+  directions.rounding_keeps_direction(from, to, start.exact(), factor, one, one, before, after)
+}
+
+proof fn errors_count_down(error: Int, next: Int) {
+  require 1 << 72 < error.abs() <= 1 << 122, 64 * next.abs() <= 45 * error.abs() + (1 << 73)
+  require next.abs() * (1 << 122) <= error * error + (1 << 189)
+  claim 2 * drift_at(error.abs()) + 2 <= drift_at(next.abs())
+
+  square_is_bounded(error, 1 << 96)
+  square_is_bounded(error, 1 << 108)
+  square_is_bounded(error, 1 << 114)
+  square_is_bounded(error, 1 << 117)
+  square_is_bounded(error, 4 << 117)
+  square_is_bounded(error, 10 << 117)
+  square_is_bounded(error, 17 << 117)
+  square_is_bounded(error, 23 << 117)
+}
+
+proof fn square_is_bounded(n: Int, most: Int) {
+  claim if n.abs() <= most { n * n <= most * most }
+}
+
+proof fn restoring_ends(q: Quad, start: Quad) {
+  require is_on_course(q, start)
+  claim is_along(q.exact(), start.exact(), 1 << 10)
+
+  directions.widen(q.exact(), start.exact(), most_drift(q), 1 << 10)
+}
+
+// Only halving rounds, and what has been halved is too long to be doubled.
+spec fn is_rescaled(q: Quad, start: Quad) -> Bool {
+  opaque
+  is_along(q.exact(), start.exact(), if exact_norm(q) < min_norm { 0 } else { 2 })
+}
+
+proof fn scaling_starts(start: Quad) {
+  require start != zero
+  claim is_rescaled(start, start)
+
+  directions.is_along_itself(start.exact())
+  directions.widen(start.exact(), start.exact(), 0, 2)
+}
+
+proof fn halving_rescales(q: Quad, half: Quad, start: Quad) {
+  spec error = minus(scaled(half.exact(), 2), q.exact())
+
+  require is_rescaled(q, start), not is_within(q.exact(), max_part) or exact_norm(q) > max_norm
+  require is_within(error, 1)
+
+  claim is_rescaled(half, start)
+
+  if exact_norm(q) <= max_norm { norms.norm_bounds_parts(q.exact(), max_part) }
+  prove exact_norm(q) > max_norm
+  norms.parts_bound_norm(error, 1)
+  norms.norm_is_not_negative(plus(scaled(half.exact(), 2), error))
+  prove exact_norm(half) >= min_norm
+  directions.rounding_keeps_direction(q.exact(), half.exact(), start.exact(), 1, 2, 1, 2, 2)
+}
+
+proof fn doubling_rescales(q: Quad, double: Quad, start: Quad) {
+  require is_rescaled(q, start), exact_norm(q) < min_norm, double.exact() == scaled(q.exact(), 2)
+  claim is_rescaled(double, start)
+
+  directions.scaling_keeps_direction(q.exact(), start.exact(), 0, 2)
+  directions.widen(double.exact(), start.exact(), 0, 2)
+}
+
+proof fn restoring_rescales(q: Quad, unit: Quad, start: Quad) {
+  require is_rescaled(q, start), is_correctable(q)
+  require is_unit(unit), is_along(unit.exact(), q.exact(), 1 << 10)
+  claim points_along(unit, start.exact())
+
+  directions.widen(q.exact(), start.exact(), 2, 128)
+  directions.directions_chain(unit.exact(), q.exact(), start.exact(), 1 << 10, 128)
+}
