@@ -21,6 +21,7 @@ pub Tracker is Equal
 // differ from `start` in the last unit or two.
 pub fn Tracker.new(start: Rotation = Rotation.identity()) -> Tracker {
   claim fine.points_along(result.state.value, start.exact())
+  claim if norm(start.exact()) == one * one { result.state.value == start.to_fine() }
   claim exact.is_within(result.state.residue.exact(), 0)
   claim result.rotation().points_along(start.exact())
   claim terminates
@@ -144,12 +145,26 @@ pub proof fn words_restore_a_tracker(tracker: Tracker) {
   claim Tracker.of_words(tracker.words()) == tracker
 }
 
+// Whether each part is within 0.501 output units of the turn's true quaternion.
+spec fn Rotation.is_of_turn(self, turn: Turn) -> Bool {
+  opaque
+  half = trig.half_angle(turn.x, turn.y, turn.z)
+  scale = trig.unit() << extra_bits
+  is_quotient(@w, half.cos * fine.one, scale)
+    and is_quotient(@x, half.sinc * turn.x, scale)
+    and is_quotient(@y, half.sinc * turn.y, scale)
+    and is_quotient(@z, half.sinc * turn.z, scale)
+}
+
 // The rotation that one turn makes, such as `Turn { z: 90 * degree }`.
 pub fn Rotation.of_turn(turn: Turn) -> Rotation {
+  claim result.is_of_turn(turn)
   claim terminates
   claim never allocates
 
   var tracker = Tracker.new()
+  spec start = tracker.state
   tracker.turn(turn)
+  proof first_turn_shows(start, tracker.state, turn, tracker.rotation())
   tracker.rotation()
 }

@@ -82,3 +82,24 @@ proof fn axis_moves(moved: Int, n: Int, part: Int, turn: Int, sinc: Int) {
     prove miss == 0
   }
 }
+
+proof fn first_turn_shows(start: Carried, after: Carried, by: Turn, output: Rotation) {
+  require start.value == Quad { w: fine.one, x: 0, y: 0, z: 0 }, start.has_small_residue()
+  require has_made_turn(start, after, by), after.has_small_residue()
+  require is_rounding_of(output, after.value)
+  claim output.is_of_turn(by)
+
+  half = trig.half_angle(by.x, by.y, by.z)
+  change = fine.change(start, after)
+  prove fine.exact_norm(start.value) == 1 << 122
+  move_shows(change.w + (1 << 183), fine.one, half.cos, output.w)
+  move_shows(change.x, by.x, half.sinc, output.x)
+  move_shows(change.y, by.y, half.sinc, output.y)
+  move_shows(change.z, by.z, half.sinc, output.z)
+}
+
+proof fn move_shows(moved: Int, size: Int, ratio: Int, output: Int) {
+  require is_true_move(moved, 1 << 122, size, ratio), is_near(size, 0, 1 << 63)
+  require is_near(output * (1 << 153), moved, (1 << 152) + (1 << 122))
+  claim is_quotient(output, ratio * size, 1 << 169)
+}
