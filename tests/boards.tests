@@ -1,4 +1,4 @@
-import quaternion { Tracker, Turn }
+import quaternion { Rotation, Tracker, Turn, Vector, one }
 import random
 import ./plain
 
@@ -48,4 +48,24 @@ test "a fixed stream of ordinary samples always gives the same bits" {
     -80_025_237_777_561_513, 56_403_080_025_123_280, 791_606_676_326_963_209,
     1_042_602_575_454_299_195, -1_120_877_734_974_298_038,
   ]
+}
+
+// Every answer feeds the next round, so a change in any last bit reaches the end.
+test "a fixed chain of the other calls always gives the same bits" {
+  var tracker = Tracker.new(), v = Vector { x: 1 << 60, y: -12_345, z: 7 << 40 }
+  for i in 1..=200 {
+    pose = tracker.rotation()
+    row = pose.matrix().rows[i % 3]
+    goal = Rotation.normalized(v.x % one, row[0], row[1], row[2]) else panic("a row isn't zero")
+    between = pose.inverse().compose(goal).blend(goal, i * (one / 201))
+    tracker = Tracker.new(between)
+    tracker.compose(pose)
+    v = between.rotate(v)
+  }
+
+  expect v == Vector {
+    x: 330_177_361_796_515_921,
+    y: -1_095_838_191_617_468_567,
+    z: -139_102_708_075_012_392,
+  }
 }
