@@ -90,6 +90,7 @@ inline fn Rotation.wide_rows(self) -> [[Int; 3]; 3] {
 }
 
 spec fn is_row(row: [Int; 3]) -> Bool {
+  opaque
   is_near(row[0], 0, max_norm) and is_near(row[1], 0, max_norm) and is_near(row[2], 0, max_norm)
 }
 
@@ -121,6 +122,11 @@ inline fn row_times(row: [Int; 3], v: Vector) -> i128 {
 }
 
 inline fn matrix_row(row: [Int; 3], divisor: Divisor) -> [i32; 3] {
+  proved require is_row(row), divisor.is_accurate()
+  claim is_quotient(result[0], row[0] * one, divisor.norm())
+  claim is_quotient(result[1], row[1] * one, divisor.norm())
+  claim is_quotient(result[2], row[2] * one, divisor.norm())
+
   [entry(row[0], divisor), entry(row[1], divisor), entry(row[2], divisor)]
 }
 

@@ -7,6 +7,7 @@ spec fn Divisor.norm(self) -> Int { (1 << 60) + @excess }
 spec fn Divisor.reciprocal(self) -> Int { (1 << 90) - @shrink }
 
 spec fn Divisor.is_accurate(self) -> Bool {
+  opaque
   is_near(@excess, 0, 5 << 30) and is_near(@norm() * @reciprocal(), 1 << 150, 1 << 68)
 }
 
