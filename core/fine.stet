@@ -114,7 +114,6 @@ pub fn Quad.normalized(self) -> Quad? {
   if self == zero { return none }
 
   var q = self
-  proof scaling_starts(self)
   while not q.is_within(max_part) or q.norm() > max_norm {
     invariant q != zero and is_rescaled(q, self)
     decreases size_of(q)
@@ -127,6 +126,8 @@ pub fn Quad.normalized(self) -> Quad? {
 
   while q.norm() < min_norm {
     invariant 0 < exact_norm(q) <= max_norm and is_within(q.exact(), max_part)
+
+    // Doubling is exact, so it keeps the direction.
     invariant is_rescaled(q, self)
     decreases max_norm - exact_norm(q)
 
@@ -215,7 +216,6 @@ pub inline fn Carried.restored(self) -> Carried {
   claim if needs_at_most_one { is_stretched(self, result) }
 
   var q = self
-  proof restoring_starts(@value)
   while q.value.has_strayed() {
     // Each correction leaves a norm that the next one can correct.
     invariant q.has_small_residue() and is_correctable(q.value)
@@ -229,7 +229,6 @@ pub inline fn Carried.restored(self) -> Carried {
     proof norms.norm_bounds_parts(q.value.exact(), max_part)
   }
 
-  proof restoring_ends(q.value, @value)
   q
 }
 

@@ -66,7 +66,6 @@ inline fn of_small_turn(x: Int, y: Int, z: Int) -> Quad {
   }
 
   proof {
-    angles.turn_has_norm(Exact { w: 0, x, y, z })
     series_are_near(square, (x * x + y * y + z * z) << 16)
     scaling_gives_true_step(q, x, y, z, one - sinc_shortfall)
   }
@@ -115,6 +114,7 @@ fn of_large_turn(x: Int, y: Int, z: Int) -> Quad {
   proof angles.turn_has_norm(Exact { w: 0, x, y, z })
   var ratios = of_halved_angle(x, y, z)
   for left in reverse 0..halvings {
+    // The ratios stay near those of the true angle, doubled as many times.
     invariant ratios.follows(trig.doubled(trig.small(square), halvings - left), left)
 
     spec done = halvings - left - 1
@@ -144,7 +144,6 @@ fn of_halved_angle(x: Int, y: Int, z: Int) -> Ratios {
   // This has 73 fraction bits. The three squares' whole sum might not fit in an i128.
   square = Int((half_square(x) + half_square(y) + half_square(z)) >> 64)
   inner = cubic(square >> 9, cos_terms)
-  proof product_is_bounded(square, inner, 3 << 61, 65 << 54)
   ratios = Ratios {
     sinc: one - series(square >> 9, sinc_terms),
     versine: rounded(i128(square) * inner, 60),

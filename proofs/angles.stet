@@ -22,14 +22,11 @@ pub proof fn half_angle_is_on_circle(x: Int, y: Int, z: Int) {
   claim is_bounded(a) and is_near(defect(a), 0, 1 << 360)
 
   turn = Exact { w: 0, x, y, z }
-  turn_has_norm(turn)
   if is_within(turn, 1 << 56) {
     small_is_bounded(norm(turn) << 16)
     small_is_on_circle(norm(turn) << 16)
-    prove a == small(norm(turn) << 16)
   } else {
     doubled_is_on_circle(norm(turn), 8)
-    prove a == doubled(small(norm(turn)), 8)
   }
 }
 
@@ -37,8 +34,6 @@ pub proof fn turn_has_norm(turn: Exact) {
   require turn.w == 0, is_within(turn, 1 << 63)
   claim 0 <= norm(turn) <= 3 << 126
   claim if is_within(turn, 1 << 56) { norm(turn) <= 3 << 112 } else { norm(turn) >= 1 << 112 }
-
-  if norm(turn) < 1 << 112 { norms.norm_bounds_parts(turn, 1 << 56) }
 }
 
 pub proof fn powers_shrink(s: Int, most: Int) {
@@ -47,11 +42,6 @@ pub proof fn powers_shrink(s: Int, most: Int) {
   claim 0 <= s * s * s <= most * (s * s)
   claim 0 <= s * s * s * s <= most * (s * s * s)
   claim 0 <= s * s * s * s * s <= most * (s * s * s * s)
-
-  multiple_shrinks(s, s, most)
-  multiple_shrinks(s * s, s, most)
-  multiple_shrinks(s * s * s, s, most)
-  multiple_shrinks(s * s * s * s, s, most)
 }
 
 proof fn multiple_shrinks(n: Int, s: Int, most: Int) {
@@ -153,9 +143,6 @@ pub proof fn doubled_is_on_circle(s: Int, times: Int) {
   } else {
     doubled_is_on_circle(s, times - 1)
     half = doubled(small(s), times - 1)
-    prove 0 <= half.square <= 1 << 142 and 4 * half.square == s * (1 << (2 * times)) by {
-      cases times
-    }
 
     twice_is_sound(half)
   }
@@ -167,9 +154,6 @@ proof fn twice_is_sound(a: Angle) {
 
   b = twice(a)
   (cos, sinc) = (2 * a.cos * a.cos - unit() * unit(), a.sinc * a.cos)
-  prove b.square == 4 * a.square
-  prove cos - unit() < b.cos * unit() <= cos and sinc - unit() < b.sinc * unit() <= sinc
-  square_is_not_negative(a.cos)
   square_is_not_negative(unit() - a.cos)
   product_is_bounded(a.cos, a.cos, unit(), unit())
   product_is_bounded(a.sinc, a.cos, unit(), unit())

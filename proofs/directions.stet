@@ -14,9 +14,6 @@ pub proof fn is_along_itself(a: Exact) {
 pub proof fn widen(a: Exact, target: Exact, distance: Int, wider: Int) {
   require is_along(a, target, distance), distance <= wider
   claim is_along(a, target, wider)
-
-  product_is_bounded(distance, distance, wider, wider)
-  product_is_bounded(distance * distance, norm(target), wider * wider, norm(target))
 }
 
 pub proof fn scaling_keeps_direction(a: Exact, target: Exact, distance: Int, k: Int) {
@@ -53,7 +50,6 @@ pub proof fn rounding_keeps_direction(
   require up * before + 2 * error <= down * after
   claim is_along(next, target, after)
 
-  norms.parts_bound_norm(minus(scaled(next, down), scaled(a, up)), error)
   rescaling_keeps_direction(a, next, target, up, down, 2 * error, before, after)
 }
 
@@ -68,7 +64,6 @@ pub proof fn directions_chain(a: Exact, b: Exact, target: Exact, from_b: Int, of
   // `a` is its shadow on b, and a little across it.
   rest = minus(scaled(a, norm(b)), scaled(b, dot(a, b)))
   prove norm(rest) == norm(b) * off_line(a, b)
-  off_line_is_not_negative(a, b)
   shadow_is_long(norm(a), norm(b), dot(a, b), from_b, of_b)
   large_norm_outweighs(norm(b), dot(a, b), of_b, from_b * norm(b))
   rescaling_keeps_direction(
@@ -92,12 +87,7 @@ proof fn shadow_is_long(norm_a: Int, norm_b: Int, both: Int, distance: Int, k: I
   claim 0 < distance * norm_b <= both * (1 << 40) and both * k <= 8 * norm_b * k
   claim norm_b * off <= (distance * norm_b) * (distance * norm_b)
 
-  product_is_bounded(distance, norm_b, 1 << 20, 1 << 123)
-  product_is_bounded(distance, distance * norm_b, 1 << 20, 1 << 143)
-  prove 1 << 240 <= norm_a * norm_b <= 1 << 246
   prove 1 << 119 <= both <= 1 << 123
-  product_is_bounded(both, k, 8 * norm_b, k)
-  product_is_bounded(norm_b, off, norm_b, distance * distance * norm_b)
 }
 
 proof fn rescaling_keeps_direction(
@@ -116,8 +106,6 @@ proof fn rescaling_keeps_direction(
   require up * before + error <= down * after
   claim is_along(next, target, after)
 
-  prove before >= 0
-
   scaling_keeps_direction(a, target, before, up)
   nudge(scaled(a, up), scaled(next, down), target, up * before, error)
   widen(scaled(next, down), target, up * before + error, down * after)
@@ -132,11 +120,6 @@ pub spec fn outweighs(n: Int, up: Int, distance: Int, error: Int) -> Bool {
 pub proof fn large_norm_outweighs(n: Int, up: Int, distance: Int, error: Int) {
   require n >= 1 << 100, up > 0, 0 <= distance <= 1 << 40, 0 < error <= up * (1 << 40)
   claim outweighs(n, up, distance, error)
-
-  product_is_bounded(error, error, up * (1 << 40), up * (1 << 40))
-  product_is_bounded(distance, distance, 1 << 40, 1 << 40)
-  scaling_keeps_sign(up, up)
-  scaling_keeps_sign(n - distance * distance - (1 << 80), up * up)
 }
 
 // The triangle inequality, for distances from a line.
@@ -152,12 +135,7 @@ proof fn nudge(a: Exact, next: Exact, target: Exact, distance: Int, error: Int) 
   prove off_line(a, target) == norm(u) and off_line(e, target) == norm(v)
   prove off_line(next, target) == norm(u) + 2 * dot(u, v) + norm(v)
   prove dot(next, target) == dot(a, target) + dot(e, target)
-  prove distance >= 0
-    and dot(a, target) > 0
-    and off_line(a, target) <= distance * distance * norm(target)
   off_line_is_not_negative(u, v)
-  off_line_is_not_negative(a, target)
-  off_line_is_not_negative(e, target)
   nudge_keeps_sign(norm(a), norm(e), norm(target), dot(a, target), dot(e, target), distance, error)
   lengths_add(norm(u), norm(v), dot(u, v), norm(target), distance, error)
 }
@@ -175,13 +153,6 @@ proof fn nudge_keeps_sign(
   require of_e * of_e <= norm_e * n, norm_e <= error * error
   require norm_a > distance * distance + error * error
   claim of_a + of_e > 0 and norm_e * n - of_e * of_e <= error * error * n
-
-  prove n > 0
-
-  square_is_not_negative(of_e)
-  scaling_keeps_sign(error * error - norm_e, n)
-  scaling_keeps_sign(norm_a - distance * distance - error * error, n)
-  if of_a + of_e <= 0 { product_is_bounded(of_a, of_a, -of_e, -of_e) }
 }
 
 proof fn lengths_add(norm_u: Int, norm_v: Int, both: Int, n: Int, of_u: Int, of_v: Int) {
@@ -189,8 +160,6 @@ proof fn lengths_add(norm_u: Int, norm_v: Int, both: Int, n: Int, of_u: Int, of_
   require 0 <= norm_u <= of_u * of_u * n, 0 <= norm_v <= of_v * of_v * n
   claim norm_u + 2 * both + norm_v <= (of_u + of_v) * (of_u + of_v) * n
 
-  product_is_bounded(norm_u, norm_v, of_u * of_u * n, of_v * of_v * n)
-  prove of_u * of_v * n >= 0
   norms.norm_bounds_parts(Exact { w: both, x: 0, y: 0, z: 0 }, of_u * of_v * n)
 }
 

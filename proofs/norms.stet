@@ -76,7 +76,6 @@ proof fn newton_step(n: Int, factor: Int) {
   prove n * ideal * ideal - 4 * unit() * unit() * unit() == e * (e * (e - 3 * unit()))
   shrinkage_is_bounded(e)
   product_is_bounded(e, e * (e - 3 * unit()), e.abs(), 45 * (1 << 240))
-  square_is_not_negative(e)
   product_is_bounded(e * e, e - 3 * unit(), e * e, 4 * unit())
 }
 

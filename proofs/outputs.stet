@@ -15,7 +15,6 @@ proof fn nearest_keeps_direction(wide: Exact, output: Rotation) {
   require exact.is_within(exact.minus(exact.scaled(output.exact(), one), wide), one / 2)
   claim output.points_along(wide)
 
-  directions.is_along_itself(wide)
   to = exact.scaled(output.exact(), 1000)
   directions.rounding_keeps_direction(wide, to, wide, 1000, one, 500 * one, 0, 1001)
 }
@@ -26,5 +25,4 @@ proof fn widening_keeps_direction(q: Quad, target: Exact, widened: Exact, distan
   claim fine.points_along(q, target)
 
   directions.scaling_keeps_direction(q.exact(), target, distance, 1 << extra_bits)
-  directions.widen(q.exact(), target, distance, 1 << 11)
 }

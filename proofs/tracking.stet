@@ -59,27 +59,22 @@ proof fn axis_moves(moved: Int, n: Int, part: Int, turn: Int, sinc: Int) {
   miss = (part - turn).abs()
   product_is_bounded(n - (1 << 122), size, 1 << 72, size)
   product_is_bounded(sinc, turn, trig.unit(), size)
-  prove part.abs() * (1 << 53) <= size * ((1 << 53) + 1) + (1 << 52)
-  prove is_near(moved, n * part, size * (61 << 68) + (1 << 78))
   product_is_bounded(part * trig.unit() - sinc * turn, n, (1 << 137) + size * (1 << 85), n)
 
   // The part and the turn are integers, so a miss of under a unit is none at all.
   product_is_bounded(part - turn, n, miss, (1 << 122) + (1 << 72))
   if 12 * shortfall <= 5 * trig.unit() {
     product_is_bounded(12 * shortfall, turn, 5 * trig.unit(), size)
-    prove 100 * miss <= 50 + 42 * size
     prove 2 * miss <= size
   }
 
   if shortfall <= trig.unit() >> 11 {
     product_is_bounded(shortfall, turn, 1 << 127, size)
-    prove 2040 * miss <= 1020 + size
     prove 1020 * miss <= size
   }
 
   if shortfall <= trig.unit() >> 60 and size <= 1 << 31 {
     product_is_bounded(shortfall, turn, 1 << 78, size)
-    prove miss == 0
   }
 }
 

@@ -27,8 +27,6 @@ pub proof fn step_keeps_norm(q: Exact, step: Exact) {
   require is_near(norm(q), 1 << 122, 1 << 72), is_near(norm(step), 1 << 122, 5 << 72)
   claim is_near(norm(product(q, step)), 1 << 244, 13 << 193)
 
-  prove norm(product(q, step)) == norm(q) * norm(step)
-
   product_is_bounded(norm(q), norm(step) - (1 << 122), 17 << 118, 5 << 72)
 }
 
@@ -65,5 +63,4 @@ proof fn part_is_scaled(moved: Int, n: Int, part: Int, stretch: Int, noise: Int)
 
   product_is_bounded(stretch, noise, 1 << 13, 1 << 125)
   product_is_bounded(stretch, n, (7 << 10) + 1, 17 << 118)
-  product_is_bounded(stretch * n, part, 15 << 131, part.abs())
 }

@@ -17,7 +17,6 @@ proof fn two_terms_are_enough(d: Divisor) {
   require is_near(d.shrink * (1 << 30), d.excess * (1 << 60) - d.excess * d.excess, 1 << 30)
   claim d.is_accurate()
 
-  product_is_bounded(d.excess, d.excess, 5 << 30, 5 << 30)
   product_is_bounded(d.excess, d.excess * (1 << 30) - d.shrink, 5 << 30, 26 << 30)
 }
 

@@ -15,8 +15,6 @@ proof fn step_reaches_state(before: Carried, b: Quad, next: Carried, after: Carr
   claim turns.is_step(change(before, after), norm(q), b.exact())
 
   turns.step_keeps_norm(q, b.exact())
-  prove stray(next.value) <= 7 << 72
-  prove is_near(stretch(next.value), 0, (7 << 10) + 1)
   rounding = minus(before.residue.exact(), next.residue.exact())
   added = minus(after.total(), before.total())
   turns.correction_hardly_turns(
@@ -40,7 +38,6 @@ proof fn product_keeps_direction(before: Carried, b: Quad, next: Carried, restor
 
   claim points_along(restored, wide)
 
-  directions.is_along_itself(wide)
   directions.rounding_keeps_direction(wide, next.value.exact(), wide, 1, one, one, 0, 128)
   directions.directions_chain(restored.exact(), next.value.exact(), wide, 1 << 10, 128)
 }
@@ -80,14 +77,6 @@ spec fn is_on_course(q: Quad, start: Quad) -> Bool {
   is_along(q.exact(), start.exact(), most_drift(q))
 }
 
-proof fn restoring_starts(start: Quad) {
-  require is_correctable(start)
-  claim is_on_course(start, start)
-
-  directions.is_along_itself(start.exact())
-  directions.widen(start.exact(), start.exact(), 0, most_drift(start))
-}
-
 proof fn correction_stays_on_course(q: Carried, next: Carried, start: Quad) {
   require is_correctable(q.value), not is_unit(q.value), is_correctable(next.value)
   require q.has_small_residue(), next.has_small_residue(), is_stretched(q, next)
@@ -98,8 +87,6 @@ proof fn correction_stays_on_course(q: Carried, next: Carried, start: Quad) {
   errors_count_down(norm_error(q.value), norm_error(next.value))
   (before, after) = (most_drift(q.value), most_drift(next.value))
   factor = one + stretch(q.value)
-  prove one / 2 <= factor <= 2 * one
-  product_is_bounded(factor, before, 2 * one, before)
   directions.large_norm_outweighs(exact_norm(q.value), factor, before, 2 * one)
   (from, to) = (q.value.exact(), next.value.exact())
   directions.rounding_keeps_direction(from, to, start.exact(), factor, one, one, before, after)
@@ -115,34 +102,17 @@ proof fn errors_count_down(error: Int, next: Int) {
   square_is_bounded(error, 1 << 114)
   square_is_bounded(error, 1 << 117)
   square_is_bounded(error, 4 << 117)
-  square_is_bounded(error, 10 << 117)
   square_is_bounded(error, 17 << 117)
-  square_is_bounded(error, 23 << 117)
 }
 
 proof fn square_is_bounded(n: Int, most: Int) {
   claim if n.abs() <= most { n * n <= most * most }
 }
 
-proof fn restoring_ends(q: Quad, start: Quad) {
-  require is_on_course(q, start)
-  claim is_along(q.exact(), start.exact(), 1 << 10)
-
-  directions.widen(q.exact(), start.exact(), most_drift(q), 1 << 10)
-}
-
 // Only halving rounds, and what has been halved is too long to be doubled.
 spec fn is_rescaled(q: Quad, start: Quad) -> Bool {
   opaque
   is_along(q.exact(), start.exact(), if exact_norm(q) < min_norm { 0 } else { 2 })
-}
-
-proof fn scaling_starts(start: Quad) {
-  require start != zero
-  claim is_rescaled(start, start)
-
-  directions.is_along_itself(start.exact())
-  directions.widen(start.exact(), start.exact(), 0, 2)
 }
 
 proof fn halving_rescales(q: Quad, half: Quad, start: Quad) {
@@ -155,7 +125,6 @@ proof fn halving_rescales(q: Quad, half: Quad, start: Quad) {
 
   if exact_norm(q) <= max_norm { norms.norm_bounds_parts(q.exact(), max_part) }
   prove exact_norm(q) > max_norm
-  norms.parts_bound_norm(error, 1)
   norms.norm_is_not_negative(plus(scaled(half.exact(), 2), error))
   prove exact_norm(half) >= min_norm
   directions.rounding_keeps_direction(q.exact(), half.exact(), start.exact(), 1, 2, 1, 2, 2)
@@ -165,7 +134,6 @@ proof fn doubling_rescales(q: Quad, double: Quad, start: Quad) {
   require is_rescaled(q, start), exact_norm(q) < min_norm, double.exact() == scaled(q.exact(), 2)
   claim is_rescaled(double, start)
 
-  directions.scaling_keeps_direction(q.exact(), start.exact(), 0, 2)
   directions.widen(double.exact(), start.exact(), 0, 2)
 }
 

@@ -34,9 +34,6 @@ proof fn cubic_is_near(s: Int, n: Int, t: [Int; 4]) {
 
   linear = t[2] - ((s * t[3]) >> 64)
   quadratic = t[1] - ((s * linear) >> 64)
-  product_is_bounded(s, t[3], 1 << 56, one)
-  product_is_bounded(s, linear, 1 << 56, one)
-  product_is_bounded(s, quadratic, 1 << 56, one)
   exact_linear = t[2] * (1 << 138) - n * t[3]
   high_word_is_near(s, n, t[3], t[3], 1)
   high_word_is_near(s, n, linear, exact_linear, 1 << 138)
@@ -108,20 +105,18 @@ proof fn doubling_follows(
   require is_near(less_sinc * (1 << 60), share * sinc, 1 << 59)
   require is_near(less_versine * (1 << 61), share * versine, 1 << 60)
 
-  claim follows(sinc - less_sinc, versine - less_versine, trig.twice(a), left) by { cases left }
+  claim follows(sinc - less_sinc, versine - less_versine, trig.twice(a), left)
 
   last_bit = 1 << (78 - 2 * left)
   error = (40 - 4 * left) << (78 - 2 * left)
   sinc_error = (30 - 4 * left + (32 >> (2 * left))) * (1 << 77)
   prove 0 < last_bit
-      and 0 <= error <= 1 << 84
-      and 0 <= sinc_error <= 1 << 85
-      and is_near(versine, 0, 13 << 59)
-      and is_near(versine * last_bit, unit() - a.cos, error)
-      and is_near(share * (1 << 78), versine * last_bit, 1 << 78)
-      and is_near(sinc * (1 << 77), a.sinc, sinc_error) by {
-    cases left
-  }
+    and 0 <= error <= 1 << 84
+    and 0 <= sinc_error <= 1 << 85
+    and is_near(versine, 0, 13 << 59)
+    and is_near(versine * last_bit, unit() - a.cos, error)
+    and is_near(share * (1 << 78), versine * last_bit, 1 << 78)
+    and is_near(sinc * (1 << 77), a.sinc, sinc_error)
 
   prove (share >= 0) == (versine >= 0) by { cases left }
   versine_doubles(a, versine, share, less_versine, last_bit, error)
@@ -162,10 +157,8 @@ proof fn sinc_doubles(a: Angle, sinc: Int, share: Int, less: Int, error: Int, sh
 proof fn followers_fit(sinc: Int, versine: Int, a: Angle, left: Int) {
   require 0 <= left < halvings, angles.is_bounded(a), follows(sinc, versine, a, left + 1)
   claim is_near(sinc, 0, one + 256)
-      and -64 <= versine <= 13 << 59
-      and -64 <= (versine >> (2 * left)) <= one + 64 by {
-    cases left
-  }
+    and -64 <= versine <= 13 << 59
+    and -64 <= (versine >> (2 * left)) <= one + 64
 }
 
 proof fn last_doubling_is_true(ratios: Ratios, x: Int, y: Int, z: Int) {
@@ -178,9 +171,7 @@ proof fn last_doubling_is_true(ratios: Ratios, x: Int, y: Int, z: Int) {
   claim is_fine(one - 8 * ratios.versine, a.cos, 512) and is_fine(ratios.sinc, a.sinc, 256)
   claim is_near(ratios.versine, 0, 5 << 57) and is_within(scaled(turn, ratios.sinc), 1 << 123)
 
-  prove a == trig.doubled(trig.small(x * x + y * y + z * z), halvings)
   angles.half_angle_is_on_circle(x, y, z)
-  prove is_fine(ratios.sinc, a.sinc, 256)
   square_is_not_negative(a.cos)
   norms.norm_bounds_parts(scaled(turn, a.sinc), 3 << 198)
   product_is_bounded(ratios.sinc * (1 << 77) - a.sinc, x, 1 << 85, 1 << 63)
