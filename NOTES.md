@@ -6,6 +6,10 @@
   parts can cost a whole unit by itself.
 - **It doesn't say how a gyroscope's turn is written.** We chose a rotation vector about the body's
   own axes, in units of 2^-60 radians, so that a turn can be far smaller than an output unit.
+- **It doesn't say how fine "never dropped" goes.** A sample's own quaternion is rounded to a Turn's
+  unit, 2^-31 of an output unit, and that rounding isn't carried. Up to half a circle in one sample,
+  it never takes an axis's turn to zero. Past about 217 degrees it can, where that axis's true effect
+  is under half a unit, as a small turn's is beside a full circle about another axis.
 - **It doesn't say which blend.** We chose the shorter arc at a steady speed (slerp).
 - **It doesn't name the boards' processor.** Stet builds only for 64-bit ones, so the double-width
   products are 64 by 64 bits.

@@ -37,7 +37,7 @@ For a longer example, run `stet run demo/main.stet`.
 | Call | What it does | Time |
 |-|-|-|
 | `Tracker.new(start)` | Starts tracking, from the identity if `start` is left out | |
-| `tracker.turn(turn)` | Folds in a turn of any size | 35 ns, or 150 above 1/16 radian |
+| `tracker.turn(turn)` | Folds in a turn of any size | 35 ns, or 75 above 1/16 radian |
 | `tracker.compose(q)` | Folds in a rotation, about the body's axes | |
 | `tracker.rotation()` | The orientation so far | |
 | `tracker.words()`, `Tracker.of_words(words)` | All of its bits, for a board that joins late | |
@@ -46,8 +46,8 @@ For a longer example, run `stet run demo/main.stet`.
 | `Rotation.normalized(w, x, y, z)` | Their direction at any scale, or none if all are 0 | |
 | `a.compose(b)` | `b` and then `a`, rounded. For a long chain, use a tracker | 15 ns |
 | `q.inverse()`, `q.negated()` | The opposite rotation, or the same one's other quaternion | |
-| `q.rotate(v)`, `q.matrix()` | A rotated vector, or a matrix scaled by `one` | 30 ns |
-| `a.blend(b, share)` | The shorter arc at a steady speed, for a `share` from 0 to `one` | 350 ns |
+| `q.rotate(v)`, `q.matrix()` | A rotated vector, or a matrix scaled by `one` | 25 ns |
+| `a.blend(b, share)` | The shorter arc at a steady speed, for a `share` from 0 to `one` | 250 ns |
 
 The times are from bench/main.stet on an x86-64 server. They vary with the input, since the length
 is corrected only when it strays. The package needs a 64-bit processor.
@@ -57,9 +57,24 @@ gyroscope's bias out first.
 
 ## What's proved
 - Every Rotation's length is within 2 units of `one`, after any number of updates.
-- A turn of up to one output unit about each axis is never dropped. It moves the tracker's state by
-  that turn, to within a thousandth of 2^-60 radians, even if a correction follows. `rotation()` is
-  the top bits of that state, rounded.
+- **One turn, of any size, multiplies a tracker by that turn's true quaternion.** About each axis the
+  error is at most 0.501 of a Turn's unit plus 2^-48 of that axis's own turn, however large the
+  others are. In `w` it's at most 2^-48. `rotation()` is the top bits of that state, rounded.
+- **No axis's turn is dropped** from a sample of up to half a circle. The state moves about each axis
+  by that axis's turn, give or take a thousandth of a Turn's unit and this share of the turn:
+
+  | The sample | Share |
+  |-|-|
+  | Up to one output unit about each axis | none |
+  | Up to 1/16 radian about each axis (3,580 degrees a second at 1 kHz) | 0.1% |
+  | Up to half a circle in all, where the true quaternion falls 36% short too | 50.1% |
+
+- Each part of `Rotation.of_turn` is within 0.501 output units of the true quaternion's.
+- `Rotation.compose` and `Tracker.compose` point along the exact product, and `Rotation.normalized`
+  and `Tracker.new` along what they were given. The Rotation is within 1.001 output units of that
+  direction, and a tracker's state within a millionth of one. Composing a Rotation with the identity
+  changes nothing.
+- `inverse` is exactly the conjugate, so its exact product with the original has no turn left in it.
 - A quaternion and its negative give exactly the same rotated vectors and the same matrix.
 - Each matrix entry, and each coordinate of a rotated vector of any allowed size, is within 0.501 of
   a unit of the true value for that quaternion.
@@ -67,14 +82,19 @@ gyroscope's bias out first.
 - No call panics, given a vector and a share that are in range. Turning, composing, normalizing,
   rotating and blending always finish, and never allocate.
 
+Apart from the length, these are about one call, and not about what many calls add up to. The "true"
+sine and cosine are those that core/trig.stet defines, by Taylor's series and the double-angle
+formulas. That they're within 2^-70 of the real ones was worked out by hand.
+
 ## What's only tested
-- That larger turns, composed and normalized rotations, and blends point the right way. They're
-  compared with textbook floating-point versions, to within one output unit. A turn's own quaternion
-  is compared with 80-digit values, to 2^-60 for small turns and 2^-52 for large ones.
-- That errors don't build up. Thousands of tiny turns reach the output, and eight hours of spinning
-  or tumbling at 1 kHz end on exactly the right integers.
+- That blends point the right way. They're compared with a textbook floating-point version, to 0.51
+  of an output unit. Only their length and their two ends are proved.
+- That turns agree with a sine and cosine that are worked out another way, to 256 bits.
+- That errors don't build up. Thousands of tiny turns reach the output, `Tracker.compose` keeps its
+  residues, and eight hours of spinning or tumbling at 1 kHz end on exactly the right integers.
 - That negating a quaternion doesn't change the rotation that's composed, tracked or blended from it.
-- That boards agree. One test pins the exact bits that a stream of turns gives.
+- That boards agree. Tests pin the exact bits of two streams of turns and a chain of the other calls,
+  as plain and optimized native code, Wasm and JavaScript.
 - That nothing divides or uses floating point at run time. test/machine_code.py builds every call in
   the table for x86-64, and allows only listed integer instructions in it. It needs Python and
   binutils. Other processors' code isn't read, and nor is the code that prints a Rotation.
