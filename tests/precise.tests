@@ -1,7 +1,6 @@
 // The textbook's rotations in integers of any size, for errors that floating point is too coarse to
 // show. None of this calls the package's arithmetic.
 
-import arrays
 import big { Integer }
 import quaternion { Rotation, Tracker, Turn, Vector }
 
@@ -87,10 +86,10 @@ pub fn total(tracker: Tracker) -> Precise {
 }
 
 // The size of each part's difference, in a Turn's units.
-pub fn step_errors(got: Precise, want: Precise) -> [F64; 4] {
+pub fn step_errors(got: Precise, want: Precise) -> List<F64> {
   error = got.plus(want.map(n => n.neg()))
   unit = Integer.from_int(1).shl(bits - 61)
-  arrays.map([error.w, error.x, error.y, error.z], n => ratio(n, unit).abs())
+  [error.w, error.x, error.y, error.z].map(n => ratio(n, unit).abs())
 }
 
 // The angle between two quaternions of any scale, in units of 2^-61 radians.
