@@ -23,6 +23,18 @@ fn check(name: Str, got: Rotation, want: Rotation?) {
   if got != want { panic("{name} ended at {got}") }
 }
 
+// One board is given a rotation over and over, and another is given its negative.
+fn check_signs_agree(q: Rotation, samples: Int) {
+  var first = Tracker.new(), second = Tracker.new()
+  for sample in 0..samples {
+    first.compose(q)
+    second.compose(q.negated())
+    if first.rotation().matrix() != second.rotation().matrix() {
+      panic("the sign showed at sample {sample}")
+    }
+  }
+}
+
 fn main() {
   // The axis (2, 3, 6) has length 7, so this is 0.7 degrees a sample, and 7,000 circles an hour.
   tenth = degree / 10
@@ -37,4 +49,7 @@ fn main() {
 
   // An output unit is 2^31 of a Turn's, so this is about a millionth of one in each sample.
   check("a creep", track([Turn { y: 1 << 11 }], 10 << 20), Rotation.of(one, 0, 10, 0))
+
+  nudge = Rotation.normalized(1000, 1, 2, 3) else panic("it isn't zero")
+  check_signs_agree(nudge, samples_per_hour)
 }

@@ -62,6 +62,20 @@ test "tiny turns beside larger ones add up" {
   expect (tracker.words()[2] - 62_836).abs() <= 500
 }
 
+test "tiny turns keep their direction through half circles that cancel" {
+  half_circle = Rotation.of(0, 0, 0, one) else panic("it has unit length")
+  var still = Tracker.new(Rotation.normalized(10, 1, 2, 3) else panic("it isn't zero"))
+  var spun = copy still
+  for _ in 0..1000 {
+    still.turn(Turn { x: 1 })
+    spun.turn(Turn { x: 1 })
+    spun.compose(half_circle)
+    spun.compose(half_circle)
+  }
+
+  expect spun.words() == still.words()
+}
+
 test "each axis gets its true share of a turn, whatever the others' sizes" (seed: Int, odd: Turn) {
   var rng = random.new(seed)
   mixed = Turn {
