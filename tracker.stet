@@ -41,16 +41,16 @@ spec fn Turn.is_within_half_circle(self) -> Bool {
 
 spec fn Turn.exact(self) -> Exact { Exact { w: 0, x: @x, y: @y, z: @z } }
 
-// Whether the state was multiplied by the turn's true quaternion, to 2^-48 in w.
+// Whether the whole state was multiplied by the turn's true quaternion, to 2^-48 in w.
 spec fn has_made_turn(before: Carried, after: Carried, by: Turn) -> Bool {
   opaque
   half = trig.half_angle(by.x, by.y, by.z)
-  change = fine.change(before, after)
-  n = fine.exact_norm(before.value)
-  is_true_move(change.w + n * fine.one, n, fine.one, half.cos)
-    and is_true_move(change.x, n, by.x, half.sinc)
-    and is_true_move(change.y, n, by.y, half.sinc)
-    and is_true_move(change.z, n, by.z, half.sinc)
+  moved = fine.step_between(before, after)
+  n = norm(before.total())
+  is_true_move(moved.w, n, fine.one, half.cos)
+    and is_true_move(moved.x, n, by.x, half.sinc)
+    and is_true_move(moved.y, n, by.y, half.sinc)
+    and is_true_move(moved.z, n, by.z, half.sinc)
 }
 
 // Whether moved / n is `size` times a true ratio, to within 0.501 and 2^-48 of `size`.
@@ -63,15 +63,15 @@ spec fn is_true_move(moved: Int, n: Int, size: Int, ratio: Int) -> Bool {
 // it. This doesn't depend on core/trig, or on how large the other axes' turns are.
 spec fn has_kept_each_axis(before: Carried, after: Carried, by: Turn, thousandths: Int) -> Bool {
   opaque
-  change = fine.change(before, after)
-  n = fine.exact_norm(before.value)
-  is_kept(change.x, n, by.x, thousandths)
-    and is_kept(change.y, n, by.y, thousandths)
-    and is_kept(change.z, n, by.z, thousandths)
+  moved = fine.step_between(before, after)
+  n = norm(before.total())
+  is_kept(moved.x, n, by.x, thousandths)
+    and is_kept(moved.y, n, by.y, thousandths)
+    and is_kept(moved.z, n, by.z, thousandths)
 }
 
 spec fn is_kept(moved: Int, n: Int, turn: Int, thousandths: Int) -> Bool {
-  is_near(1000 * moved, 1000 * n * turn, n * (thousandths * turn.abs() + 1))
+  is_near(10_000 * moved, 10_000 * n * turn, n * (10 * thousandths * turn.abs() + 1))
 }
 
 // Folds in one turn, of any size.
@@ -81,10 +81,7 @@ pub fn Tracker.turn(edit self, by: Turn) {
   // No axis's turn is dropped. At half a circle, its true share is only 2 / pi.
   claim if by.is_within_half_circle() { has_kept_each_axis(old @state, @state, by, 501) }
   claim if by.is_ordinary() { has_kept_each_axis(old @state, @state, by, 1) }
-  claim if fine.is_tiny(by.x, by.y, by.z) {
-    fine.has_turned_by(old @state, @state, by.x, by.y, by.z)
-  }
-
+  claim if fine.is_tiny(by.x, by.y, by.z) { has_kept_each_axis(old @state, @state, by, 0) }
   claim terminates
   claim never allocates
 
@@ -99,6 +96,7 @@ pub fn Tracker.turn(edit self, by: Turn) {
 pub fn Tracker.compose(edit self, by: Rotation) {
   spec before = old @state.value.exact()
   spec truth = product(before, by.exact())
+  claim @state.points_along(product((old @state).total(), by.to_fine().exact()))
   claim fine.points_along(@state.value, truth)
   claim @rotation().points_along(truth)
   claim terminates

@@ -43,6 +43,9 @@ pub spec fn is_unit(q: Quad) -> Bool { is_near(exact_norm(q), unit_norm, max_str
 // A turn's quaternion is at least this near to unit length.
 pub spec fn is_nearly_unit(q: Quad) -> Bool { is_near(exact_norm(q), unit_norm, 5 * max_stray) }
 
+// A Rotation is at least this near to it.
+pub spec fn is_within_tolerance(q: Quad) -> Bool { is_near(exact_norm(q), unit_norm, 1 << 95) }
+
 // Two of these multiply to a quaternion that can be corrected.
 pub spec fn is_roughly_unit(q: Quad) -> Bool { is_near(exact_norm(q), unit_norm, 1 << 120) }
 
@@ -56,24 +59,20 @@ pub spec fn points_along(q: Quad, target: Exact) -> Bool { is_along(q.exact(), t
 pub spec fn Carried.has_small_residue(self) -> Bool { is_within(@residue.exact(), one / 2) }
 
 // All of the state's bits, at a scale of one * one.
-spec fn Carried.total(self) -> Exact { plus(scaled(@value.exact(), one), @residue.exact()) }
+pub spec fn Carried.total(self) -> Exact { plus(scaled(@value.exact(), one), @residue.exact()) }
 
 // Whether a turn is at most one output unit about each axis.
 pub spec fn is_tiny(x: Int, y: Int, z: Int) -> Bool { is_within(Exact { w: 0, x, y, z }, 1 << 31) }
 
-// The state's change, seen from the body. Its x, y and z are in a Turn's units, times the old norm.
-pub spec fn change(before: Carried, after: Carried) -> Exact {
+// What `before` was multiplied by to make `after`, in fine units, times the norm of its total.
+pub spec fn step_between(before: Carried, after: Carried) -> Exact {
   opaque
-  product(conjugate(before.value.exact()), minus(after.total(), before.total()))
+  scaled(product(conjugate(before.total()), after.total()), one)
 }
 
-// Whether the change is this turn, to within a thousandth of a Turn's own unit.
-pub spec fn has_turned_by(before: Carried, after: Carried, x: Int, y: Int, z: Int) -> Bool {
-  turned = change(before, after)
-  unit = exact_norm(before.value)
-  is_near(turned.x, x * unit, 1 << 110)
-    and is_near(turned.y, y * unit, 1 << 110)
-    and is_near(turned.z, z * unit, 1 << 110)
+// Whether all of the bits are in the target's direction, to within a millionth of a fine unit.
+pub spec fn Carried.points_along(self, target: Exact) -> Bool {
+  is_along(@total(), target, one >> 20)
 }
 
 inline fn Quad.norm(self) -> i128 {
@@ -148,55 +147,83 @@ pub inline fn Carried.times(self, b: Quad) -> Carried {
   proved require @has_small_residue(), is_roughly_unit(@value), is_roughly_unit(b)
   claim is_unit(result.value) and result.has_small_residue()
   claim points_along(result.value, product(@value.exact(), b.exact()))
+  spec is_composed = is_unit(@value) and is_within_tolerance(b)
+  claim if is_composed { result.points_along(product(@total(), b.exact())) }
   spec is_step = is_unit(@value) and is_nearly_unit(b)
   claim if is_step {
-    turns.is_step(change(self, result), exact_norm(@value), b.exact())
+    turns.is_step(step_between(self, result), norm(@total()), b.exact())
   }
 
   next = @folded(b)
   restored = next.restored()
   proof product_keeps_direction(self, b, next, restored.value)
-  proof if is_step { step_reaches_state(self, b, next, restored) }
+  proof if is_composed { product_reaches_state(self, b, next, restored) }
   restored
+}
+
+// Whether `next` is the product of all of a's bits and b, rounded at the residue's last bit.
+spec fn is_folded(a: Carried, b: Quad, next: Carried) -> Bool {
+  opaque
+  is_within(minus(scaled(next.total(), one), product(a.total(), b.exact())), one / 2)
 }
 
 inline fn Carried.folded(self, b: Quad) -> Carried {
   proved require @has_small_residue(), is_roughly_unit(@value), is_roughly_unit(b)
   spec wide = product(@value.exact(), b.exact())
-  claim result.total() == plus(wide, @residue.exact())
-  claim is_near(exact_norm(result.value) * unit_norm, norm(wide), 1 << 188)
+  claim is_folded(self, b, result)
+  claim is_within(minus(scaled(result.value.exact(), one), wide), 8 * one)
+  claim is_near(exact_norm(result.value) * unit_norm, norm(wide), 1 << 191)
   claim is_correctable(result.value) and result.has_small_residue()
 
-  proof norms.norm_bounds_parts(@value.exact(), max_part)
-  proof norms.norm_bounds_parts(b.exact(), max_part)
+  proof norms.norm_bounds_parts(@value.exact(), 9 << 58)
+  proof norms.norm_bounds_parts(b.exact(), 9 << 58)
   proof norms.norms_multiply(@value.exact(), b.exact(), 3 << 120, 5 << 120)
-  (w, x, y, z) = (i128(@value.w), i128(@value.x), i128(@value.y), i128(@value.z))
-  @carry(
-    w * b.w - x * b.x - y * b.y - z * b.z,
-    w * b.x + x * b.w + y * b.z - z * b.y,
-    w * b.y - x * b.z + y * b.w + z * b.x,
-    w * b.z + x * b.y - y * b.x + z * b.w,
-  )
+  proof norms.norm_bounds_parts(wide, 5 << 120)
+  next = @value.times(b).plus(@residue).split()
+  proof norms.carrying_keeps_norm(wide, next.value.exact(), 8)
+  next
 }
 
-// Rounds four double-width numbers with the old residues added, and keeps what's left over.
-inline fn Carried.carry(self, w: i128, x: i128, y: i128, z: i128) -> Carried {
-  spec wide = Exact { w, x, y, z }
-  proved require @has_small_residue(), norm(wide) <= 1 << 246
-  claim result.total() == plus(wide, @residue.exact())
-  claim result.has_small_residue()
-    and is_near(exact_norm(result.value) * unit_norm, norm(wide), 1 << 188)
+// A product, with all of its 122 fraction bits.
+data Wide { w: i128, x: i128, y: i128, z: i128 }
 
-  proof norms.norm_bounds_parts(wide, 1 << 123)
-  (high_w, low_w) = split(w + @residue.w)
-  (high_x, low_x) = split(x + @residue.x)
-  (high_y, low_y) = split(y + @residue.y)
-  (high_z, low_z) = split(z + @residue.z)
-  proof norms.carrying_keeps_norm(wide, Exact { w: high_w, x: high_x, y: high_y, z: high_z })
-  Carried {
-    value: Quad { w: high_w, x: high_x, y: high_y, z: high_z },
-    residue: Quad { w: low_w, x: low_x, y: low_y, z: low_z },
+spec fn Wide.exact(self) -> Exact { Exact { w: @w, x: @x, y: @y, z: @z } }
+
+inline fn Quad.times(self, b: Quad) -> Wide {
+  proved require is_within(@exact(), max_part), is_within(b.exact(), max_part)
+  claim result.exact() == product(@exact(), b.exact())
+
+  Wide {
+    w: times(@w, b.w) - times(@x, b.x) - times(@y, b.y) - times(@z, b.z),
+    x: times(@w, b.x) + times(@x, b.w) + times(@y, b.z) - times(@z, b.y),
+    y: times(@w, b.y) - times(@x, b.z) + times(@y, b.w) + times(@z, b.x),
+    z: times(@w, b.z) + times(@x, b.y) - times(@y, b.x) + times(@z, b.w),
   }
+}
+
+inline fn times(a: Int, b: Int) -> i128 {
+  proved require is_near(a, 0, max_part), is_near(b, 0, max_part)
+  claim result == a * b and is_near(result, 0, 1 << 124)
+
+  i128(a) * b
+}
+
+inline fn Wide.plus(self, low: Quad) -> Wide {
+  proved require is_within(@exact(), 1 << 124)
+
+  Wide { w: @w + low.w, x: @x + low.x, y: @y + low.y, z: @z + low.z }
+}
+
+// Rounds each part, and keeps what's left over.
+inline fn Wide.split(self) -> Carried {
+  proved require is_within(@exact(), 3 << 122)
+  claim result.total() == @exact() and result.has_small_residue()
+
+  (w, low_w) = split(@w)
+  (x, low_x) = split(@x)
+  (y, low_y) = split(@y)
+  (z, low_z) = split(@z)
+  Carried { value: Quad { w, x, y, z }, residue: Quad { w: low_w, x: low_x, y: low_y, z: low_z } }
 }
 
 inline fn split(wide: i128) -> (Int, Int) {
@@ -258,5 +285,11 @@ fn Carried.corrected(self) -> Carried {
   proof norms.correction_converges(q.exact(), factor)
   spec error = exact_norm(q) - unit_norm
   proof if stray(q) <= 1 << 96 { product_is_bounded(error, error, 1 << 96, 1 << 96) }
-  @carry(factor * q.w, factor * q.x, factor * q.y, factor * q.z)
+  wide = Wide { w: factor * q.w, x: factor * q.x, y: factor * q.y, z: factor * q.z }
+  proof norms.norm_bounds_parts(wide.exact(), 1 << 123)
+
+  // Whenever there's a residue to keep, the factor is too near to 1 to matter to it.
+  next = wide.plus(@residue).split()
+  proof norms.carrying_keeps_norm(wide.exact(), next.value.exact(), 1)
+  next
 }

@@ -1,6 +1,6 @@
 // What products, rounding and the correction do to a fine quaternion's norm.
 
-import ../core/exact { Exact, is_within, norm, product, scaled }
+import ../core/exact { Exact, is_within, minus, norm, product, scaled }
 import ./numbers { is_near, product_is_bounded, square_is_not_negative }
 
 spec fn unit() -> Int { 1 << 122 }
@@ -24,17 +24,24 @@ pub proof fn norms_multiply(a: Exact, b: Exact, least: Int, most: Int) {
   prove norm(product(a, b)) == norm(a) * norm(b)
 }
 
-// With the old residue in and the new one out, each part is within a unit of the wide one.
-pub proof fn carrying_keeps_norm(wide: Exact, q: Exact) {
-  require is_within(wide, 1 << 123)
-  require is_near(q.w * (1 << 61), wide.w, 1 << 61), is_near(q.x * (1 << 61), wide.x, 1 << 61)
-  require is_near(q.y * (1 << 61), wide.y, 1 << 61), is_near(q.z * (1 << 61), wide.z, 1 << 61)
-  claim is_near(norm(q) * unit(), norm(wide), 1 << 188)
+pub proof fn product_is_within(a: Exact, b: Exact, most_a: Int, most_b: Int) {
+  require is_within(a, most_a), is_within(b, most_b)
+  claim is_within(product(a, b), 4 * most_a * most_b)
+}
 
-  product_is_bounded(q.w * (1 << 61) - wide.w, q.w * (1 << 61) + wide.w, 1 << 61, 1 << 125)
-  product_is_bounded(q.x * (1 << 61) - wide.x, q.x * (1 << 61) + wide.x, 1 << 61, 1 << 125)
-  product_is_bounded(q.y * (1 << 61) - wide.y, q.y * (1 << 61) + wide.y, 1 << 61, 1 << 125)
-  product_is_bounded(q.z * (1 << 61) - wide.z, q.z * (1 << 61) + wide.z, 1 << 61, 1 << 125)
+// With the old residue in and the new one out, each part is within a few units of the wide one.
+pub proof fn carrying_keeps_norm(wide: Exact, q: Exact, units: Int) {
+  spec error = minus(scaled(q, 1 << 61), wide)
+  spec most = units * (1 << 61)
+
+  require is_within(wide, 1 << 123), 0 < units <= 8, is_within(error, most)
+
+  claim is_near(norm(q) * unit(), norm(wide), units * (1 << 188))
+
+  product_is_bounded(error.w, error.w + 2 * wide.w, most, 1 << 125)
+  product_is_bounded(error.x, error.x + 2 * wide.x, most, 1 << 125)
+  product_is_bounded(error.y, error.y + 2 * wide.y, most, 1 << 125)
+  product_is_bounded(error.z, error.z + 2 * wide.z, most, 1 << 125)
 }
 
 // From a norm between 1/4 and 2, the correction leaves at most 45/64 of the error, and at most its

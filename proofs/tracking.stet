@@ -3,23 +3,24 @@
 part of quaternion
 
 proof fn true_step_makes_turn(before: Carried, after: Carried, by: Turn, q: Quad) {
-  spec change = fine.change(before, after)
-  spec n = fine.exact_norm(before.value)
+  spec moved = fine.step_between(before, after)
+  spec n = norm(before.total())
 
-  require fine.is_unit(before.value), step.is_true_step(q, by.x, by.y, by.z)
-  require turns.is_step(change, n, q.exact())
+  require fine.is_unit(before.value), before.has_small_residue()
+  require step.is_true_step(q, by.x, by.y, by.z), turns.is_step(moved, n, q.exact())
 
   claim has_made_turn(before, after, by)
   claim if by.is_within_half_circle() { has_kept_each_axis(before, after, by, 501) }
   claim if by.is_ordinary() { has_kept_each_axis(before, after, by, 1) }
-  claim if fine.is_tiny(by.x, by.y, by.z) { fine.has_turned_by(before, after, by.x, by.y, by.z) }
+  claim if fine.is_tiny(by.x, by.y, by.z) { has_kept_each_axis(before, after, by, 0) }
 
   half = trig.half_angle(by.x, by.y, by.z)
+  fine.total_has_unit_length(before)
   sinc_is_large(by)
-  w_moves(change.w + n * fine.one, n, q.w, half.cos)
-  axis_moves(change.x, n, q.x, by.x, half.sinc)
-  axis_moves(change.y, n, q.y, by.y, half.sinc)
-  axis_moves(change.z, n, q.z, by.z, half.sinc)
+  w_moves(moved.w, n, q.w, half.cos)
+  axis_moves(moved.x, n, q.x, by.x, half.sinc)
+  axis_moves(moved.y, n, q.y, by.y, half.sinc)
+  axis_moves(moved.z, n, q.z, by.z, half.sinc)
 }
 
 proof fn sinc_is_large(by: Turn) {
@@ -36,7 +37,7 @@ proof fn sinc_is_large(by: Turn) {
 }
 
 proof fn w_moves(moved: Int, n: Int, w: Int, cos: Int) {
-  require is_near(n, 1 << 122, 1 << 72), is_near(cos, 0, trig.unit()), turns.is_part(moved, n, w)
+  require turns.is_state_norm(n), is_near(cos, 0, trig.unit()), turns.is_part(moved, n, w)
   require is_near(w * trig.unit(), cos * fine.one, 512 * trig.unit())
   claim is_true_move(moved, n, fine.one, cos)
 
@@ -44,7 +45,7 @@ proof fn w_moves(moved: Int, n: Int, w: Int, cos: Int) {
 }
 
 proof fn axis_moves(moved: Int, n: Int, part: Int, turn: Int, sinc: Int) {
-  require is_near(n, 1 << 122, 1 << 72), is_near(sinc, 0, trig.unit())
+  require turns.is_state_norm(n), is_near(sinc, 0, trig.unit())
   require turns.is_part(moved, n, part), step.is_true_part(part, turn, sinc)
 
   spec shortfall = trig.unit() - sinc
@@ -52,17 +53,17 @@ proof fn axis_moves(moved: Int, n: Int, part: Int, turn: Int, sinc: Int) {
   claim if 12 * shortfall <= 5 * trig.unit() { is_kept(moved, n, turn, 501) }
   claim if shortfall <= trig.unit() >> 11 { is_kept(moved, n, turn, 1) }
   claim if shortfall <= trig.unit() >> 60 and is_near(turn, 0, 1 << 31) {
-    is_near(moved, turn * n, 1 << 110)
+    is_kept(moved, n, turn, 0)
   }
 
   size = turn.abs()
   miss = (part - turn).abs()
-  product_is_bounded(n - (1 << 122), size, 1 << 72, size)
+  product_is_bounded(n - (1 << 244), size, 1 << 195, size)
   product_is_bounded(sinc, turn, trig.unit(), size)
   product_is_bounded(part * trig.unit() - sinc * turn, n, (1 << 137) + size * (1 << 85), n)
 
   // The part and the turn are integers, so a miss of under a unit is none at all.
-  product_is_bounded(part - turn, n, miss, (1 << 122) + (1 << 72))
+  product_is_bounded(part - turn, n, miss, (1 << 244) + (1 << 195))
   if 12 * shortfall <= 5 * trig.unit() {
     product_is_bounded(12 * shortfall, turn, 5 * trig.unit(), size)
     prove 2 * miss <= size
@@ -79,22 +80,22 @@ proof fn axis_moves(moved: Int, n: Int, part: Int, turn: Int, sinc: Int) {
 }
 
 proof fn first_turn_shows(start: Carried, after: Carried, by: Turn, output: Rotation) {
-  require start.value == Quad { w: fine.one, x: 0, y: 0, z: 0 }, start.has_small_residue()
+  require start.total() == Exact { w: 1 << 122, x: 0, y: 0, z: 0 }
   require has_made_turn(start, after, by), after.has_small_residue()
   require is_rounding_of(output, after.value)
   claim output.is_of_turn(by)
 
   half = trig.half_angle(by.x, by.y, by.z)
-  change = fine.change(start, after)
-  prove fine.exact_norm(start.value) == 1 << 122
-  move_shows(change.w + (1 << 183), fine.one, half.cos, output.w)
-  move_shows(change.x, by.x, half.sinc, output.x)
-  move_shows(change.y, by.y, half.sinc, output.y)
-  move_shows(change.z, by.z, half.sinc, output.z)
+  moved = fine.step_between(start, after)
+  prove norm(start.total()) == 1 << 244 and moved == exact.scaled(after.total(), 1 << 183)
+  move_shows(moved.w, fine.one, half.cos, output.w)
+  move_shows(moved.x, by.x, half.sinc, output.x)
+  move_shows(moved.y, by.y, half.sinc, output.y)
+  move_shows(moved.z, by.z, half.sinc, output.z)
 }
 
 proof fn move_shows(moved: Int, size: Int, ratio: Int, output: Int) {
-  require is_true_move(moved, 1 << 122, size, ratio), is_near(size, 0, 1 << 63)
-  require is_near(output * (1 << 153), moved, (1 << 152) + (1 << 122))
+  require is_true_move(moved, 1 << 244, size, ratio), is_near(size, 0, 1 << 63)
+  require is_near(output * (1 << 275), moved, (1 << 274) + (1 << 244))
   claim is_quotient(output, ratio * size, 1 << 169)
 }

@@ -1,66 +1,115 @@
-// Why a turn's quaternion reaches the state whole, even if a correction follows it.
+// Why a quaternion that's folded in reaches the state whole, even if a correction follows it.
+// A state here is all of a tracker's bits, at a scale of 2^122.
 
-import ../core/exact { Exact, conjugate, is_within, minus, norm, plus, product, scaled }
+import ../core/exact { Exact, conjugate, is_along, is_within, minus, norm, plus, product, scaled }
+import ./directions
 import ./norms
 import ./numbers { is_near, product_is_bounded }
 
-// Whether `change`, of a state whose norm was n, is that of multiplying by `step`.
-pub spec fn is_step(change: Exact, n: Int, step: Exact) -> Bool {
+pub spec fn is_state_norm(n: Int) -> Bool { is_near(n, 1 << 244, 1 << 195) }
+
+// Whether `moved`, of a state whose norm was n, is that of multiplying by `step`.
+pub spec fn is_step(moved: Exact, n: Int, step: Exact) -> Bool {
   opaque
-  is_part(change.w + n * (1 << 61), n, step.w)
-    and is_part(change.x, n, step.x)
-    and is_part(change.y, n, step.y)
-    and is_part(change.z, n, step.z)
+  is_part(moved.w, n, step.w)
+    and is_part(moved.x, n, step.x)
+    and is_part(moved.y, n, step.y)
+    and is_part(moved.z, n, step.z)
 }
 
 // A correction scales a part by less than 2^-48, and adds next to nothing else.
 pub spec fn is_part(moved: Int, n: Int, part: Int) -> Bool {
-  is_near(moved, n * part, part.abs() * (15 << 70) + (1 << 77))
+  is_near(moved, n * part, part.abs() * (15 << 192) + (1 << 221))
 }
 
-proof fn product_is_within(a: Exact, b: Exact, most_a: Int, most_b: Int) {
-  require is_within(a, most_a), is_within(b, most_b)
-  claim is_within(product(a, b), 4 * most_a * most_b)
+pub proof fn step_keeps_norm(q: Exact, step: Exact, stray: Int) {
+  require is_near(norm(q), 1 << 122, 1 << 72), is_near(norm(step), 1 << 122, stray)
+  claim is_near(norm(product(q, step)), 1 << 244, (1 << 194) + stray * (17 << 118))
+
+  product_is_bounded(norm(q), norm(step) - (1 << 122), 17 << 118, stray)
 }
 
-pub proof fn step_keeps_norm(q: Exact, step: Exact) {
-  require is_near(norm(q), 1 << 122, 1 << 72), is_near(norm(step), 1 << 122, 5 << 72)
-  claim is_near(norm(product(q, step)), 1 << 244, 13 << 193)
-
-  product_is_bounded(norm(q), norm(step) - (1 << 122), 17 << 118, 5 << 72)
+// Whether the state is the true product times 1 + stretch / 2^61.
+pub spec fn is_scaled_product(state: Exact, truth: Exact, stretch: Int) -> Bool {
+  opaque
+  is_within(product_error(state, truth, stretch), 1 << 157)
 }
 
-// The fold leaves the value at `next`, which is q * step and a little rounding. The correction then
-// adds a small multiple of that value, which just scales the step.
-pub proof fn correction_hardly_turns(
-  q: Exact,
-  step: Exact,
-  next: Exact,
-  rounding: Exact,
+spec fn product_error(state: Exact, truth: Exact, stretch: Int) -> Exact {
+  minus(scaled(state, 1 << 122), scaled(truth, (1 << 61) + stretch))
+}
+
+// The fold leaves the true product and a little rounding. The correction then adds a small multiple
+// of its value.
+pub proof fn correction_scales(
+  truth: Exact,
+  value: Exact,
+  residue: Exact,
   stretch: Int,
-  added: Exact,
+  after: Exact,
 ) {
-  require is_near(norm(q), 1 << 122, 1 << 72), is_near(stretch, 0, (7 << 10) + 1)
-  require is_within(rounding, 1 << 61), rounding == minus(scaled(next, 1 << 61), product(q, step))
-  require added == plus(minus(product(q, step), scaled(q, 1 << 61)), scaled(next, stretch))
-  claim is_step(product(conjugate(q), added), norm(q), step)
+  spec total = plus(scaled(value, 1 << 61), residue)
 
-  norms.norm_bounds_parts(q, 1 << 62)
-  product_is_within(conjugate(q), rounding, 1 << 62, 1 << 61)
-  change = product(conjugate(q), added)
-  noise = product(conjugate(q), rounding)
-  part_is_scaled(change.w + norm(q) * (1 << 61), norm(q), step.w, stretch, noise.w)
-  part_is_scaled(change.x, norm(q), step.x, stretch, noise.x)
-  part_is_scaled(change.y, norm(q), step.y, stretch, noise.y)
-  part_is_scaled(change.z, norm(q), step.z, stretch, noise.z)
+  require is_within(residue, 1 << 60), is_within(minus(scaled(total, 1 << 61), truth), 1 << 60)
+  require is_near(stretch, 0, 1 << 34), after == plus(total, scaled(value, stretch))
+
+  claim is_scaled_product(after, truth, stretch)
+
+  scaled_is_within(minus(scaled(value, 1 << 122), truth), stretch, 1 << 122, 1 << 34)
+}
+
+proof fn scaled_is_within(q: Exact, k: Int, most_q: Int, most_k: Int) {
+  require is_within(q, most_q), is_near(k, 0, most_k)
+  claim is_within(scaled(q, k), most_q * most_k)
+}
+
+pub proof fn scaled_product_points_along(before: Exact, step: Exact, stretch: Int, after: Exact) {
+  spec truth = product(before, step)
+
+  require is_state_norm(norm(before)), norm(step) >= 1 << 121, is_near(stretch, 0, 1 << 34)
+  require is_scaled_product(after, truth, stretch)
+
+  claim is_along(after, truth, 1 << 41)
+
+  product_grows(1 << 243, 1 << 121, norm(before), norm(step))
+  prove norm(truth) == norm(before) * norm(step)
+  long_product_points_along(truth, stretch, after)
+}
+
+proof fn long_product_points_along(truth: Exact, stretch: Int, after: Exact) {
+  require norm(truth) >= 1 << 364, is_near(stretch, 0, 1 << 34)
+  require is_scaled_product(after, truth, stretch)
+  claim is_along(after, truth, 1 << 41)
+
+  up = (1 << 61) + stretch
+  directions.is_along_itself(truth)
+  directions.rounding_keeps_direction(truth, after, truth, up, 1 << 122, 1 << 157, 0, 1 << 41)
+}
+
+pub proof fn scaled_product_is_step(before: Exact, step: Exact, stretch: Int, after: Exact) {
+  spec moved = scaled(product(conjugate(before), after), 1 << 61)
+  spec n = norm(before)
+
+  require is_state_norm(n), is_near(stretch, 0, 7 << 10)
+  require is_scaled_product(after, product(before, step), stretch)
+
+  claim is_step(moved, n, step)
+
+  error = product_error(after, product(before, step), stretch)
+  norms.norm_bounds_parts(before, 1 << 123)
+  norms.product_is_within(conjugate(before), error, 1 << 123, 1 << 157)
+  noise = product(conjugate(before), error)
+  part_is_scaled(moved.w, n, step.w, stretch, noise.w)
+  part_is_scaled(moved.x, n, step.x, stretch, noise.x)
+  part_is_scaled(moved.y, n, step.y, stretch, noise.y)
+  part_is_scaled(moved.z, n, step.z, stretch, noise.z)
 }
 
 proof fn part_is_scaled(moved: Int, n: Int, part: Int, stretch: Int, noise: Int) {
-  require is_near(n, 1 << 122, 1 << 72), is_near(stretch, 0, (7 << 10) + 1)
-  require is_near(noise, 0, 1 << 125)
-  require (moved - n * part) * (1 << 61) == stretch * (n * part + noise)
+  require is_state_norm(n), is_near(stretch, 0, 7 << 10), is_near(noise, 0, 1 << 282)
+  require (moved - n * part) * (1 << 61) == stretch * n * part + noise
   claim is_part(moved, n, part)
 
-  product_is_bounded(stretch, noise, 1 << 13, 1 << 125)
-  product_is_bounded(stretch, n, (7 << 10) + 1, 17 << 118)
+  product_is_bounded(stretch, n, 7 << 10, 17 << 240)
+  product_is_bounded(stretch * n, part, 119 << 250, part.abs())
 }

@@ -73,10 +73,8 @@ pub fn of_turn(turn: Turn) -> Precise {
 
 // The quaternion that was folded into `before` to make `after`, from all of their bits.
 pub fn step_between(before: Tracker, after: Tracker) -> Precise {
-  [w, x, y, z, ..] = before.words()
-  value = of_parts(w, x, y, z)
-  product = value.map(n => n.shl(61)).plus(total(after)).plus(total(before).map(n => n.neg()))
-  value.conjugate().times(product).map(n => quotient(n.shl(bits - 61), value.norm()))
+  start = total(before)
+  start.conjugate().times(total(after)).map(n => quotient(n.shl(bits), start.norm()))
 }
 
 // All of a tracker's bits, at a scale of 2^122.

@@ -3,6 +3,13 @@ import random
 import ./plain
 import ./precise
 
+// A random tracker that has been running, so that it has residues.
+fn any_tracker(edit rng: random.Rng) -> Tracker {
+  var tracker = Tracker.new(plain.any_rotation(edit rng))
+  tracker.turn(plain.any_turn(edit rng, rng.below(62)))
+  tracker
+}
+
 test "turns are about the body's own axes" {
   var tracker = Tracker.new()
   tracker.turn(Turn { z: 90 * degree })
@@ -99,13 +106,26 @@ test "each axis gets its true share of a turn, whatever the others' sizes" (seed
 
 test "starting and composing keep the bits that an output leaves out" (seed: Int) {
   var rng = random.new(seed)
-  (start, by) = (plain.any_rotation(edit rng), plain.any_rotation(edit rng))
+  start = plain.any_rotation(edit rng)
   var tracker = Tracker.new(start)
   expect precise.angle_between(precise.total(tracker), precise.of(start)) <= 1.0
 
-  want = precise.total(tracker).times(precise.of(by))
-  tracker.compose(by)
-  expect precise.angle_between(precise.total(tracker), want) <= 0.001
+  for _ in 0..3 {
+    by = plain.any_rotation(edit rng)
+    want = precise.total(tracker).times(precise.of(by))
+    tracker.compose(by)
+    expect precise.angle_between(precise.total(tracker), want) <= 0.000_001
+  }
+}
+
+test "composing with a quaternion's negative negates every word" (seed: Int) {
+  var rng = random.new(seed)
+  var first = any_tracker(edit rng)
+  var second = copy first
+  by = plain.any_rotation(edit rng)
+  first.compose(by)
+  second.compose(by.negated())
+  expect first.words().map(word => -word) == second.words()
 }
 
 type TurnBits = Int where 0 <= it <= 61

@@ -2,43 +2,57 @@
 
 part of fine
 
-proof fn step_reaches_state(before: Carried, b: Quad, next: Carried, after: Carried) {
-  spec q = before.value.exact()
-  spec wide = product(q, b.exact())
+proof fn product_reaches_state(before: Carried, b: Quad, next: Carried, after: Carried) {
+  spec wide = product(before.value.exact(), b.exact())
+  spec truth = product(before.total(), b.exact())
 
-  require is_unit(before.value), is_nearly_unit(b), is_correctable(next.value)
-  require before.has_small_residue(), next.has_small_residue()
-  require next.total() == plus(wide, before.residue.exact())
-  require is_near(exact_norm(next.value) * unit_norm, norm(wide), 1 << 188)
+  require is_unit(before.value), is_within_tolerance(b), is_correctable(next.value)
+  require before.has_small_residue(), next.has_small_residue(), is_folded(before, b, next)
+  require is_near(exact_norm(next.value) * unit_norm, norm(wide), 1 << 191)
   require if stray(next.value) <= 1 << 96 { is_stretched(next, after) }
 
-  claim turns.is_step(change(before, after), norm(q), b.exact())
+  claim after.points_along(truth)
+  claim if is_nearly_unit(b) {
+    turns.is_step(step_between(before, after), norm(before.total()), b.exact())
+  }
 
-  turns.step_keeps_norm(q, b.exact())
-  rounding = minus(before.residue.exact(), next.residue.exact())
-  added = minus(after.total(), before.total())
-  turns.correction_hardly_turns(
-    q,
-    b.exact(),
-    next.value.exact(),
-    rounding,
-    stretch(next.value),
-    added,
-  )
+  k = stretch(next.value)
+  turns.step_keeps_norm(before.value.exact(), b.exact(), 1 << 95)
+  stretch_is_small(next.value, 1 << 34)
+  total_has_unit_length(before)
+  turns.correction_scales(truth, next.value.exact(), next.residue.exact(), k, after.total())
+  turns.scaled_product_points_along(before.total(), b.exact(), k, after.total())
+  if is_nearly_unit(b) {
+    turns.step_keeps_norm(before.value.exact(), b.exact(), 5 << 72)
+    stretch_is_small(next.value, 7 << 10)
+    turns.scaled_product_is_step(before.total(), b.exact(), k, after.total())
+  }
+}
+
+proof fn stretch_is_small(q: Quad, most: Int) {
+  require is_correctable(q), stray(q) <= most * (2 * one)
+  claim is_near(stretch(q), 0, most)
+}
+
+pub proof fn total_has_unit_length(q: Carried) {
+  require is_unit(q.value), q.has_small_residue()
+  claim turns.is_state_norm(norm(q.total()))
+
+  norms.norm_bounds_parts(q.value.exact(), 9 << 58)
+  norms.carrying_keeps_norm(q.total(), q.value.exact(), 1)
 }
 
 proof fn product_keeps_direction(before: Carried, b: Quad, next: Carried, restored: Quad) {
   spec wide = product(before.value.exact(), b.exact())
 
-  require before.has_small_residue(), next.has_small_residue()
   require is_correctable(next.value), is_unit(restored)
-  require next.total() == plus(wide, before.residue.exact())
-  require is_near(exact_norm(next.value) * unit_norm, norm(wide), 1 << 188)
+  require is_within(minus(scaled(next.value.exact(), one), wide), 8 * one)
+  require is_near(exact_norm(next.value) * unit_norm, norm(wide), 1 << 191)
   require is_along(restored.exact(), next.value.exact(), 1 << 10)
 
   claim points_along(restored, wide)
 
-  directions.rounding_keeps_direction(wide, next.value.exact(), wide, 1, one, one, 0, 128)
+  directions.rounding_keeps_direction(wide, next.value.exact(), wide, 1, one, 8 * one, 0, 128)
   directions.directions_chain(restored.exact(), next.value.exact(), wide, 1 << 10, 128)
 }
 
