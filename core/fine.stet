@@ -177,9 +177,10 @@ inline fn Carried.folded(self, b: Quad) -> Carried {
 
   proof norms.norm_bounds_parts(@value.exact(), 9 << 58)
   proof norms.norm_bounds_parts(b.exact(), 9 << 58)
+  proof norms.product_is_within(@residue.exact(), b.exact(), one / 2, 9 << 58)
   proof norms.norms_multiply(@value.exact(), b.exact(), 3 << 120, 5 << 120)
   proof norms.norm_bounds_parts(wide, 5 << 120)
-  next = @value.times(b).plus(@residue).split()
+  next = @value.times(b).plus(@residue.times(b).split().value).split()
   proof norms.carrying_keeps_norm(wide, next.value.exact(), 8)
   next
 }

@@ -33,9 +33,9 @@ test "a fixed stream of turns always gives the same bits" {
   }
 
   expect tracker.words() == [
-    1_739_838_964_689_261_291, -53_963_065_979_273_652, 288_168_042_620_568_710,
-    -1_484_560_381_665_565_524, -1_135_558_334_623_079_190, -796_785_940_320_155_502,
-    -857_935_008_813_698_148, -233_885_574_445_830_538,
+    1_739_838_964_689_261_291, -53_963_065_979_273_656, 288_168_042_620_568_709,
+    -1_484_560_381_665_565_514, -942_539_644_882_012_982, -360_893_022_323_843_690,
+    -1_031_649_022_027_664_160, -401_506_912_324_181_861,
   ]
 }
 
@@ -44,9 +44,9 @@ test "a fixed stream of ordinary samples always gives the same bits" {
   for i in 0..5000 { tracker.turn(plain.any_turn(edit rng, i % 57)) }
 
   expect tracker.words() == [
-    2_295_492_817_162_748_300, 3_942_444_709_387_469, 202_990_462_687_911_021,
-    -80_025_237_777_561_513, 56_403_080_025_123_280, 791_606_676_326_963_209,
-    1_042_602_575_454_299_195, -1_120_877_734_974_298_038,
+    2_295_492_817_162_748_300, 3_942_444_709_387_469, 202_990_462_687_911_022,
+    -80_025_237_777_561_514, 401_961_581_255_799_905, 939_598_502_463_166_391,
+    -973_058_522_689_817_040, 826_352_849_706_149_137,
   ]
 }
 
