@@ -69,6 +69,17 @@ test "tiny turns beside larger ones add up" {
   expect (tracker.words()[2] - 62_836).abs() <= 500
 }
 
+test "the smallest turns add up beside three quarters of a circle" {
+  var tracker = Tracker.new()
+  for _ in 0..1000 {
+    tracker.turn(Turn { x: 270 * degree, y: 1 })
+    tracker.turn(Turn { x: -270 * degree })
+  }
+
+  // The true total is 1000 * sin(a) / a, where a is 270 degrees in radians.
+  expect tracker.words()[2] == -212
+}
+
 test "tiny turns keep their direction through half circles that cancel" {
   half_circle = Rotation.of(0, 0, 0, one) else panic("it has unit length")
   var still = Tracker.new(Rotation.normalized(10, 1, 2, 3) else panic("it isn't zero"))
