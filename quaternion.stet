@@ -9,8 +9,8 @@ must not panic
 part blend, tracker, vectors, proofs/length, proofs/outputs, proofs/tracking, proofs/vectors
 
 import ./core/arc
-import ./core/exact { Exact, conjugate, norm, product }
-import ./core/fine { Carried, Quad }
+import ./core/exact { Exact, Quotient, conjugate, norm, product }
+import ./core/fine { Carried, Quad, step_between }
 import ./core/rounding { rounded }
 import ./core/step
 import ./core/trig

@@ -41,30 +41,28 @@ spec fn Turn.is_within_half_circle(self) -> Bool {
 
 spec fn Turn.exact(self) -> Exact { Exact { w: 0, x: @x, y: @y, z: @z } }
 
-// Whether the whole state was multiplied by the turn's true quaternion, to 2^-48 in w.
-spec fn has_made_turn(before: Carried, after: Carried, by: Turn) -> Bool {
+// Whether the state was multiplied by the turn's true quaternion, to 2^-48 in w.
+spec fn has_made_turn(made: Quotient, by: Turn) -> Bool {
   opaque
   half = trig.half_angle(by.x, by.y, by.z)
-  moved = fine.step_between(before, after)
-  n = norm(before.total())
+  (moved, n) = (made.top, made.bottom)
   is_true_move(moved.w, n, fine.one, half.cos)
     and is_true_move(moved.x, n, by.x, half.sinc)
     and is_true_move(moved.y, n, by.y, half.sinc)
     and is_true_move(moved.z, n, by.z, half.sinc)
 }
 
-// Whether moved / n is `size` times a true ratio, to within 0.501 and 2^-48 of `size`.
+// Whether moved / n is `size` times a true ratio, to within a millionth and 2^-48 of `size`.
 spec fn is_true_move(moved: Int, n: Int, size: Int, ratio: Int) -> Bool {
-  error = trig.unit() * 501 / 1000 + size.abs() * (trig.unit() >> 48)
+  error = (trig.unit() >> 20) + size.abs() * (trig.unit() >> 48)
   is_near(moved * trig.unit(), n * size * ratio, n * error)
 }
 
 // Whether the state moved about each axis by that axis's own turn, give or take some thousandths of
 // it. This doesn't depend on core/trig, or on how large the other axes' turns are.
-spec fn has_kept_each_axis(before: Carried, after: Carried, by: Turn, thousandths: Int) -> Bool {
+spec fn keeps_each_axis(made: Quotient, by: Turn, thousandths: Int) -> Bool {
   opaque
-  moved = fine.step_between(before, after)
-  n = norm(before.total())
+  (moved, n) = (made.top, made.bottom)
   is_kept(moved.x, n, by.x, thousandths)
     and is_kept(moved.y, n, by.y, thousandths)
     and is_kept(moved.z, n, by.z, thousandths)
@@ -76,18 +74,20 @@ spec fn is_kept(moved: Int, n: Int, turn: Int, thousandths: Int) -> Bool {
 
 // Folds in one turn, of any size.
 pub fn Tracker.turn(edit self, by: Turn) {
-  claim has_made_turn(old @state, @state, by)
+  spec before = old @state
+  claim has_made_turn(step_between(before, @state), by)
 
   // No axis's turn is dropped. At half a circle, its true share is only 2 / pi.
-  claim if by.is_within_half_circle() { has_kept_each_axis(old @state, @state, by, 501) }
-  claim if by.is_ordinary() { has_kept_each_axis(old @state, @state, by, 1) }
-  claim if fine.is_tiny(by.x, by.y, by.z) { has_kept_each_axis(old @state, @state, by, 0) }
+  claim if by.is_within_half_circle() { keeps_each_axis(step_between(before, @state), by, 417) }
+  claim if by.is_ordinary() { keeps_each_axis(step_between(before, @state), by, 1) }
+  claim if fine.is_tiny(by.x, by.y, by.z) { keeps_each_axis(step_between(before, @state), by, 0) }
+
   claim terminates
   claim never allocates
 
   q = step.of_turn(by.x, by.y, by.z)
   next = @state.times(q)
-  proof true_step_makes_turn(@state, next, by, q)
+  proof true_step_makes_turn(step_between(@state, next), by, q.total())
   @state = next
 }
 
@@ -96,13 +96,15 @@ pub fn Tracker.turn(edit self, by: Turn) {
 pub fn Tracker.compose(edit self, by: Rotation) {
   spec before = old @state.value.exact()
   spec truth = product(before, by.exact())
-  claim @state.points_along(product((old @state).total(), by.to_fine().exact()))
+  spec whole_truth = product(old @state.total(), by.exact())
+  claim @state.points_along(whole_truth)
   claim fine.points_along(@state.value, truth)
   claim @rotation().points_along(truth)
   claim terminates
   claim never allocates
 
-  @state = @state.times(by.to_fine())
+  @state = @state.times(Carried { value: by.to_fine() })
+  proof directions.scaling_keeps_direction(@state.total(), whole_truth, 1 << 41, 1 << 92)
   proof widening_keeps_direction(
     @state.value,
     truth,

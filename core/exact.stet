@@ -4,6 +4,9 @@ import ../proofs/numbers { is_near }
 
 pub spec data Exact { w: Int, x: Int, y: Int, z: Int }
 
+// Stands for top / bottom.
+pub spec data Quotient { top: Exact, bottom: Int }
+
 pub spec fn norm(q: Exact) -> Int { q.w * q.w + q.x * q.x + q.y * q.y + q.z * q.z }
 
 pub spec fn dot(a: Exact, b: Exact) -> Int { a.w * b.w + a.x * b.x + a.y * b.y + a.z * b.z }

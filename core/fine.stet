@@ -64,10 +64,13 @@ pub spec fn Carried.total(self) -> Exact { plus(scaled(@value.exact(), one), @re
 // Whether a turn is at most one output unit about each axis.
 pub spec fn is_tiny(x: Int, y: Int, z: Int) -> Bool { is_within(Exact { w: 0, x, y, z }, 1 << 31) }
 
-// What `before` was multiplied by to make `after`, in fine units, times the norm of its total.
-pub spec fn step_between(before: Carried, after: Carried) -> Exact {
+// What all of the bits of `before` were multiplied by to make `after`, in fine units.
+pub spec fn step_between(before: Carried, after: Carried) -> exact.Quotient {
   opaque
-  scaled(product(conjugate(before.total()), after.total()), one)
+  exact.Quotient {
+    top: scaled(product(conjugate(before.total()), after.total()), one),
+    bottom: norm(before.total()),
+  }
 }
 
 // Whether all of the bits are in the target's direction, to within a millionth of a fine unit.
@@ -143,52 +146,53 @@ pub fn Quad.normalized(self) -> Quad? {
 spec fn size_of(q: Quad) -> Int { q.w.abs() + q.x.abs() + q.y.abs() + q.z.abs() }
 
 // Multiplies by `b` on the right, and restores the length if it strays.
-pub inline fn Carried.times(self, b: Quad) -> Carried {
-  proved require @has_small_residue(), is_roughly_unit(@value), is_roughly_unit(b)
+pub inline fn Carried.times(self, b: Carried) -> Carried {
+  proved require @has_small_residue(), is_roughly_unit(@value)
+  proved require b.has_small_residue(), is_roughly_unit(b.value)
   claim is_unit(result.value) and result.has_small_residue()
-  claim points_along(result.value, product(@value.exact(), b.exact()))
-  spec is_composed = is_unit(@value) and is_within_tolerance(b)
-  claim if is_composed { result.points_along(product(@total(), b.exact())) }
-  spec is_step = is_unit(@value) and is_nearly_unit(b)
-  claim if is_step {
-    turns.is_step(step_between(self, result), norm(@total()), b.exact())
-  }
+  claim points_along(result.value, product(@value.exact(), b.value.exact()))
+  spec is_composed = is_unit(@value) and is_within_tolerance(b.value)
+  claim if is_composed { result.points_along(product(@total(), b.total())) }
+  spec is_step = is_unit(@value) and is_nearly_unit(b.value)
+  claim if is_step { turns.is_step(step_between(self, result), b.total()) }
 
   next = @folded(b)
   restored = next.restored()
-  proof product_keeps_direction(self, b, next, restored.value)
+  proof product_keeps_direction(self, b.value, next, restored.value)
   proof if is_composed { product_reaches_state(self, b, next, restored) }
   restored
 }
 
-// Whether `next` is the product of all of a's bits and b, rounded at the residue's last bit.
-spec fn is_folded(a: Carried, b: Quad, next: Carried) -> Bool {
+// Whether `next` is the product of all of the bits of a and b, to within 2 of its residue's units.
+spec fn is_folded(a: Carried, b: Carried, next: Carried) -> Bool {
   opaque
-  is_within(minus(scaled(next.total(), one), product(a.total(), b.exact())), one / 2)
+  is_within(minus(scaled(next.total(), unit_norm), product(a.total(), b.total())), 2 * unit_norm)
 }
 
-inline fn Carried.folded(self, b: Quad) -> Carried {
-  proved require @has_small_residue(), is_roughly_unit(@value), is_roughly_unit(b)
-  spec wide = product(@value.exact(), b.exact())
+inline fn Carried.folded(self, b: Carried) -> Carried {
+  proved require @has_small_residue(), is_roughly_unit(@value)
+  proved require b.has_small_residue(), is_roughly_unit(b.value)
+  spec wide = product(@value.exact(), b.value.exact())
   claim is_folded(self, b, result)
   claim is_within(minus(scaled(result.value.exact(), one), wide), 8 * one)
   claim is_near(exact_norm(result.value) * unit_norm, norm(wide), 1 << 191)
   claim is_correctable(result.value) and result.has_small_residue()
 
-  proof norms.norm_bounds_parts(@value.exact(), 9 << 58)
-  proof norms.norm_bounds_parts(b.exact(), 9 << 58)
-  proof norms.product_is_within(@residue.exact(), b.exact(), one / 2, 9 << 58)
-  proof norms.norms_multiply(@value.exact(), b.exact(), 3 << 120, 5 << 120)
-  proof norms.norm_bounds_parts(wide, 5 << 120)
-  next = @value.times(b).plus(@residue.times(b).split().value).split()
+  proof products_fit(self, b)
+
+  // The product of the two residues is at most the last bit, so it's left out.
+  from_self = @residue.times(b.value).split().value
+  from_b = @value.times(b.residue).split().value
+  next = @value.times(b.value).plus(from_self).plus(from_b).split()
+  proof products_add_up(self, b, from_self, from_b, next)
   proof norms.carrying_keeps_norm(wide, next.value.exact(), 8)
   next
 }
 
 // A product, with all of its 122 fraction bits.
-data Wide { w: i128, x: i128, y: i128, z: i128 }
+pub data Wide { w: i128, x: i128, y: i128, z: i128 }
 
-spec fn Wide.exact(self) -> Exact { Exact { w: @w, x: @x, y: @y, z: @z } }
+pub spec fn Wide.exact(self) -> Exact { Exact { w: @w, x: @x, y: @y, z: @z } }
 
 inline fn Quad.times(self, b: Quad) -> Wide {
   proved require is_within(@exact(), max_part), is_within(b.exact(), max_part)
@@ -216,7 +220,7 @@ inline fn Wide.plus(self, low: Quad) -> Wide {
 }
 
 // Rounds each part, and keeps what's left over.
-inline fn Wide.split(self) -> Carried {
+pub inline fn Wide.split(self) -> Carried {
   proved require is_within(@exact(), 3 << 122)
   claim result.total() == @exact() and result.has_small_residue()
 

@@ -1,7 +1,9 @@
 test "a turn below even the fine unit moves every part in the end" {
   half = one / 2
   var q = Carried { value: Quad { w: half, x: half, y: half, z: half } }
-  for _ in 0..1000 { q = q.times(Quad { w: one, x: 1, y: 0, z: 0 }) }
+  for _ in 0..1000 {
+    q = q.times(Carried { value: Quad { w: one, x: 1, y: 0, z: 0 } })
+  }
 
   // Each product moves a part by half a unit, which rounding alone would make 0 or 1.
   expect q.value == Quad { w: half - 500, x: half + 500, y: half + 500, z: half - 500 }

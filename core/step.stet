@@ -9,7 +9,7 @@ import ../proofs/angles
 import ../proofs/norms
 import ../proofs/numbers { is_near, product_is_bounded, square_is_not_negative }
 import ./exact { Exact, is_within, minus, norm, scaled }
-import ./fine { Quad, one }
+import ./fine { Carried, Quad, Wide, one }
 import ./rounding { rounded }
 import ./trig { Angle, unit }
 
@@ -17,26 +17,27 @@ import ./trig { Angle, unit }
 // That's 3,580 degrees a second at 1 kHz, so a gyroscope seldom goes past it.
 const max_small = 1 << 56
 
-pub inline fn of_turn(x: Int, y: Int, z: Int) -> Quad {
-  claim is_true_step(result, x, y, z) and fine.is_nearly_unit(result)
-  claim if fine.is_tiny(x, y, z) { is_untouched(result, x, y, z) }
+pub inline fn of_turn(x: Int, y: Int, z: Int) -> Carried {
+  claim is_true_step(result.total(), x, y, z) and fine.is_nearly_unit(result.value)
+  claim result.has_small_residue()
+  claim if fine.is_tiny(x, y, z) { is_untouched(result.value, x, y, z) }
 
   if is_small(x, y, z) { of_small_turn(x, y, z) } else { of_large_turn(x, y, z) }
 }
 
 // Whether q is the turn's true quaternion, to 2^-52 in w.
-pub spec fn is_true_step(q: Quad, x: Int, y: Int, z: Int) -> Bool {
+pub spec fn is_true_step(q: Exact, x: Int, y: Int, z: Int) -> Bool {
   opaque
   a = trig.half_angle(x, y, z)
-  is_near(q.w * unit(), a.cos * one, 512 * unit())
+  is_near(q.w * (unit() / one), a.cos * one, 512 * unit())
     and is_true_part(q.x, x, a.sinc)
     and is_true_part(q.y, y, a.sinc)
     and is_true_part(q.z, z, a.sinc)
 }
 
-// A part's error is half a unit and 2^-53 of its own axis's turn, however large the others are.
+// A part's error is 2^-53 of its own axis's turn, however large the others are.
 pub spec fn is_true_part(part: Int, turn: Int, sinc: Int) -> Bool {
-  is_near(part * unit(), sinc * turn, unit() / 2 + turn.abs() * (unit() >> 53))
+  is_near(part * (unit() / one), sinc * turn, turn.abs() * (unit() >> 53))
 }
 
 spec fn is_untouched(q: Quad, x: Int, y: Int, z: Int) -> Bool {
@@ -49,27 +50,29 @@ inline fn is_small(x: Int, y: Int, z: Int) -> Bool {
 
 // Both series are in a^2, so they need no square root. Each works out how far it falls short of 1,
 // which leaves a tiny turn's own bits untouched.
-inline fn of_small_turn(x: Int, y: Int, z: Int) -> Quad {
+inline fn of_small_turn(x: Int, y: Int, z: Int) -> Carried {
   require is_small(x, y, z)
-  claim is_true_step(result, x, y, z) and fine.is_nearly_unit(result)
-  claim if fine.is_tiny(x, y, z) { is_untouched(result, x, y, z) }
+  claim is_true_step(result.total(), x, y, z) and fine.is_nearly_unit(result.value)
+  claim result.has_small_residue()
+  claim if fine.is_tiny(x, y, z) { is_untouched(result.value, x, y, z) }
 
   // This has 64 fraction bits, so that multiplying by it just takes a product's high word.
   square = Int((i128(x) * x + i128(y) * y + i128(z) * z) >> 58)
-  cos_shortfall = series(square, cos_terms)
-  sinc_shortfall = i128(series(square, sinc_terms))
-  q = Quad {
-    w: one - cos_shortfall,
-    x: x - rounded(sinc_shortfall * x, fine.bits),
-    y: y - rounded(sinc_shortfall * y, fine.bits),
-    z: z - rounded(sinc_shortfall * z, fine.bits),
-  }
+  proof series_are_near(square, (x * x + y * y + z * z) << 16)
+  quaternion(one - series(square, cos_terms), one - series(square, sinc_terms), x, y, z)
+}
 
-  proof {
-    series_are_near(square, (x * x + y * y + z * z) << 16)
-    scaling_gives_true_step(q, x, y, z, one - sinc_shortfall)
-  }
+inline fn quaternion(cos: Int, sinc: Int, x: Int, y: Int, z: Int) -> Carried {
+  spec a = trig.half_angle(x, y, z)
+  proved require is_fine(cos, a.cos, 512), is_fine(sinc, a.sinc, 256)
+  claim is_true_step(result.total(), x, y, z) and fine.is_nearly_unit(result.value)
+  claim result.has_small_residue()
+  claim result.total() == Exact { w: cos * one, x: sinc * x, y: sinc * y, z: sinc * z }
 
+  proof scaled_turn_fits(cos, sinc, x, y, z)
+  k = i128(sinc)
+  q = Carried { value: Wide { w: i128(cos) * one, x: k * x, y: k * y, z: k * z }.split().value }
+  proof scaling_gives_true_step(q, cos, sinc, x, y, z)
   q
 }
 
@@ -106,9 +109,10 @@ const halvings = 8
 
 // Halves the angle, and doubles it back up. The turn's own parts are never halved, so a tiny one
 // keeps its bits beside a large one.
-fn of_large_turn(x: Int, y: Int, z: Int) -> Quad {
+fn of_large_turn(x: Int, y: Int, z: Int) -> Carried {
   proved require not is_small(x, y, z)
-  claim is_true_step(result, x, y, z) and fine.is_nearly_unit(result)
+  claim is_true_step(result.total(), x, y, z) and fine.is_nearly_unit(result.value)
+  claim result.has_small_residue()
 
   spec square = x * x + y * y + z * z
   proof angles.turn_has_norm(Exact { w: 0, x, y, z })
@@ -123,15 +127,7 @@ fn of_large_turn(x: Int, y: Int, z: Int) -> Quad {
   }
 
   proof last_doubling_is_true(ratios, x, y, z)
-  q = Quad {
-    w: one - 8 * ratios.versine,
-    x: rounded(i128(ratios.sinc) * x, fine.bits),
-    y: rounded(i128(ratios.sinc) * y, fine.bits),
-    z: rounded(i128(ratios.sinc) * z, fine.bits),
-  }
-
-  proof scaling_gives_true_step(q, x, y, z, ratios.sinc)
-  q
+  quaternion(one - 8 * ratios.versine, ratios.sinc, x, y, z)
 }
 
 // An angle's sin(a) / a, and its versine, which is 1 - cos(a). To keep its precision, the versine

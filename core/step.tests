@@ -1,7 +1,8 @@
 // An output is too coarse to show these errors, but a million steps would add them up. The
 // expected values come from the sine and cosine worked out to 80 digits.
 
-fn error(got: Quad, want: [Int; 4]) -> Int {
+fn error(step: Carried, want: [Int; 4]) -> Int {
+  got = step.value
   errors = [got.w - want[0], got.x - want[1], got.y - want[2], got.z - want[3]]
   errors.map(n => n.abs()).max() else panic("there are four")
 }

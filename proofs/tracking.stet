@@ -2,20 +2,15 @@
 
 part of quaternion
 
-proof fn true_step_makes_turn(before: Carried, after: Carried, by: Turn, q: Quad) {
-  spec moved = fine.step_between(before, after)
-  spec n = norm(before.total())
-
-  require fine.is_unit(before.value), before.has_small_residue()
-  require step.is_true_step(q, by.x, by.y, by.z), turns.is_step(moved, n, q.exact())
-
-  claim has_made_turn(before, after, by)
-  claim if by.is_within_half_circle() { has_kept_each_axis(before, after, by, 501) }
-  claim if by.is_ordinary() { has_kept_each_axis(before, after, by, 1) }
-  claim if fine.is_tiny(by.x, by.y, by.z) { has_kept_each_axis(before, after, by, 0) }
+proof fn true_step_makes_turn(made: Quotient, by: Turn, q: Exact) {
+  require turns.is_step(made, q), step.is_true_step(q, by.x, by.y, by.z)
+  claim has_made_turn(made, by)
+  claim if by.is_within_half_circle() { keeps_each_axis(made, by, 417) }
+  claim if by.is_ordinary() { keeps_each_axis(made, by, 1) }
+  claim if fine.is_tiny(by.x, by.y, by.z) { keeps_each_axis(made, by, 0) }
 
   half = trig.half_angle(by.x, by.y, by.z)
-  fine.total_has_unit_length(before)
+  (moved, n) = (made.top, made.bottom)
   sinc_is_large(by)
   w_moves(moved.w, n, q.w, half.cos)
   axis_moves(moved.x, n, q.x, by.x, half.sinc)
@@ -38,10 +33,21 @@ proof fn sinc_is_large(by: Turn) {
 
 proof fn w_moves(moved: Int, n: Int, w: Int, cos: Int) {
   require turns.is_state_norm(n), is_near(cos, 0, trig.unit()), turns.is_part(moved, n, w)
-  require is_near(w * trig.unit(), cos * fine.one, 512 * trig.unit())
+  require is_near(w * (1 << 77), cos * fine.one, 512 * trig.unit())
   claim is_true_move(moved, n, fine.one, cos)
 
-  product_is_bounded(w * trig.unit() - cos * fine.one, n, 512 * trig.unit(), n)
+  product_is_bounded(w * (1 << 77) - cos * fine.one, n, 512 * trig.unit(), n)
+}
+
+proof fn part_moves(moved: Int, n: Int, part: Int, turn: Int, sinc: Int) {
+  require turns.is_state_norm(n), is_near(sinc, 0, trig.unit())
+  require turns.is_part(moved, n, part), step.is_true_part(part, turn, sinc)
+  claim is_true_move(moved, n, turn, sinc)
+
+  size = turn.abs()
+  product_is_bounded(n - (1 << 244), size, 1 << 195, size)
+  product_is_bounded(sinc, turn, trig.unit(), size)
+  product_is_bounded(part * (1 << 77) - sinc * turn, n, size * (1 << 85), n)
 }
 
 proof fn axis_moves(moved: Int, n: Int, part: Int, turn: Int, sinc: Int) {
@@ -50,43 +56,34 @@ proof fn axis_moves(moved: Int, n: Int, part: Int, turn: Int, sinc: Int) {
 
   spec shortfall = trig.unit() - sinc
   claim is_true_move(moved, n, turn, sinc)
-  claim if 12 * shortfall <= 5 * trig.unit() { is_kept(moved, n, turn, 501) }
+  claim if 12 * shortfall <= 5 * trig.unit() { is_kept(moved, n, turn, 417) }
   claim if shortfall <= trig.unit() >> 11 { is_kept(moved, n, turn, 1) }
   claim if shortfall <= trig.unit() >> 60 and is_near(turn, 0, 1 << 31) {
     is_kept(moved, n, turn, 0)
   }
 
-  size = turn.abs()
-  miss = (part - turn).abs()
-  product_is_bounded(n - (1 << 244), size, 1 << 195, size)
-  product_is_bounded(sinc, turn, trig.unit(), size)
-  product_is_bounded(part * trig.unit() - sinc * turn, n, (1 << 137) + size * (1 << 85), n)
-
-  // The part and the turn are integers, so a miss of under a unit is none at all.
-  product_is_bounded(part - turn, n, miss, (1 << 244) + (1 << 195))
+  part_moves(moved, n, part, turn, sinc)
+  size = n * turn.abs()
   if 12 * shortfall <= 5 * trig.unit() {
-    product_is_bounded(12 * shortfall, turn, 5 * trig.unit(), size)
-    prove 2 * miss <= size
+    product_is_bounded(12 * shortfall, n * turn, 5 * trig.unit(), size)
   }
 
-  if shortfall <= trig.unit() >> 11 {
-    product_is_bounded(shortfall, turn, 1 << 127, size)
-    prove 1020 * miss <= size
-  }
-
-  if shortfall <= trig.unit() >> 60 and size <= 1 << 31 {
-    product_is_bounded(shortfall, turn, 1 << 78, size)
+  if shortfall <= trig.unit() >> 11 { product_is_bounded(shortfall, n * turn, 1 << 127, size) }
+  if shortfall <= trig.unit() >> 60 and is_near(turn, 0, 1 << 31) {
+    product_is_bounded(n, turn, n, 1 << 31)
+    product_is_bounded(shortfall, n * turn, 1 << 78, size)
   }
 }
 
 proof fn first_turn_shows(start: Carried, after: Carried, by: Turn, output: Rotation) {
   require start.total() == Exact { w: 1 << 122, x: 0, y: 0, z: 0 }
-  require has_made_turn(start, after, by), after.has_small_residue()
+  require has_made_turn(step_between(start, after), by), after.has_small_residue()
   require is_rounding_of(output, after.value)
+
   claim output.is_of_turn(by)
 
   half = trig.half_angle(by.x, by.y, by.z)
-  moved = fine.step_between(start, after)
+  moved = step_between(start, after).top
   prove norm(start.total()) == 1 << 244 and moved == exact.scaled(after.total(), 1 << 183)
   move_shows(moved.w, fine.one, half.cos, output.w)
   move_shows(moved.x, by.x, half.sinc, output.x)

@@ -1,17 +1,21 @@
 // Why a quaternion that's folded in reaches the state whole, even if a correction follows it.
-// A state here is all of a tracker's bits, at a scale of 2^122.
+// States and steps include their residues here, so their scale is 2^122.
 
-import ../core/exact { Exact, conjugate, is_along, is_within, minus, norm, plus, product, scaled }
+import ../core/exact {
+  Exact, Quotient, conjugate, is_along, is_within, minus, norm, plus, product, scaled,
+}
 import ./directions
 import ./norms
 import ./numbers { is_near, product_is_bounded }
 
 pub spec fn is_state_norm(n: Int) -> Bool { is_near(n, 1 << 244, 1 << 195) }
 
-// Whether `moved`, of a state whose norm was n, is that of multiplying by `step`.
-pub spec fn is_step(moved: Exact, n: Int, step: Exact) -> Bool {
+// Whether what a state was multiplied by is `step`.
+pub spec fn is_step(made: Quotient, step: Exact) -> Bool {
   opaque
-  is_part(moved.w, n, step.w)
+  (moved, n) = (made.top, made.bottom)
+  is_state_norm(n)
+    and is_part(moved.w, n, step.w)
     and is_part(moved.x, n, step.x)
     and is_part(moved.y, n, step.y)
     and is_part(moved.z, n, step.z)
@@ -19,7 +23,7 @@ pub spec fn is_step(moved: Exact, n: Int, step: Exact) -> Bool {
 
 // A correction scales a part by less than 2^-48, and adds next to nothing else.
 pub spec fn is_part(moved: Int, n: Int, part: Int) -> Bool {
-  is_near(moved, n * part, part.abs() * (15 << 192) + (1 << 221))
+  is_near(moved * (1 << 61), n * part, part.abs() * (15 << 192) + (1 << 282))
 }
 
 pub proof fn step_keeps_norm(q: Exact, step: Exact, stray: Int) {
@@ -32,11 +36,11 @@ pub proof fn step_keeps_norm(q: Exact, step: Exact, stray: Int) {
 // Whether the state is the true product times 1 + stretch / 2^61.
 pub spec fn is_scaled_product(state: Exact, truth: Exact, stretch: Int) -> Bool {
   opaque
-  is_within(product_error(state, truth, stretch), 1 << 157)
+  is_within(product_error(state, truth, stretch), 1 << 218)
 }
 
 spec fn product_error(state: Exact, truth: Exact, stretch: Int) -> Exact {
-  minus(scaled(state, 1 << 122), scaled(truth, (1 << 61) + stretch))
+  minus(scaled(state, 1 << 183), scaled(truth, (1 << 61) + stretch))
 }
 
 // The fold leaves the true product and a little rounding. The correction then adds a small multiple
@@ -50,40 +54,49 @@ pub proof fn correction_scales(
 ) {
   spec total = plus(scaled(value, 1 << 61), residue)
 
-  require is_within(residue, 1 << 60), is_within(minus(scaled(total, 1 << 61), truth), 1 << 60)
+  require is_within(residue, 1 << 60), is_within(minus(scaled(total, 1 << 122), truth), 1 << 123)
   require is_near(stretch, 0, 1 << 34), after == plus(total, scaled(value, stretch))
 
   claim is_scaled_product(after, truth, stretch)
 
-  scaled_is_within(minus(scaled(value, 1 << 122), truth), stretch, 1 << 122, 1 << 34)
+  part_is_stretched(truth.w, value.w, residue.w, stretch, after.w)
+  part_is_stretched(truth.x, value.x, residue.x, stretch, after.x)
+  part_is_stretched(truth.y, value.y, residue.y, stretch, after.y)
+  part_is_stretched(truth.z, value.z, residue.z, stretch, after.z)
 }
 
-proof fn scaled_is_within(q: Exact, k: Int, most_q: Int, most_k: Int) {
-  require is_within(q, most_q), is_near(k, 0, most_k)
-  claim is_within(scaled(q, k), most_q * most_k)
+proof fn part_is_stretched(truth: Int, value: Int, residue: Int, stretch: Int, after: Int) {
+  spec total = value * (1 << 61) + residue
+
+  require is_near(residue, 0, 1 << 60), is_near(total * (1 << 122), truth, 1 << 123)
+  require is_near(stretch, 0, 1 << 34), after == total + stretch * value
+
+  claim is_near(after * (1 << 183), ((1 << 61) + stretch) * truth, 1 << 218)
+
+  product_is_bounded(value * (1 << 183) - truth, stretch, 1 << 183, 1 << 34)
 }
 
 pub proof fn scaled_product_points_along(before: Exact, step: Exact, stretch: Int, after: Exact) {
   spec truth = product(before, step)
 
-  require is_state_norm(norm(before)), norm(step) >= 1 << 121, is_near(stretch, 0, 1 << 34)
+  require is_state_norm(norm(before)), norm(step) >= 1 << 243, is_near(stretch, 0, 1 << 34)
   require is_scaled_product(after, truth, stretch)
 
   claim is_along(after, truth, 1 << 41)
 
-  product_grows(1 << 243, 1 << 121, norm(before), norm(step))
+  product_grows(1 << 243, 1 << 243, norm(before), norm(step))
   prove norm(truth) == norm(before) * norm(step)
   long_product_points_along(truth, stretch, after)
 }
 
 proof fn long_product_points_along(truth: Exact, stretch: Int, after: Exact) {
-  require norm(truth) >= 1 << 364, is_near(stretch, 0, 1 << 34)
+  require norm(truth) >= 1 << 486, is_near(stretch, 0, 1 << 34)
   require is_scaled_product(after, truth, stretch)
   claim is_along(after, truth, 1 << 41)
 
   up = (1 << 61) + stretch
   directions.is_along_itself(truth)
-  directions.rounding_keeps_direction(truth, after, truth, up, 1 << 122, 1 << 157, 0, 1 << 41)
+  directions.rounding_keeps_direction(truth, after, truth, up, 1 << 183, 1 << 218, 0, 1 << 41)
 }
 
 pub proof fn scaled_product_is_step(before: Exact, step: Exact, stretch: Int, after: Exact) {
@@ -93,11 +106,11 @@ pub proof fn scaled_product_is_step(before: Exact, step: Exact, stretch: Int, af
   require is_state_norm(n), is_near(stretch, 0, 7 << 10)
   require is_scaled_product(after, product(before, step), stretch)
 
-  claim is_step(moved, n, step)
+  claim is_step(Quotient { top: moved, bottom: n }, step)
 
   error = product_error(after, product(before, step), stretch)
   norms.norm_bounds_parts(before, 1 << 123)
-  norms.product_is_within(conjugate(before), error, 1 << 123, 1 << 157)
+  norms.product_is_within(conjugate(before), error, 1 << 123, 1 << 218)
   noise = product(conjugate(before), error)
   part_is_scaled(moved.w, n, step.w, stretch, noise.w)
   part_is_scaled(moved.x, n, step.x, stretch, noise.x)
@@ -106,8 +119,8 @@ pub proof fn scaled_product_is_step(before: Exact, step: Exact, stretch: Int, af
 }
 
 proof fn part_is_scaled(moved: Int, n: Int, part: Int, stretch: Int, noise: Int) {
-  require is_state_norm(n), is_near(stretch, 0, 7 << 10), is_near(noise, 0, 1 << 282)
-  require (moved - n * part) * (1 << 61) == stretch * n * part + noise
+  require is_state_norm(n), is_near(stretch, 0, 7 << 10), is_near(noise, 0, 1 << 343)
+  require (moved * (1 << 61) - n * part) * (1 << 61) == stretch * n * part + noise
   claim is_part(moved, n, part)
 
   product_is_bounded(stretch, n, 7 << 10, 17 << 240)

@@ -50,7 +50,7 @@ test "the smallest turn that can be written isn't dropped" (seed: Int) {
 }
 
 test "a tiny turn about one axis isn't dropped beside a larger one about another" {
-  x = each(1 << 40, 1 << 56, (1 << 56) + 1, 1 << 57, radian, -180 * degree)
+  x = each(1 << 40, 1 << 56, (1 << 56) + 1, 1 << 57, radian, -180 * degree, 359 * degree)
   var with_it = Tracker.new(), without = Tracker.new()
   with_it.turn(Turn { x, y: each(1, -1, 63, 64) })
   without.turn(Turn { x })
@@ -65,8 +65,8 @@ test "tiny turns beside larger ones add up" {
     tracker.turn(Turn { x: -(1 << 57) })
   }
 
-  // The true total is 1000 * 63 * sin(1/8) / (1/8), and each sample rounds by up to half a unit.
-  expect (tracker.words()[2] - 62_836).abs() <= 500
+  // The true total is 1000 * 63 * sin(1/8) / (1/8).
+  expect tracker.words()[2] == 62_836
 }
 
 test "the smallest turns add up beside three quarters of a circle" {
@@ -110,7 +110,7 @@ test "each axis gets its true share of a turn, whatever the others' sizes" (seed
 
     // Correcting the length scales every part, by up to about 2^-50.
     for k, size in [2 * radian, turn.x, turn.y, turn.z] {
-      expect errors[k] <= 0.501 + F64(size).abs() / F64(1 << 50)
+      expect errors[k] <= 0.000_001 + F64(size).abs() / F64(1 << 50)
     }
   }
 }

@@ -2,30 +2,63 @@
 
 part of fine
 
-proof fn product_reaches_state(before: Carried, b: Quad, next: Carried, after: Carried) {
-  spec wide = product(before.value.exact(), b.exact())
-  spec truth = product(before.total(), b.exact())
+proof fn products_fit(a: Carried, b: Carried) {
+  require a.has_small_residue(), is_roughly_unit(a.value)
+  require b.has_small_residue(), is_roughly_unit(b.value)
 
-  require is_unit(before.value), is_within_tolerance(b), is_correctable(next.value)
-  require before.has_small_residue(), next.has_small_residue(), is_folded(before, b, next)
+  spec wide = product(a.value.exact(), b.value.exact())
+  claim is_within(a.value.exact(), max_part) and is_within(b.value.exact(), max_part)
+  claim 9 << 240 <= norm(wide) <= 25 << 240 and is_within(wide, 5 << 120)
+  claim is_within(product(a.residue.exact(), b.value.exact()), 9 << 120)
+  claim is_within(product(a.value.exact(), b.residue.exact()), 9 << 120)
+
+  norms.norm_bounds_parts(a.value.exact(), 9 << 58)
+  norms.norm_bounds_parts(b.value.exact(), 9 << 58)
+  norms.product_is_within(a.residue.exact(), b.value.exact(), one / 2, 9 << 58)
+  norms.product_is_within(a.value.exact(), b.residue.exact(), 9 << 58, one / 2)
+  norms.norms_multiply(a.value.exact(), b.value.exact(), 3 << 120, 5 << 120)
+  norms.norm_bounds_parts(wide, 5 << 120)
+}
+
+proof fn products_add_up(a: Carried, b: Carried, from_a: Quad, from_b: Quad, next: Carried) {
+  spec wide = product(a.value.exact(), b.value.exact())
+  spec of_a = product(a.residue.exact(), b.value.exact())
+  spec of_b = product(a.value.exact(), b.residue.exact())
+
+  require a.has_small_residue(), b.has_small_residue()
+  require is_within(minus(scaled(from_a.exact(), one), of_a), one / 2)
+  require is_within(minus(scaled(from_b.exact(), one), of_b), one / 2)
+  require next.total() == plus(wide, plus(from_a.exact(), from_b.exact()))
+
+  claim is_folded(a, b, next)
+
+  norms.product_is_within(a.residue.exact(), b.residue.exact(), one / 2, one / 2)
+}
+
+proof fn product_reaches_state(before: Carried, b: Carried, next: Carried, after: Carried) {
+  spec wide = product(before.value.exact(), b.value.exact())
+  spec truth = product(before.total(), b.total())
+
+  require is_unit(before.value), is_within_tolerance(b.value), is_correctable(next.value)
+  require before.has_small_residue(), b.has_small_residue(), next.has_small_residue()
+  require is_folded(before, b, next)
   require is_near(exact_norm(next.value) * unit_norm, norm(wide), 1 << 191)
   require if stray(next.value) <= 1 << 96 { is_stretched(next, after) }
 
   claim after.points_along(truth)
-  claim if is_nearly_unit(b) {
-    turns.is_step(step_between(before, after), norm(before.total()), b.exact())
-  }
+  claim if is_nearly_unit(b.value) { turns.is_step(step_between(before, after), b.total()) }
 
   k = stretch(next.value)
-  turns.step_keeps_norm(before.value.exact(), b.exact(), 1 << 95)
+  turns.step_keeps_norm(before.value.exact(), b.value.exact(), 1 << 95)
   stretch_is_small(next.value, 1 << 34)
-  total_has_unit_length(before)
+  total_has_same_length(before)
+  total_has_same_length(b)
   turns.correction_scales(truth, next.value.exact(), next.residue.exact(), k, after.total())
-  turns.scaled_product_points_along(before.total(), b.exact(), k, after.total())
-  if is_nearly_unit(b) {
-    turns.step_keeps_norm(before.value.exact(), b.exact(), 5 << 72)
+  turns.scaled_product_points_along(before.total(), b.total(), k, after.total())
+  if is_nearly_unit(b.value) {
+    turns.step_keeps_norm(before.value.exact(), b.value.exact(), 5 << 72)
     stretch_is_small(next.value, 7 << 10)
-    turns.scaled_product_is_step(before.total(), b.exact(), k, after.total())
+    turns.scaled_product_is_step(before.total(), b.total(), k, after.total())
   }
 }
 
@@ -34,9 +67,9 @@ proof fn stretch_is_small(q: Quad, most: Int) {
   claim is_near(stretch(q), 0, most)
 }
 
-pub proof fn total_has_unit_length(q: Carried) {
-  require is_unit(q.value), q.has_small_residue()
-  claim turns.is_state_norm(norm(q.total()))
+proof fn total_has_same_length(q: Carried) {
+  require is_roughly_unit(q.value), q.has_small_residue()
+  claim is_near(norm(q.total()), exact_norm(q.value) * unit_norm, 1 << 188)
 
   norms.norm_bounds_parts(q.value.exact(), 9 << 58)
   norms.carrying_keeps_norm(q.total(), q.value.exact(), 1)

@@ -169,42 +169,48 @@ proof fn last_doubling_is_true(ratios: Ratios, x: Int, y: Int, z: Int) {
 
   spec a = trig.half_angle(x, y, z)
   claim is_fine(one - 8 * ratios.versine, a.cos, 512) and is_fine(ratios.sinc, a.sinc, 256)
-  claim is_near(ratios.versine, 0, 5 << 57) and is_within(scaled(turn, ratios.sinc), 1 << 123)
+  claim is_near(ratios.versine, 0, 5 << 57)
+
+  angles.half_angle_is_on_circle(x, y, z)
+}
+
+proof fn scaled_turn_fits(cos: Int, sinc: Int, x: Int, y: Int, z: Int) {
+  spec turn = Exact { w: 0, x, y, z }
+  spec a = trig.half_angle(x, y, z)
+
+  require is_within(turn, 1 << 63), is_fine(cos, a.cos, 512), is_fine(sinc, a.sinc, 256)
+
+  claim is_near(cos, 0, 2 * one) and is_within(scaled(turn, sinc), 1 << 123)
 
   angles.half_angle_is_on_circle(x, y, z)
   square_is_not_negative(a.cos)
   norms.norm_bounds_parts(scaled(turn, a.sinc), 3 << 198)
-  product_is_bounded(ratios.sinc * (1 << 77) - a.sinc, x, 1 << 85, 1 << 63)
-  product_is_bounded(ratios.sinc * (1 << 77) - a.sinc, y, 1 << 85, 1 << 63)
-  product_is_bounded(ratios.sinc * (1 << 77) - a.sinc, z, 1 << 85, 1 << 63)
+  product_is_bounded(sinc * (1 << 77) - a.sinc, x, 1 << 85, 1 << 63)
+  product_is_bounded(sinc * (1 << 77) - a.sinc, y, 1 << 85, 1 << 63)
+  product_is_bounded(sinc * (1 << 77) - a.sinc, z, 1 << 85, 1 << 63)
 }
 
-// Whether `part` is sinc * turn, rounded.
-spec fn is_scaled(part: Int, turn: Int, sinc: Int) -> Bool {
-  is_near(part * one, sinc * turn, one / 2)
-}
-
-proof fn scaling_gives_true_step(q: Quad, x: Int, y: Int, z: Int, sinc: Int) {
+proof fn scaling_gives_true_step(q: Carried, cos: Int, sinc: Int, x: Int, y: Int, z: Int) {
   spec a = trig.half_angle(x, y, z)
 
   require is_within(Exact { w: 0, x, y, z }, 1 << 63)
-  require is_fine(q.w, a.cos, 512), is_fine(sinc, a.sinc, 256)
-  require is_scaled(q.x, x, sinc), is_scaled(q.y, y, sinc), is_scaled(q.z, z, sinc)
+  require is_fine(cos, a.cos, 512), is_fine(sinc, a.sinc, 256), q.has_small_residue()
+  require q.total() == Exact { w: cos * one, x: sinc * x, y: sinc * y, z: sinc * z }
 
-  claim is_true_step(q, x, y, z)
-  claim fine.is_nearly_unit(q)
+  claim is_true_step(q.total(), x, y, z)
+  claim fine.is_nearly_unit(q.value)
 
   angles.half_angle_is_on_circle(x, y, z)
-  part_is_true(q.x, x, sinc, a.sinc)
-  part_is_true(q.y, y, sinc, a.sinc)
-  part_is_true(q.z, z, sinc, a.sinc)
+  part_is_true(x, sinc, a.sinc)
+  part_is_true(y, sinc, a.sinc)
+  part_is_true(z, sinc, a.sinc)
   truth = Exact { w: a.cos * one, x: a.sinc * x, y: a.sinc * y, z: a.sinc * z }
-  near_parts_have_near_norm(q.exact(), truth)
+  near_parts_have_near_norm(q.value.exact(), truth)
 }
 
-proof fn part_is_true(part: Int, turn: Int, sinc: Int, true_sinc: Int) {
-  require is_scaled(part, turn, sinc), is_fine(sinc, true_sinc, 256)
-  claim is_true_part(part, turn, true_sinc)
+proof fn part_is_true(turn: Int, sinc: Int, true_sinc: Int) {
+  require is_fine(sinc, true_sinc, 256)
+  claim is_true_part(sinc * turn, turn, true_sinc)
 
   product_is_bounded(sinc * (1 << 77) - true_sinc, turn, 1 << 85, turn.abs())
 }
