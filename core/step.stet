@@ -62,6 +62,7 @@ inline fn of_small_turn(x: Int, y: Int, z: Int) -> Carried {
   quaternion(one - series(square, cos_terms), one - series(square, sinc_terms), x, y, z)
 }
 
+// Keeps every bit of the products, since a steady rate would round them the same way each time.
 inline fn quaternion(cos: Int, sinc: Int, x: Int, y: Int, z: Int) -> Carried {
   spec a = trig.half_angle(x, y, z)
   proved require is_fine(cos, a.cos, 512), is_fine(sinc, a.sinc, 256)
@@ -71,7 +72,7 @@ inline fn quaternion(cos: Int, sinc: Int, x: Int, y: Int, z: Int) -> Carried {
 
   proof scaled_turn_fits(cos, sinc, x, y, z)
   k = i128(sinc)
-  q = Carried { value: Wide { w: i128(cos) * one, x: k * x, y: k * y, z: k * z }.split().value }
+  q = Wide { w: i128(cos) * one, x: k * x, y: k * y, z: k * z }.split()
   proof scaling_gives_true_step(q, cos, sinc, x, y, z)
   q
 }

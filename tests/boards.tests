@@ -24,7 +24,7 @@ test "words that no tracker could hold are refused" {
 }
 
 // Boards can't be mixed across a change that moves these bits, so such a change has to be meant.
-// The first four are within 2^-50 of the same turns worked out to 80 digits.
+// The first four are within 2^-50 of the same turns worked out to 100 digits.
 test "a fixed stream of turns always gives the same bits" {
   var tracker = Tracker.new()
   for i in 0..5000 {
@@ -33,9 +33,9 @@ test "a fixed stream of turns always gives the same bits" {
   }
 
   expect tracker.words() == [
-    1_739_838_964_689_261_291, -53_963_065_979_273_656, 288_168_042_620_568_709,
-    -1_484_560_381_665_565_514, -942_539_644_882_012_982, -360_893_022_323_843_690,
-    -1_031_649_022_027_664_160, -401_506_912_324_181_861,
+    1_739_838_964_689_262_060, -53_963_065_979_273_671, 288_168_042_620_568_813,
+    -1_484_560_381_665_566_181, -514_289_883_237_004_534, -635_696_251_452_811_678,
+    955_666_296_989_946_659, 369_966_778_314_187_522,
   ]
 }
 
@@ -44,9 +44,9 @@ test "a fixed stream of ordinary samples always gives the same bits" {
   for i in 0..5000 { tracker.turn(plain.any_turn(edit rng, i % 57)) }
 
   expect tracker.words() == [
-    2_295_492_817_162_748_300, 3_942_444_709_387_469, 202_990_462_687_911_022,
-    -80_025_237_777_561_514, 401_961_581_255_799_905, 939_598_502_463_166_391,
-    -973_058_522_689_817_040, 826_352_849_706_149_137,
+    2_295_492_817_162_748_301, 3_942_444_709_387_478, 202_990_462_687_911_014,
+    -80_025_237_777_561_519, -887_832_667_346_094_629, 847_871_327_277_098_234,
+    -1_031_346_861_406_228_544, 375_620_038_019_353_538,
   ]
 }
 
