@@ -11,7 +11,7 @@ import robot/quaternion { Rotation, Tracker, Turn, Vector, degree, one }
 fn main() {
   // One second at 90 degrees a second about z, sampled at 1 kHz.
   var tracker = Tracker.new()
-  for _ in 0..1000 { tracker.turn(Turn { z: 90 * degree / 1000 }) }
+  for _ in 0..1000 { tracker.turn(Turn { z: 90 * (degree / 1000) }) }
 
   pose = tracker.rotation()
   Console.print("{pose}")  // (759250125, 0, 0, 759250125)
@@ -29,7 +29,8 @@ For a longer example, run `stet run demo/main.stet`.
   A step of 1 in them is an *output unit*. **Its length is always within 2 units of `one`.**
 - A **Turn** is a rate times a sample period, about the body's own axes, in units of 2^-60 radians.
   Build it from `degree` or `radian`. If a gyroscope counts sixteenths of a degree a second at
-  1 kHz, its turn is `count * (degree / 16_000)`. A turn of 2^-29 radians is one output unit.
+  1 kHz, its turn is `count * (degree / 16_000)`. Divide first, since `rate * degree` overflows from
+  459 degrees up. A turn of 2^-29 radians is one output unit.
 - A **Vector** is three Ints in any unit, up to ±2^61. A larger one panics.
 - Axes are right-handed, and a rotation takes a vector from the body's frame to the world's.
 

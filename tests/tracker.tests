@@ -17,6 +17,13 @@ test "turns are about the body's own axes" {
   expect tracker.rotation().rotate(Vector { x: 1, y: 20, z: 300 }) == Vector { x: 300, y: 1, z: 20 }
 }
 
+test "the README's example works across a gyroscope's range" {
+  rate = each(90, 90 + 720, 90 - 5 * 720)
+  var tracker = Tracker.new()
+  for _ in 0..1000 { tracker.turn(Turn { z: rate * (degree / 1000) }) }
+  expect tracker.rotation() == Rotation.of(759_250_125, 0, 0, 759_250_125)
+}
+
 test "a full circle gives the identity's negative" {
   expect Rotation.of_turn(Turn { y: 360 * degree }) == Rotation.identity().negated()
   expect Rotation.of_turn(Turn {}) == Rotation.identity()
