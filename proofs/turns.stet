@@ -84,6 +84,7 @@ pub proof fn scaled_product_points_along(before: Exact, step: Exact, stretch: In
 
   claim is_along(after, truth, 1 << 41)
 
+  // Norms multiply, so the product is long.
   product_grows(1 << 243, 1 << 243, norm(before), norm(step))
   prove norm(truth) == norm(before) * norm(step)
   long_product_points_along(truth, stretch, after)

@@ -12,12 +12,12 @@ proof fn products_fit(a: Carried, b: Carried) {
   claim is_within(product(a.residue.exact(), b.value.exact()), 9 << 120)
   claim is_within(product(a.value.exact(), b.residue.exact()), 9 << 120)
 
+  // The same reasoning covers each residue.
   norms.norm_bounds_parts(a.value.exact(), 9 << 58)
   norms.norm_bounds_parts(b.value.exact(), 9 << 58)
   norms.product_is_within(a.residue.exact(), b.value.exact(), one / 2, 9 << 58)
   norms.product_is_within(a.value.exact(), b.residue.exact(), 9 << 58, one / 2)
   norms.norms_multiply(a.value.exact(), b.value.exact(), 3 << 120, 5 << 120)
-  norms.norm_bounds_parts(wide, 5 << 120)
 }
 
 proof fn products_add_up(a: Carried, b: Carried, from_a: Quad, from_b: Quad, next: Carried) {
@@ -57,7 +57,6 @@ proof fn product_reaches_state(before: Carried, b: Carried, next: Carried, after
   turns.scaled_product_points_along(before.total(), b.total(), k, after.total())
   if is_nearly_unit(b.value) {
     turns.step_keeps_norm(before.value.exact(), b.value.exact(), 5 << 72)
-    stretch_is_small(next.value, 7 << 10)
     turns.scaled_product_is_step(before.total(), b.total(), k, after.total())
   }
 }
@@ -180,8 +179,6 @@ proof fn halving_rescales(q: Quad, half: Quad, start: Quad) {
 proof fn doubling_rescales(q: Quad, double: Quad, start: Quad) {
   require is_rescaled(q, start), exact_norm(q) < min_norm, double.exact() == scaled(q.exact(), 2)
   claim is_rescaled(double, start)
-
-  directions.widen(double.exact(), start.exact(), 0, 2)
 }
 
 proof fn restoring_rescales(q: Quad, unit: Quad, start: Quad) {

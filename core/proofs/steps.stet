@@ -35,7 +35,6 @@ proof fn cubic_is_near(s: Int, n: Int, t: [Int; 4]) {
   linear = t[2] - ((s * t[3]) >> 64)
   quadratic = t[1] - ((s * linear) >> 64)
   exact_linear = t[2] * (1 << 138) - n * t[3]
-  high_word_is_near(s, n, t[3], t[3], 1)
   high_word_is_near(s, n, linear, exact_linear, 1 << 138)
   high_word_is_near(s, n, quadratic, t[1] * (1 << 276) - n * exact_linear, 1 << 276)
   high_word_is_near(s, n, cut_cubic(s, t), exact_cubic(n, t), 1 << 414)
@@ -183,7 +182,6 @@ proof fn scaled_turn_fits(cos: Int, sinc: Int, x: Int, y: Int, z: Int) {
   claim is_near(cos, 0, 2 * one) and is_within(scaled(turn, sinc), 1 << 123)
 
   angles.half_angle_is_on_circle(x, y, z)
-  square_is_not_negative(a.cos)
   norms.norm_bounds_parts(scaled(turn, a.sinc), 3 << 198)
   product_is_bounded(sinc * (1 << 77) - a.sinc, x, 1 << 85, 1 << 63)
   product_is_bounded(sinc * (1 << 77) - a.sinc, y, 1 << 85, 1 << 63)
