@@ -38,7 +38,7 @@ For a longer example, run `stet run demo/main.stet`.
 | Call | What it does | Time |
 |-|-|-|
 | `Tracker.new(start)` | Starts tracking, from the identity if `start` is left out | |
-| `tracker.turn(turn)` | Folds in a turn of any size | 35 ns, or 75 above 1/16 radian |
+| `tracker.turn(turn)` | Folds in a turn of any size | 55 ns, or 130 above 1/16 radian |
 | `tracker.compose(q)` | Folds in a rotation, about the body's axes | |
 | `tracker.rotation()` | The orientation so far | |
 | `tracker.words()`, `Tracker.of_words(words)` | All of its bits, for a board that joins late | |
@@ -53,49 +53,57 @@ For a longer example, run `stet run demo/main.stet`.
 The times are from bench/main.stet on an x86-64 server. They vary with the input, since the length
 is corrected only when it strays. The package needs a 64-bit processor.
 
-A tracker adds next to no error of its own, but it follows whatever it's given. Take your
-gyroscope's bias out first.
+A tracker adds next to no error of its own. In the worst steady spins that were measured, it would
+drift by an output unit in two years at 1 kHz, or in two days if the samples are several radians
+each. But it follows whatever it's given, so take your gyroscope's bias out first.
 
 ## What's proved
 - Every Rotation's length is within 2 units of `one`, after any number of updates.
-- **One turn, of any size, multiplies a tracker by that turn's true quaternion.** About each axis the
-  error is at most 0.501 of a Turn's unit plus 2^-48 of that axis's own turn, however large the
-  others are. In `w` it's at most 2^-48. `rotation()` is the top bits of that state, rounded.
+- **One turn, of any size, multiplies all of a tracker's bits by that turn's true quaternion.** About
+  each axis the error is at most a millionth of a Turn's unit plus 2^-48 of that axis's own turn,
+  however large the others are. In `w` it's about 2^-48 at most. `rotation()` is the top bits of that
+  state, rounded.
 - **No axis's turn is dropped** from a sample of up to half a circle. The state moves about each axis
-  by that axis's turn, give or take a thousandth of a Turn's unit and this share of the turn:
+  by that axis's turn, give or take a ten-thousandth of a Turn's unit and this share of the turn:
 
   | The sample | Share |
   |-|-|
   | Up to one output unit about each axis | none |
   | Up to 1/16 radian about each axis (3,580 degrees a second at 1 kHz) | 0.1% |
-  | Up to half a circle in all, where the true quaternion falls 36% short too | 50.1% |
+  | Up to half a circle in all, where the true quaternion falls 36% short too | 41.7% |
 
 - Each part of `Rotation.of_turn` is within 0.501 output units of the true quaternion's.
 - `Rotation.compose` and `Tracker.compose` point along the exact product, and `Rotation.normalized`
   and `Tracker.new` along what they were given. The Rotation is within 1.001 output units of that
   direction, and a tracker's state within a millionth of one. Composing a Rotation with the identity
   changes nothing.
+- `Tracker.compose` keeps its residues. With them, the state is within a millionth of a Turn's unit
+  of the exact product's direction.
 - `inverse` is exactly the conjugate, so its exact product with the original has no turn left in it.
 - A quaternion and its negative give exactly the same rotated vectors and the same matrix.
 - Each matrix entry, and each coordinate of a rotated vector of any allowed size, is within 0.501 of
   a unit of the true value for that quaternion.
 - A tracker's words restore exactly that tracker.
 - No call panics, given a vector and a share that are in range. Turning, composing, normalizing,
-  rotating and blending always finish, and never allocate.
+  rotating and blending always finish, and never allocate in native code.
 
 Apart from the length, these are about one call, and not about what many calls add up to. The "true"
 sine and cosine are those that core/trig.stet defines, by Taylor's series and the double-angle
 formulas. That they're within 2^-70 of the real ones was worked out by hand.
 
+Stet doesn't carry the proof that nothing panics over to your program, so `must not panic` there
+refuses these calls. Use `must only panic explicitly`, and `stet prove deps` for this package's claims.
+
 ## What's only tested
 - That blends point the right way. They're compared with a textbook floating-point version, to 0.51
   of an output unit. Only their length and their two ends are proved.
 - That turns agree with a sine and cosine that are worked out another way, to 256 bits.
-- That errors don't build up. Thousands of tiny turns reach the output, `Tracker.compose` keeps its
-  residues, and eight hours of spinning or tumbling at 1 kHz end on exactly the right integers.
+- That errors don't build up. Thousands of tiny turns reach the output, and eight hours of spinning
+  or tumbling at 1 kHz end on exactly the right integers.
 - That negating a quaternion doesn't change the rotation that's composed, tracked or blended from it.
 - That boards agree. Tests pin the exact bits of two streams of turns and a chain of the other calls,
   as plain and optimized native code, Wasm and JavaScript.
-- That nothing divides or uses floating point at run time. test/machine_code.py builds every call in
+- That nothing divides or calculates in floating point. test/machine_code.py builds every call in
   the table for x86-64, and allows only listed integer instructions in it. It needs Python and
-  binutils. Other processors' code isn't read, and nor is the code that prints a Rotation.
+  binutils. Other processors' code isn't read, and nor is the code that prints a Rotation. The
+  compiler does copy records through floating-point registers: see NOTES.md.

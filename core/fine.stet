@@ -1,5 +1,5 @@
 // Quaternions with 61 fraction bits, in which all composing is done. A product has 122, and those
-// that don't fit are kept as a residue and added to the next product.
+// that don't fit are kept as a residue and multiplied into the next product.
 
 part proofs/corrections
 

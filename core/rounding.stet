@@ -1,4 +1,4 @@
-// The one way that this package drops bits.
+// Rounding to the nearest, in the same way for a number and its negative.
 
 import ../proofs/numbers { is_near }
 
