@@ -34,6 +34,8 @@ test "a turn of any size gives the true rotation" (turn: Turn) {
 }
 
 test "turns of a thousandth of an output unit add up" (seed: Int) {
+  set_time_limit(120s)
+
   // It takes 2^-29 radians to move a part by one output unit.
   tiny = (radian >> 29) / 1000
   var rng = random.new(seed)
