@@ -54,8 +54,9 @@ The times are from bench/main.stet on an x86-64 server. They vary with the input
 is corrected only when it strays. The package needs a 64-bit processor.
 
 A tracker adds next to no error of its own. In the worst steady spins that were measured, it would
-drift by an output unit in two years at 1 kHz, or in two days if the samples are several radians
-each. But it follows whatever it's given, so take your gyroscope's bias out first.
+drift by an output unit in about two years at 1 kHz. Samples above 1/16 radian bring that down to
+weeks, and those of a few radians to days. It follows whatever it's given, so take your gyroscope's
+bias out first.
 
 ## What's proved
 - Every Rotation's length is within 2 units of `one`, after any number of updates.
