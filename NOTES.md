@@ -1,29 +1,42 @@
 # Notes
 
 ## Open questions about the spec
-- **Do the boards lack floating-point registers altogether?** The package does no floating-point
-  arithmetic, but Stet's compiler copies some records through those registers, on x86-64 and ARM64.
-  A core that lacks them, or has them switched off, would trap there. We assume that it has them.
-- **It speaks of "the stated tolerance", and states none.** We chose a scale of 2^30 for the four
-  integers, so one output unit is 2^-30, and a tolerance of 2 units on the length. Rounding four
-  parts can cost a whole unit by itself.
-- **It doesn't say how a gyroscope's turn is written.** We chose a rotation vector about the body's
-  own axes, in units of 2^-60 radians, so that a turn can be far smaller than an output unit.
-- **It doesn't say how much drift is none.** A sample's sine and cosine are cut to 61 bits, and above
+- **How near is "exactly half a circle"?** A gap is worked out to 61 bits, so a true half circle can
+  come out a little to either side. We count any gap within 2^-51 radians of it as half a circle.
+  That's the same rotation to the stated precision, but a pull may then go the other way round.
+
+## Decisions
+The owner has settled these.
+- **The boards' processors are 64-bit,** so the double-width products are 64 by 64 bits.
+- **They may copy through floating-point registers.** The package does no floating-point arithmetic,
+  but Stet's compiler copies some records through those registers, on x86-64 and ARM64.
+- **The scale is 2^30, and the tolerance on the length is 2 units.** So one output unit is 2^-30.
+  Rounding four parts can cost a whole unit by itself.
+- **A gyroscope's turn is a rotation vector** about the body's own axes, in units of 2^-60 radians,
+  so that a turn can be far smaller than an output unit.
+- **The remaining drift is acceptable.** A sample's sine and cosine are cut to 61 bits, and above
   1/16 radian the last few of those are off. A steady spin repeats that error. README.md says how
   slowly it adds up. Wider ones would make each turn slower.
-- **It doesn't say which blend.** We chose the shorter arc at a steady speed (slerp).
-- **It doesn't name the boards' processor.** Stet builds only for 64-bit ones, so the double-width
-  products are 64 by 64 bits.
+- **A blend takes the shorter arc at a steady speed** (slerp).
 
 ## Rules that must always hold
 1. A rotation's length is within 2 units of one, after any number of updates.
-2. No turn is dropped for being small. Turns below one output unit add up until they show.
-3. A quaternion and its negative rotate every vector to exactly the same integers.
-4. Boards that are given the same turns hold the same bits. Nothing calculates in floating point or
-   divides at run time.
+2. No turn is dropped for being small. Turns below one output unit add up until they show, and so
+   do pulls.
+3. A quaternion and its negative rotate every vector to exactly the same integers. A tracker and its
+   negative give exactly the same gaps and pulls, even at half a circle.
+4. Boards that are given the same turns hold the same bits, and a board that's given a pull's turn
+   holds the same bits as the board that pulled. Nothing calculates in floating point, divides at
+   run time or allocates.
 5. An answer is the true rotation's, to within its last unit or two, apart from the drift above.
-6. No gyroscope reading crashes or hangs a board.
+   Gaps and pulls are right to 2^-48 radians, apart from the axis of a tilt whose directions are
+   within a degree of opposite.
+6. No reading of a gyroscope, of gravity or of a compass crashes or hangs a board.
+7. A pull never exceeds its limit, by even one unit. It never widens or overshoots its gap by more
+   than 2^-48 radians.
+8. A heading pull never tilts the body, and a tilt pull never spins it about the known direction, by
+   more than 2^-48 radians.
+9. Asking for a gap changes no bit of a tracker, and nor does a refused pull.
 
 ## Other rules
 - Halves round away from zero, so negating a quaternion negates what's composed or tracked from it.
@@ -34,3 +47,7 @@
 - A blend returns its own poses exactly at 0 and at `one`. In between it has the first pose's sign.
 - Poses that are half a circle apart have two arcs. Which is taken doesn't depend on the poses'
   signs or their order.
+- A sighting that's refused is refused even with a share or a limit of zero.
+- A limit is on a turn's whole length, and not on each axis. A pull is rounded to a Turn's units,
+  and then shortened if that took it past the limit. So one of about a unit may be the zero turn.
+- No gap is longer than `180 * degree`, which is 61 units short of the true half circle.
