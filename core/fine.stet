@@ -29,7 +29,7 @@ const max_part = 2 * one
 
 pub data Quad { w: Int, x: Int, y: Int, z: Int }
 
-const zero = Quad { w: 0, x: 0, y: 0, z: 0 }
+pub const zero = Quad { w: 0, x: 0, y: 0, z: 0 }
 
 // Stands for value + residue / one.
 pub data Carried { value: Quad, residue: Quad = zero }
@@ -78,7 +78,7 @@ pub spec fn Carried.points_along(self, target: Exact) -> Bool {
   is_along(@total(), target, one >> 20)
 }
 
-inline fn Quad.norm(self) -> i128 {
+pub inline fn Quad.norm(self) -> i128 {
   proved require is_within(@exact(), max_part)
 
   i128(@w) * @w + i128(@x) * @x + i128(@y) * @y + i128(@z) * @z
@@ -143,6 +143,13 @@ pub fn Quad.normalized(self) -> Quad? {
   unit
 }
 
+// The same, with one more correction, which takes its length from within 2^-51 to its last bits.
+pub fn Quad.fully_normalized(self) -> Quad? {
+  claim (result is none) == (self == zero)
+
+  Carried { value: try @normalized() }.corrected().value
+}
+
 spec fn size_of(q: Quad) -> Int { q.w.abs() + q.x.abs() + q.y.abs() + q.z.abs() }
 
 // Multiplies by `b` on the right, and restores the length if it strays.
@@ -194,7 +201,7 @@ pub data Wide { w: i128, x: i128, y: i128, z: i128 }
 
 pub spec fn Wide.exact(self) -> Exact { Exact { w: @w, x: @x, y: @y, z: @z } }
 
-inline fn Quad.times(self, b: Quad) -> Wide {
+pub inline fn Quad.times(self, b: Quad) -> Wide {
   proved require is_within(@exact(), max_part), is_within(b.exact(), max_part)
   claim result.exact() == product(@exact(), b.exact())
 

@@ -16,3 +16,7 @@ test "the length is left alone until it strays, and is then corrected" {
   strayed = Carried { value: Quad { w: 0, x: one + each(-1100, 1100), y: 0, z: 0 } }
   expect strayed.restored().value == Quad { w: 0, x: one, y: 0, z: 0 }
 }
+
+test "a fully normalized length is right to its last bits" (q: Quad) {
+  if q.fully_normalized() is some(unit) { expect (unit.norm() - unit_norm).abs() <= 1 << 63 }
+}
