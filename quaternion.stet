@@ -6,11 +6,13 @@ pub module
 
 must not panic
 
-part blend, tracker, vectors, proofs/length, proofs/outputs, proofs/tracking, proofs/vectors
+part blend, pulls, tracker, vectors, proofs/length, proofs/outputs, proofs/tracking, proofs/vectors
 
 import ./core/arc
+import ./core/direction
 import ./core/exact { Exact, Quotient, conjugate, norm, product }
 import ./core/fine { Carried, Quad, step_between }
+import ./core/gap { Gap }
 import ./core/rounding { rounded }
 import ./core/step
 import ./core/trig

@@ -13,7 +13,7 @@ PLANTED = Path("test/board/planted.stet")
 # Anything else is refused. Add an instruction here only if it neither divides nor works on floats.
 ALLOWED = re.compile(
     r"""add|adc|sub|sbb|inc|dec|neg|i?mulx?|lea|cmp|test|cdqe?|cqo
-    |and|x?or|not|s[ah][lr][dx]?|ro[lr]|bt|bs[fr]
+    |and|x?or|not|s[ah][lr][dx]?|ro[lr]|bt|bs[fr]|lzcnt
     |mov(abs|[sz]x|sxd)?|cmov\w+|set\w+|xchg|push|pop
     |j\w+|call|ret|nop|int3|ud2|endbr64
     |mov[au]ps|movdq[au]|xorps|pxor  # These only copy and clear records.

@@ -1,7 +1,7 @@
 // The textbook's rotations, in floating point, for the tests to compare with. None of this calls
 // the package's arithmetic.
 
-import quaternion { Rotation, Turn, Vector }
+import quaternion { Rotation, Tracker, Turn, Vector }
 import random
 
 pub const scale = 1_073_741_824.0
@@ -76,6 +76,13 @@ pub fn any_turn(edit rng: random.Rng, bits: Int) -> Turn {
     y: rng.below(2 * limit) - limit,
     z: rng.below(2 * limit) - limit,
   }
+}
+
+// A random tracker that has been running, so that it has residues.
+pub fn any_tracker(edit rng: random.Rng) -> Tracker {
+  var tracker = Tracker.new(any_rotation(edit rng))
+  tracker.turn(any_turn(edit rng, rng.below(62)))
+  tracker
 }
 
 // The point a share t of the way along the arc from this quaternion to b.

@@ -2,7 +2,7 @@
 // show. None of this calls the package's arithmetic.
 
 import big { Integer }
-import quaternion { Rotation, Tracker, Turn, Vector }
+import quaternion { Rotation, Sighting, Tracker, Turn, Vector }
 
 pub data Precise { w: Integer, x: Integer, y: Integer, z: Integer }
 
@@ -95,4 +95,68 @@ pub fn angle_between(a: Precise, b: Precise) -> F64 {
   between = a.conjugate().times(b)
   sine = ratio(Precise { ..between, w: Integer.from_int(0) }.norm(), between.norm()).sqrt()
   sine.atan2(F64(between.w.sign()) * (1.0 - sine * sine).sqrt()) * F64(1 << 61)
+}
+
+pub fn of_vector(v: Vector) -> Precise { of_parts(0, v.x, v.y, v.z) }
+
+// A vector in the body's frame, taken to the world's by all of a tracker's bits. It isn't to scale.
+pub fn in_world(tracker: Tracker, v: Precise) -> Precise {
+  total(tracker).times(v).times(total(tracker).conjugate())
+}
+
+pub fn in_body(tracker: Tracker, v: Precise) -> Precise {
+  total(tracker).conjugate().times(v).times(total(tracker))
+}
+
+pub fn Precise.dot(self, b: Precise) -> Integer { @times(b.conjugate()).w }
+
+fn Precise.cross(self, b: Precise) -> Precise { Precise { ..@times(b), w: Integer.from_int(0) } }
+
+fn root(n: Integer) -> Integer { n.magnitude.sqrt().to_integer() }
+
+// The vector of this length in the same direction, to the nearest integers.
+pub fn Precise.with_length(self, length: Int) -> Vector {
+  size = root(@norm().shl(256))
+  @map(n => quotient(n.mul_int(length).shl(128), size)).vector()
+}
+
+pub fn Precise.vector(self) -> Vector { Vector { x: as_int(@x), y: as_int(@y), z: as_int(@z) } }
+
+fn as_int(n: Integer) -> Int { n.to_int() else panic("it's too large") }
+
+// The angle between two vectors in a Turn's units. It's halved five times, and then comes from the
+// series t - t^3 / 3 + t^5 / 5 - ... in its tangent.
+pub fn angle(a: Precise, b: Precise) -> Int {
+  size = root(a.norm().mul(b.norm()).shl(256))
+  rise = quotient(root(a.cross(b).norm().shl(256)).shl(128), size)
+  var run = quotient(a.dot(b).shl(256), size)
+  if rise.is_zero() and run.sign() < 0 { return 3_622_009_729_038_561_421 }
+  for _ in 0..5 { run = run.add(root(run.mul(run).add(rise.mul(rise)))) }
+
+  tangent = quotient(rise.shl(128), run)
+  var power = copy tangent, sum = Integer.from_int(0)
+  for term in 0..12 {
+    sum = sum.add(quotient(power, Integer.from_int(2 * term + 1)))
+    power = power.mul(tangent).mul(tangent).shr(256).neg()
+  }
+
+  as_int(quotient(sum, Integer.from_int(1).shl(128 - 60 - 5)))
+}
+
+// The turn about the body's axes that takes one direction in the world to another.
+fn turn_between(tracker: Tracker, from: Precise, to: Precise) -> Turn {
+  size = angle(from, to)
+  if size == 0 { return Turn {} }
+  v = in_body(tracker, from.cross(to)).with_length(size)
+  Turn { x: v.x, y: v.y, z: v.z }
+}
+
+// The true gap, for anything but half a circle.
+pub fn tilt_gap(tracker: Tracker, sighting: Sighting) -> Turn {
+  turn_between(tracker, in_world(tracker, of_vector(sighting.seen)), of_vector(sighting.known))
+}
+
+// The true gap's angle.
+pub fn tilt(tracker: Tracker, sighting: Sighting) -> Int {
+  angle(in_world(tracker, of_vector(sighting.seen)), of_vector(sighting.known))
 }

@@ -3,13 +3,6 @@ import random
 import ./plain
 import ./precise
 
-// A random tracker that has been running, so that it has residues.
-fn any_tracker(edit rng: random.Rng) -> Tracker {
-  var tracker = Tracker.new(plain.any_rotation(edit rng))
-  tracker.turn(plain.any_turn(edit rng, rng.below(62)))
-  tracker
-}
-
 test "turns are about the body's own axes" {
   var tracker = Tracker.new()
   tracker.turn(Turn { z: 90 * degree })
@@ -140,7 +133,7 @@ test "starting and composing keep the bits that an output leaves out" (seed: Int
 
 test "composing with a quaternion's negative negates every word" (seed: Int) {
   var rng = random.new(seed)
-  var first = any_tracker(edit rng)
+  var first = plain.any_tracker(edit rng)
   var second = copy first
   by = plain.any_rotation(edit rng)
   first.compose(by)

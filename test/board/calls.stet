@@ -1,6 +1,6 @@
 // Every call that a board can make, exported so that test/machine_code.py can read what it became.
 
-import quaternion { Fraction, Matrix, Rotation, Tracker, Turn, Vector }
+import quaternion { Fraction, Matrix, Rotation, Sighting, Tracker, Turn, Vector }
 
 export fn rotation_identity() -> Rotation { Rotation.identity() }
 export fn rotation_of(w: Int, x: Int, y: Int, z: Int) -> Rotation? { Rotation.of(w, x, y, z) }
@@ -22,3 +22,7 @@ export fn tracker_compose(edit tracker: Tracker, q: Rotation) { tracker.compose(
 export fn tracker_rotation(tracker: Tracker) -> Rotation { tracker.rotation() }
 export fn tracker_words(tracker: Tracker) -> [Int; 8] { tracker.words() }
 export fn tracker_of_words(words: [Int; 8]) -> Tracker? { Tracker.of_words(words) }
+
+export fn tracker_tilt_gap(tracker: Tracker, sighting: Sighting) -> Turn? {
+  tracker.tilt_gap(sighting)
+}

@@ -1,0 +1,65 @@
+import quaternion { Rotation, Sighting, Tracker, Turn, Vector, degree, one }
+import random
+import ./plain
+import ./precise
+import ./sightings { answered, degrees, is_about, negated, norm, precision, turned, up, vector }
+
+test "a body on its side is a right angle from level, at any size of reading" {
+  seen = vector(0, each(1000, 1, 1 << 61, Int.max_value()), 0)
+  expect Tracker.new().tilt_gap(Sighting { seen, known: up }) == degrees(90, 0, 0)
+}
+
+test "a sighting that's exactly right has no gap" {
+  sighting = Sighting { seen: vector(1, -2, 3), known: vector(77, -154, 231) }
+  expect Tracker.new().tilt_gap(sighting) == Turn {}
+}
+
+test "a zero vector has no tilt gap" {
+  zero = vector(0, 0, 0)
+  (seen, known) = each((zero, up), (up, zero), (zero, zero))
+  expect Tracker.new().tilt_gap(Sighting { seen, known }) is none
+}
+
+test "a gap comes from the bits that a rotation leaves out" {
+  tracker = turned(Tracker.new(), Turn { y: 1 << 20 })
+  expect tracker.rotation() == Rotation.identity()
+  expect tracker.tilt_gap(Sighting { seen: up, known: up }) == Turn { y: -(1 << 20) }
+}
+
+test "a body that's upside down turns over about x" {
+  tracker = Tracker.new(each(Rotation.identity(), Rotation.identity().negated()))
+  expect tracker.tilt_gap(Sighting { seen: vector(0, 0, -1000), known: up }) == degrees(180, 0, 0)
+}
+
+test "any other half circle is about z x seen, whatever the pose" (seed: Int) {
+  var rng = random.new(seed)
+  (tracker, pose) = sightings.any_simple_pose(edit rng)
+  seen = vector(rng.below(2001) - 1000, rng.below(1000) + 1, rng.below(2001) - 1000)
+  known = sightings.exactly_rotated(pose, vector(-seen.x, -seen.y, -seen.z))
+  want = precise.of_parts(0, -seen.y, seen.x, 0).with_length(180 * degree)
+  gap = tracker.tilt_gap(Sighting { seen, known })
+  expect is_about(gap, Turn { x: want.x, y: want.y, z: want.z })
+  expect negated(tracker).tilt_gap(Sighting { seen, known }) == gap
+}
+
+fn check_gap(tracker: Tracker, sighting: Sighting) {
+  gap = answered(tracker.tilt_gap(sighting))
+  expect norm(gap) <= norm(degrees(180, 0, 0))
+  expect negated(tracker).tilt_gap(sighting) == gap
+  expect precise.tilt(turned(tracker, gap), sighting) <= precision
+  if precise.tilt(tracker, sighting) <= 179 * degree {
+    expect is_about(gap, precise.tilt_gap(tracker, sighting))
+  }
+}
+
+test "a tilt gap is the true one, and closes even if it's nearly half a circle" (seed: Int) {
+  var rng = random.new(seed)
+  tracker = plain.any_tracker(edit rng)
+  check_gap(tracker, sightings.any_sighting(edit rng, tracker))
+}
+
+test "any integers at all have the true tilt gap" (turn: Turn, sighting: Sighting) {
+  if sighting.seen != vector(0, 0, 0) and sighting.known != vector(0, 0, 0) {
+    check_gap(turned(Tracker.new(), turn), sighting)
+  }
+}
