@@ -10,8 +10,20 @@ pub data Sighting { seen: Vector, known: Vector }
 // about z x seen, or about x if `seen` is along z. Returns none if either vector is zero.
 pub fn Tracker.tilt_gap(self, sighting: Sighting) -> Turn? { whole(try @tilt(sighting)) }
 
+// The smallest turn about `axis` alone after which `seen` and `known` point the same way, looked at
+// along it. The axis is in the world's frame, and half a circle is counterclockwise about it.
+// Returns none if a vector is zero, or if `seen` or `known` is within a degree of the axis's line.
+pub fn Tracker.heading_gap(self, sighting: Sighting, axis: Vector) -> Turn? {
+  whole(try @heading(sighting, axis))
+}
+
 fn Tracker.tilt(self, sighting: Sighting) -> Gap? {
   gap.tilt(try sighting.seen.direction(), @in_body(try sighting.known.direction()))
+}
+
+fn Tracker.heading(self, sighting: Sighting, axis: Vector) -> Gap? {
+  (seen, known) = (try sighting.seen.direction(), try sighting.known.direction())
+  gap.heading(seen, @in_body(known), @in_body(try axis.direction()))
 }
 
 fn Vector.direction(self) -> Quad? {

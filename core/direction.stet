@@ -18,8 +18,7 @@ inline fn bit_width(n: i128) -> Int {
 // A direction in the world's frame, as a body in this pose sees it. Halves round away from zero, so
 // the pose's negative gives the same integers.
 pub fn in_body(pose: Quad, v: Quad) -> Quad {
-  inverse = Quad { w: pose.w, x: -pose.x, y: -pose.y, z: -pose.z }
-  Quad { ..inverse.times(v).split().value.times(pose).split().value, w: 0 }
+  Quad { ..pose.conjugate().times(v).split().value.times(pose).split().value, w: 0 }
 }
 
 // The direction of a x b, or zero if they're in line. The product is exact before it's scaled, so

@@ -84,6 +84,12 @@ pub inline fn Quad.norm(self) -> i128 {
   i128(@w) * @w + i128(@x) * @x + i128(@y) * @y + i128(@z) * @z
 }
 
+pub inline fn Quad.conjugate(self) -> Quad {
+  proved require is_within(@exact(), max_part)
+
+  Quad { w: @w, x: -@x, y: -@y, z: -@z }
+}
+
 inline fn Quad.has_strayed(self) -> Bool {
   proved require is_within(@exact(), max_part)
   claim result == not is_unit(self)

@@ -30,6 +30,31 @@ fn are_opposite(a: Quad, b: Quad) -> Bool {
   dot(a, b) < 0 and max(max(both.x.abs(), both.y.abs()), both.z.abs()) <= max_cross_error
 }
 
+// The smallest turn about `up` that takes `seen` to the same side of it as `known`. Returns none if
+// either is too near to `up` or its opposite.
+pub fn heading(seen: Quad, known: Quad, up: Quad) -> Gap? {
+  axis = try up.fully_normalized()
+  if is_steep(seen, axis) or is_steep(known, axis) { return none }
+
+  // Crossing each with `up` drops its dip, and turns both by the same right angle.
+  angle = angle_about(axis, across(up, seen), across(up, known))
+  if angle.abs() >= half_circle - max_heading_error { return Gap { axis, angle: half_circle } }
+  if angle >= 0 { Gap { axis, angle } } else { Gap { axis: axis.conjugate(), angle: -angle } }
+}
+
+// Rounding into the body's frame moves a heading by less than this, which is 2^-51 radians, even
+// though a steep direction magnifies it 57 times.
+const max_heading_error = 512
+
+// The square of the cosine of a degree, in fine units.
+const steepest = 2_305_140_680_583_983_963
+
+// Whether v is less than a degree from the line of a unit axis.
+fn is_steep(v: Quad, axis: Quad) -> Bool {
+  along = i128(rounded(dot(v, axis), fine.bits))
+  along * along > (v.norm() >> fine.bits) * steepest
+}
+
 // The angle from one direction to another, counterclockwise about a unit axis that's square to
 // both.
 fn angle_about(axis: Quad, from: Quad, to: Quad) -> Int {

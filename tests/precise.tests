@@ -110,7 +110,9 @@ pub fn in_body(tracker: Tracker, v: Precise) -> Precise {
 
 pub fn Precise.dot(self, b: Precise) -> Integer { @times(b.conjugate()).w }
 
-fn Precise.cross(self, b: Precise) -> Precise { Precise { ..@times(b), w: Integer.from_int(0) } }
+pub fn Precise.cross(self, b: Precise) -> Precise {
+  Precise { ..@times(b), w: Integer.from_int(0) }
+}
 
 fn root(n: Integer) -> Integer { n.magnitude.sqrt().to_integer() }
 
@@ -124,13 +126,15 @@ pub fn Precise.vector(self) -> Vector { Vector { x: as_int(@x), y: as_int(@y), z
 
 fn as_int(n: Integer) -> Int { n.to_int() else panic("it's too large") }
 
+const half_circle = 3_622_009_729_038_561_421
+
 // The angle between two vectors in a Turn's units. It's halved five times, and then comes from the
 // series t - t^3 / 3 + t^5 / 5 - ... in its tangent.
 pub fn angle(a: Precise, b: Precise) -> Int {
   size = root(a.norm().mul(b.norm()).shl(256))
   rise = quotient(root(a.cross(b).norm().shl(256)).shl(128), size)
   var run = quotient(a.dot(b).shl(256), size)
-  if rise.is_zero() and run.sign() < 0 { return 3_622_009_729_038_561_421 }
+  if rise.is_zero() and run.sign() < 0 { return half_circle }
   for _ in 0..5 { run = run.add(root(run.mul(run).add(rise.mul(rise)))) }
 
   tangent = quotient(rise.shl(128), run)
@@ -156,7 +160,30 @@ pub fn tilt_gap(tracker: Tracker, sighting: Sighting) -> Turn {
   turn_between(tracker, in_world(tracker, of_vector(sighting.seen)), of_vector(sighting.known))
 }
 
+pub fn heading_gap(tracker: Tracker, sighting: Sighting, axis: Vector) -> Turn {
+  seen = in_world(tracker, of_vector(sighting.seen))
+  turn_between(tracker, flattened(seen, axis), flattened(of_vector(sighting.known), axis))
+}
+
+// What's left of v without its part along the axis. It isn't to scale.
+fn flattened(v: Precise, axis: Vector) -> Precise {
+  a = of_vector(axis)
+  v.map(n => n.mul(a.norm())).plus(a.map(n => n.mul(a.dot(v)).neg()))
+}
+
 // The true gap's angle.
 pub fn tilt(tracker: Tracker, sighting: Sighting) -> Int {
   angle(in_world(tracker, of_vector(sighting.seen)), of_vector(sighting.known))
+}
+
+pub fn heading(tracker: Tracker, sighting: Sighting, axis: Vector) -> Int {
+  seen = in_world(tracker, of_vector(sighting.seen))
+  angle(flattened(seen, axis), flattened(of_vector(sighting.known), axis))
+}
+
+// How near either of a sighting's directions comes to the axis, either way along it.
+pub fn clearance(tracker: Tracker, sighting: Sighting, axis: Vector) -> Int {
+  of_seen = angle(in_world(tracker, of_vector(sighting.seen)), of_vector(axis))
+  of_known = angle(of_vector(sighting.known), of_vector(axis))
+  min(min(of_seen, half_circle - of_seen), min(of_known, half_circle - of_known))
 }

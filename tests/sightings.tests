@@ -84,3 +84,26 @@ pub fn any_simple_pose(edit rng: random.Rng) -> (Tracker, precise.Precise) {
 pub fn exactly_rotated(pose: precise.Precise, v: Vector) -> Vector {
   pose.times(precise.of_vector(v)).times(pose.conjugate()).vector()
 }
+
+// A random direction that's this many degrees from another, or from its opposite.
+pub fn any_at(edit rng: random.Rng, direction: precise.Precise, angle: F64) -> Vector {
+  loop {
+    side = direction.cross(precise.of_vector(any_vector(edit rng)))
+    if side.dot(side).is_zero() { continue }
+    size = any_sign(edit rng) * F64(1 << 60)
+    a = direction.with_length(plain.nearest(size * angle.to_radians().cos()))
+    b = side.with_length(plain.nearest(size * angle.to_radians().sin()))
+    return vector(a.x + b.x, a.y + b.y, a.z + b.z)
+  }
+}
+
+fn any_sign(edit rng: random.Rng) -> F64 {
+  if rng.below(2) == 0 { 1.0 } else { -1.0 }
+}
+
+// A random sighting for a heading. It's often as steep as one may be, where errors are largest.
+pub fn any_heading(edit rng: random.Rng, tracker: Tracker, axis: Vector) -> Sighting {
+  if rng.below(2) == 0 { return any_sighting(edit rng, tracker) }
+  seen = any_at(edit rng, precise.in_body(tracker, precise.of_vector(axis)), 1.000_002)
+  Sighting { seen, known: any_at(edit rng, precise.of_vector(axis), 1.000_002) }
+}

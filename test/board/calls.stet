@@ -26,3 +26,7 @@ export fn tracker_of_words(words: [Int; 8]) -> Tracker? { Tracker.of_words(words
 export fn tracker_tilt_gap(tracker: Tracker, sighting: Sighting) -> Turn? {
   tracker.tilt_gap(sighting)
 }
+
+export fn tracker_heading_gap(tracker: Tracker, sighting: Sighting, axis: Vector) -> Turn? {
+  tracker.heading_gap(sighting, axis)
+}
