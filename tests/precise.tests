@@ -187,3 +187,8 @@ pub fn clearance(tracker: Tracker, sighting: Sighting, axis: Vector) -> Int {
   of_known = angle(of_vector(sighting.known), of_vector(axis))
   min(min(of_seen, half_circle - of_seen), min(of_known, half_circle - of_known))
 }
+
+// How much of a turn is about a direction in the body's frame, either way.
+pub fn spin(turn: Turn, about: Precise) -> Int {
+  as_int(quotient(of_parts(0, turn.x, turn.y, turn.z).dot(about), root(about.norm()))).abs()
+}

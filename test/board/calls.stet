@@ -30,3 +30,22 @@ export fn tracker_tilt_gap(tracker: Tracker, sighting: Sighting) -> Turn? {
 export fn tracker_heading_gap(tracker: Tracker, sighting: Sighting, axis: Vector) -> Turn? {
   tracker.heading_gap(sighting, axis)
 }
+
+export fn tracker_pull_tilt(
+  edit tracker: Tracker,
+  sighting: Sighting,
+  share: Fraction,
+  limit: Int?,
+) -> Turn? {
+  tracker.pull_tilt(sighting, share, limit)
+}
+
+export fn tracker_pull_heading(
+  edit tracker: Tracker,
+  sighting: Sighting,
+  axis: Vector,
+  share: Fraction,
+  limit: Int?,
+) -> Turn? {
+  tracker.pull_heading(sighting, axis, share, limit)
+}
