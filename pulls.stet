@@ -6,9 +6,16 @@ part of quaternion
 // sizes don't matter.
 pub data Sighting { seen: Vector, known: Vector }
 
+spec fn Sighting.has_zero(self) -> Bool { @seen.is_within(0) or @known.is_within(0) }
+
 // The smallest turn after which the tracker would take `seen` onto `known`. At half a circle, it's
 // about z x seen, or about x if `seen` is along z. Returns none if either vector is zero.
 pub fn Tracker.tilt_gap(self, sighting: Sighting) -> Turn? {
+  claim (result is none) == sighting.has_zero()
+  claim if result is some(turn) { turn.is_within_half_circle() }
+  claim terminates
+  claim never allocates
+
   part_of(try @tilt(sighting), one, none)
 }
 
@@ -16,6 +23,11 @@ pub fn Tracker.tilt_gap(self, sighting: Sighting) -> Turn? {
 // along it. The axis is in the world's frame, and half a circle is counterclockwise about it.
 // Returns none if a vector is zero, or if `seen` or `known` is within a degree of the axis's line.
 pub fn Tracker.heading_gap(self, sighting: Sighting, axis: Vector) -> Turn? {
+  claim if sighting.has_zero() or axis.is_within(0) { result is none }
+  claim if result is some(turn) { turn.is_within_half_circle() }
+  claim terminates
+  claim never allocates
+
   part_of(try @heading(sighting, axis), one, none)
 }
 
@@ -27,6 +39,11 @@ pub fn Tracker.pull_tilt(
   share: Fraction,
   limit: Int? = none,
 ) -> Turn? {
+  claim is_pull(result, (old self).tilt_gap(sighting), share, limit)
+  claim self == if result is some(made) { turned(old self, made) } else { old self }
+  claim terminates
+  claim never allocates
+
   @pull(try @tilt(sighting), share, limit)
 }
 
@@ -38,10 +55,34 @@ pub fn Tracker.pull_heading(
   share: Fraction,
   limit: Int? = none,
 ) -> Turn? {
+  claim is_pull(result, (old self).heading_gap(sighting, axis), share, limit)
+  claim self == if result is some(made) { turned(old self, made) } else { old self }
+  claim terminates
+  claim never allocates
+
   @pull(try @heading(sighting, axis), share, limit)
 }
 
+// What every pull's answer has to be, given its gap's.
+spec fn is_pull(answer: Turn?, of_gap: Turn?, share: Int, limit: Int?) -> Bool {
+  made = answer else return of_gap is none or limit is some(most) and most < 0
+  (of_gap is not none)
+    and made.is_within_half_circle()
+    and if limit is some(most) { most >= 0 and norm(made.exact()) <= most * most }
+    and if share == 0 or limit == 0 { made == Turn {} }
+    and if share == one and limit is none { made == of_gap }
+}
+
+// The tracker of a board that's given this turn as a sample.
+fn turned(take tracker: Tracker, by: Turn) -> Tracker {
+  tracker.turn(by)
+  tracker
+}
+
 fn Tracker.pull(edit self, whole: Gap, share: Fraction, limit: Int?) -> Turn? {
+  claim is_pull(result, part_of(whole, one, none), share, limit)
+  claim self == if result is some(made) { turned(old self, made) } else { old self }
+
   if limit is some(most) and most < 0 { return none }
   made = part_of(whole, share, limit)
   @turn(made)
@@ -62,9 +103,15 @@ fn Vector.direction(self) -> Quad? {
 }
 
 // The residue is left out, since it would turn a direction by at most 2^-60 radians.
-fn Tracker.in_body(self, v: Quad) -> Quad { direction.in_body(@state.value, v) }
+fn Tracker.in_body(self, v: Quad) -> Quad {
+  proved require direction.is_scaled(v)
+
+  direction.in_body(@state.value, v)
+}
 
 fn part_of(whole: Gap, share: Fraction, limit: Int?) -> Turn {
+  proved require if limit is some(given) { given >= 0 }
+
   most = if limit is some(given) { min(given, 180 * degree) } else { 180 * degree }
   turn = whole.turn(rounded(i128(whole.angle) * share, 30), most)
   Turn { x: turn.x, y: turn.y, z: turn.z }

@@ -29,6 +29,9 @@ fn in_octant(run: Int, rise: Int) -> Int {
   // y is doubled at each step, so that it keeps its bits as it shrinks.
   var x = run, y = 2 * rise, angle = 0
   for step in 1..=steps {
+    // The steps that are left can't stretch x past 2^62.
+    invariant 0 <= y <= 2 * x and x < (1 << 62) - (((11 << 60) >> step) >> step)
+
     if y >= x {
       (x, y) = (x + ((y >> step) >> step), y - x)
       angle += step_angles[step - 1]

@@ -152,8 +152,11 @@ pub fn Quad.normalized(self) -> Quad? {
 // The same, with one more correction, which takes its length from within 2^-51 to its last bits.
 pub fn Quad.fully_normalized(self) -> Quad? {
   claim (result is none) == (self == zero)
+  claim if result is some(q) { is_unit(q) and is_within(q.exact(), max_part) }
 
-  Carried { value: try @normalized() }.corrected().value
+  unit = Carried { value: try @normalized() }.corrected().value
+  proof norms.norm_bounds_parts(unit.exact(), max_part)
+  unit
 }
 
 spec fn size_of(q: Quad) -> Int { q.w.abs() + q.x.abs() + q.y.abs() + q.z.abs() }

@@ -1,17 +1,27 @@
 // The turn from one direction to another. All directions here are in the body's frame.
 
+part proofs/gaps
+
+import ../proofs/norms
+import ../proofs/numbers { is_near, product_is_bounded }
+import ./exact { Exact, is_within, minus, norm, scaled }
 import ./arctangent { half_circle }
-import ./direction { across, dot }
-import ./fine { Quad }
+import ./direction { across, cross, dot, fits, is_direction, is_scaled }
+import ./fine { Quad, exact_norm }
 import ./rounding { rounded }
 
-// The axis has unit length, and the angle is in a Turn's units, from 0 to half a circle.
-pub data Gap { axis: Quad, angle: Int }
+// The angle is in a Turn's units.
+pub type Gap { pub readonly axis: Quad, pub readonly angle: Int }
+  claim is_axis(@axis) and 0 <= @angle <= half_circle
+
+spec fn is_axis(q: Quad) -> Bool { fine.is_unit(q) and is_within(q.exact(), 2 * fine.one) }
 
 const x_axis = Quad { w: 0, x: fine.one, y: 0, z: 0 }
 
 // The smallest turn that takes `seen` to `known`.
 pub fn tilt(seen: Quad, known: Quad) -> Gap {
+  proved require is_scaled(seen), is_direction(known)
+
   if are_opposite(seen, known) {
     level = direction.of(-seen.y, seen.x, 0)
     return Gap { axis: level.fully_normalized() else x_axis, angle: half_circle }
@@ -26,13 +36,17 @@ pub fn tilt(seen: Quad, known: Quad) -> Gap {
 const max_cross_error = i128(1) << 65
 
 fn are_opposite(a: Quad, b: Quad) -> Bool {
-  both = a.times(b)
+  proved require fits(a), fits(b)
+
+  both = cross(a, b)
   dot(a, b) < 0 and max(max(both.x.abs(), both.y.abs()), both.z.abs()) <= max_cross_error
 }
 
 // The smallest turn about `up` that takes `seen` to the same side of it as `known`. Returns none if
 // either is too near to `up` or its opposite.
 pub fn heading(seen: Quad, known: Quad, up: Quad) -> Gap? {
+  proved require fits(seen), fits(known), is_direction(up)
+
   axis = try up.fully_normalized()
   if is_steep(seen, axis) or is_steep(known, axis) { return none }
 
@@ -51,6 +65,9 @@ const steepest = 2_305_140_680_583_983_963
 
 // Whether v is less than a degree from the line of a unit axis.
 fn is_steep(v: Quad, axis: Quad) -> Bool {
+  proved require fits(v), is_axis(axis)
+
+  proof norms.lengths_add_up(v.exact(), axis.exact(), 2 * fine.one, 9 << 58)
   along = i128(rounded(dot(v, axis), fine.bits))
   along * along > (v.norm() >> fine.bits) * steepest
 }
@@ -58,31 +75,57 @@ fn is_steep(v: Quad, axis: Quad) -> Bool {
 // The angle from one direction to another, counterclockwise about a unit axis that's square to
 // both.
 fn angle_about(axis: Quad, from: Quad, to: Quad) -> Int {
-  both = from.times(to)
-  cross = Quad {
+  proved require is_axis(axis), fits(from), fits(to)
+  claim is_near(result, 0, half_circle)
+
+  both = cross(from, to)
+  normal = Quad {
     w: 0,
     x: rounded(both.x, fine.bits),
     y: rounded(both.y, fine.bits),
     z: rounded(both.z, fine.bits),
   }
 
-  point = direction.of(dot(from, to), dot(axis, cross), 0)
+  proof sine_fits(axis.exact(), both.exact(), normal.exact())
+  proof norms.lengths_add_up(from.exact(), to.exact(), 2 * fine.one, 2 * fine.one)
+  point = direction.of(dot(from, to), dot(axis, normal), 0)
   arctangent.angle_of(point.x >> 1, point.y >> 1)
 }
 
 // A turn by `angle` about the gap's axis, that's no longer than `limit`.
 pub fn Gap.turn(self, angle: Int, limit: Int) -> Quad {
+  proved require 0 <= angle, 0 <= limit <= half_circle
+  claim result.w == 0 and exact_norm(result) <= limit * limit
+  claim if angle == 0 or limit == 0 { result == fine.zero }
+
   var length = min(angle, limit)
   loop {
-    turn = Quad {
-      w: 0,
-      x: rounded(i128(@axis.x) * length, fine.bits),
-      y: rounded(i128(@axis.y) * length, fine.bits),
-      z: rounded(i128(@axis.z) * length, fine.bits),
-    }
+    // Only rounding can take it past the limit, so this is shortened by very little.
+    invariant max(0, min(angle, limit) - 2048) <= length <= min(angle, limit)
+    decreases length
 
-    // Rounding may have taken it a few units past the limit.
+    turn = along(@axis, length)
     if turn.norm() <= i128(limit) * limit { return turn }
+    proof rounding_adds_little(@axis, length, turn, limit)
     length -= 1
+  }
+}
+
+// Whether a turn is the axis times `length`, rounded.
+spec fn is_multiple(turn: Quad, axis: Quad, length: Int) -> Bool {
+  vector = Exact { ..axis.exact(), w: 0 }
+  is_within(minus(scaled(turn.exact(), fine.one), scaled(vector, length)), fine.one / 2)
+}
+
+inline fn along(axis: Quad, length: Int) -> Quad {
+  proved require is_axis(axis), 0 <= length <= half_circle
+  claim is_multiple(result, axis, length) and is_within(result.exact(), 2 * fine.one)
+
+  proof multiple_fits(axis.exact(), length)
+  Quad {
+    w: 0,
+    x: rounded(i128(axis.x) * length, fine.bits),
+    y: rounded(i128(axis.y) * length, fine.bits),
+    z: rounded(i128(axis.z) * length, fine.bits),
   }
 }

@@ -1,6 +1,6 @@
 // What products, rounding and the correction do to a fine quaternion's norm.
 
-import ../core/exact { Exact, is_within, minus, norm, product, scaled }
+import ../core/exact { Exact, conjugate, dot, is_within, minus, norm, plus, product, scaled }
 import ./numbers { is_near, product_is_bounded, square_is_not_negative }
 
 spec fn unit() -> Int { 1 << 122 }
@@ -91,4 +91,15 @@ proof fn shrinkage_is_bounded(e: Int) {
   claim is_near(e * (e - 3 * unit()), 0, 45 * (1 << 240))
 
   square_is_not_negative(e - 3 * (1 << 121))
+}
+
+// The triangle inequality, and that of Cauchy and Schwarz.
+pub proof fn lengths_add_up(a: Exact, b: Exact, of_a: Int, of_b: Int) {
+  require of_a >= 0, of_b >= 0, norm(a) <= of_a * of_a, norm(b) <= of_b * of_b
+  claim norm(plus(a, b)) <= (of_a + of_b) * (of_a + of_b) and is_near(dot(a, b), 0, of_a * of_b)
+
+  both = product(conjugate(a), b)
+  product_grows(norm(a), norm(b), of_a * of_a, of_b * of_b)
+  prove norm(both) == norm(a) * norm(b)
+  norm_bounds_parts(both, of_a * of_b)
 }

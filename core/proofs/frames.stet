@@ -1,0 +1,110 @@
+// Why scaling a direction, and taking it into a body's frame, leave it a size that can be used.
+
+part of direction
+
+proof fn scaling_fits(v: Exact, largest: Int, scale: Int) {
+  require is_within(v, largest), scale > 0, 1 << 123 < largest * scale <= 1 << 124
+  claim is_within(scaled(v, scale), 1 << 124)
+  claim if not is_within(v, largest - 1) { not is_within(scaled(v, scale), 1 << 123) }
+}
+
+proof fn top_bits_are_scaled(wide: Exact, q: Quad) {
+  require wide.w == 0, is_within(wide, 1 << 124), not is_within(wide, 1 << 123)
+  require q.w == 0, q.x == wide.x >> 63, q.y == wide.y >> 63, q.z == wide.z >> 63
+  claim is_scaled(q)
+
+  prove is_within(q.exact(), one) and not is_within(q.exact(), one / 2 - 1)
+
+  long_vector_is_scaled(q)
+}
+
+proof fn long_vector_is_scaled(q: Quad) {
+  require q.w == 0, is_within(q.exact(), one), not is_within(q.exact(), one / 2 - 1)
+  claim is_scaled(q)
+}
+
+proof fn first_product_fits(pose: Quad, v: Quad) {
+  require fine.is_unit(pose), is_scaled(v)
+  claim is_within(pose.exact(), 9 << 58)
+  claim is_within(product(conjugate(pose.exact()), v.exact()), 7 << 120)
+
+  norms.norm_bounds_parts(pose.exact(), 9 << 58)
+  unit_keeps_norm(conjugate(pose.exact()), v.exact())
+  norms.norm_bounds_parts(product(conjugate(pose.exact()), v.exact()), 7 << 120)
+}
+
+// Whether q is a product, rounded to fine units.
+spec fn is_rounding_of(q: Quad, wide: Exact) -> Bool {
+  is_within(minus(scaled(q.exact(), one), wide), one / 2)
+}
+
+proof fn second_product_fits(pose: Quad, v: Quad, half: Quad) {
+  require fine.is_unit(pose), is_scaled(v)
+  require is_rounding_of(half, product(conjugate(pose.exact()), v.exact()))
+  claim is_within(half.exact(), 2 * one) and is_near(exact_norm(half), exact_norm(v), 1 << 75)
+  claim is_within(product(half.exact(), pose.exact()), 7 << 120)
+
+  first_product_fits(pose, v)
+  unit_keeps_norm(conjugate(pose.exact()), v.exact())
+  norms.carrying_keeps_norm(product(conjugate(pose.exact()), v.exact()), half.exact(), 1)
+  unit_keeps_norm(pose.exact(), half.exact())
+  norms.norm_bounds_parts(product(half.exact(), pose.exact()), 7 << 120)
+}
+
+proof fn rotating_keeps_length(pose: Quad, v: Quad, half: Quad, whole: Quad) {
+  require fine.is_unit(pose), is_scaled(v)
+  require is_rounding_of(half, product(conjugate(pose.exact()), v.exact()))
+  require is_rounding_of(whole, product(half.exact(), pose.exact()))
+  claim is_direction(Quad { ..whole, w: 0 })
+
+  first_product_fits(pose, v)
+  second_product_fits(pose, v, half)
+  unit_keeps_norm(pose.exact(), half.exact())
+  norms.carrying_keeps_norm(product(half.exact(), pose.exact()), whole.exact(), 1)
+  roundings_add_up(pose, v, half, whole)
+  prove is_near(exact_norm(whole), exact_norm(v), 1 << 76)
+  product_is_bounded(whole.w, whole.w, 3, 3)
+  norms.norm_bounds_parts(whole.exact(), 2 * one)
+}
+
+// Whether each of q's parts is within 3 units of v's, taken into the frame of the pose.
+spec fn is_in_body(q: Exact, pose: Exact, v: Exact) -> Bool {
+  opaque
+  is_within(minus(scaled(q, one * one), exact.in_body(pose, v)), 3 << 122)
+}
+
+proof fn roundings_add_up(pose: Quad, v: Quad, half: Quad, whole: Quad) {
+  require is_within(pose.exact(), 9 << 58), v.w == 0
+  require is_rounding_of(half, product(conjugate(pose.exact()), v.exact()))
+  require is_rounding_of(whole, product(half.exact(), pose.exact()))
+  claim is_near(whole.w, 0, 3)
+    and is_in_body(Exact { ..whole.exact(), w: 0 }, pose.exact(), v.exact())
+
+  truth = exact.in_body(pose.exact(), v.exact())
+  error = minus(scaled(half.exact(), one), product(conjugate(pose.exact()), v.exact()))
+  norms.product_is_within(error, pose.exact(), one / 2, 9 << 58)
+  prove scaled(product(half.exact(), pose.exact()), one)
+    == exact.plus(truth, product(error, pose.exact()))
+  prove truth.w == 0
+}
+
+proof fn unit_keeps_norm(unit: Exact, q: Exact) {
+  require is_near(norm(unit), 1 << 122, 1 << 72), norm(q) <= 1 << 124
+  claim is_near(norm(product(unit, q)), norm(q) * (1 << 122), 1 << 196)
+  claim is_near(norm(product(q, unit)), norm(q) * (1 << 122), 1 << 196)
+
+  norms.norm_is_not_negative(q)
+  prove norm(product(unit, q)) == norm(unit) * norm(q)
+  prove norm(product(q, unit)) == norm(unit) * norm(q)
+  product_is_bounded(norm(unit) - (1 << 122), norm(q), 1 << 72, 1 << 124)
+}
+
+proof fn cross_fits(a: Exact, b: Exact) {
+  require a.w == 0, b.w == 0, norm(a) <= 13 << 120, norm(b) <= 13 << 120
+  claim norm(exact.cross(a, b)) <= 169 << 240 and is_within(exact.cross(a, b), 13 << 120)
+
+  norms.norm_is_not_negative(a)
+  norms.norm_is_not_negative(b)
+  norms.norms_multiply(a, b, 0, 13 << 120)
+  norms.norm_bounds_parts(exact.cross(a, b), 13 << 120)
+}
