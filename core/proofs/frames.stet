@@ -108,3 +108,18 @@ proof fn cross_fits(a: Exact, b: Exact) {
   norms.norms_multiply(a, b, 0, 13 << 120)
   norms.norm_bounds_parts(exact.cross(a, b), 13 << 120)
 }
+
+pub proof fn negatives_see_alike(a: Quad, b: Quad, v: Quad) {
+  require fine.is_unit(a), fine.is_unit(b), b.exact() == scaled(a.exact(), -1), is_scaled(v)
+  claim in_body(a, v) == in_body(b, v)
+
+  first_product_fits(a, v)
+  first_product_fits(b, v)
+  (of_a, of_b) = (a.conjugate().times(v), b.conjugate().times(v))
+  prove of_b.exact() == scaled(of_a.exact(), -1)
+  (half_a, half_b) = (of_a.split().value, of_b.split().value)
+  prove half_b.exact() == scaled(half_a.exact(), -1)
+  second_product_fits(a, v, half_a)
+  second_product_fits(b, v, half_b)
+  prove half_a.times(a) == half_b.times(b)
+}
