@@ -8,11 +8,33 @@ pub data Sighting { seen: Vector, known: Vector }
 
 spec fn Sighting.has_zero(self) -> Bool { @seen.is_within(0) or @known.is_within(0) }
 
+// A direction in the world, taken into the body's frame by all of the tracker's bits.
+spec fn Tracker.sees(self, v: Vector) -> Exact { exact.in_body(@state.total(), v.exact()) }
+
+spec fn Vector.exact(self) -> Exact { Exact { w: 0, x: @x, y: @y, z: @z } }
+
+// 2^-48 radians, in a Turn's units.
+const precision = radian >> 48
+
+// Whether at most `precision` of the turn is about this direction.
+spec fn Turn.has_no_spin(self, about: Exact) -> Bool {
+  opaque
+  spin = exact.dot(@exact(), about)
+  spin * spin <= precision * precision * norm(about)
+}
+
+// Whether all but `precision` of it is.
+spec fn Turn.has_no_tilt(self, about: Exact) -> Bool {
+  opaque
+  exact.off_line(@exact(), about) <= precision * precision * norm(about)
+}
+
 // The smallest turn after which the tracker would take `seen` onto `known`. At half a circle, it's
 // about z x seen, or about x if `seen` is along z. Returns none if either vector is zero.
 pub fn Tracker.tilt_gap(self, sighting: Sighting) -> Turn? {
   claim (result is none) == sighting.has_zero()
   claim if result is some(turn) { turn.is_within_half_circle() }
+  claim if result is some(turn) { turn.has_no_spin(@sees(sighting.known)) }
   claim terminates
   claim never allocates
 
@@ -24,7 +46,10 @@ pub fn Tracker.tilt_gap(self, sighting: Sighting) -> Turn? {
 // Returns none if a vector is zero, or if `seen` or `known` is within a degree of the axis's line.
 pub fn Tracker.heading_gap(self, sighting: Sighting, axis: Vector) -> Turn? {
   claim if sighting.has_zero() or axis.is_within(0) { result is none }
-  claim if result is some(turn) { turn.is_within_half_circle() }
+  claim if result is some(turn) {
+    turn.is_within_half_circle() and turn.has_no_tilt(@sees(axis))
+  }
+
   claim terminates
   claim never allocates
 
@@ -40,6 +65,7 @@ pub fn Tracker.pull_tilt(
   limit: Int? = none,
 ) -> Turn? {
   claim is_pull(result, (old self).tilt_gap(sighting), share, limit)
+  claim if result is some(made) { made.has_no_spin((old self).sees(sighting.known)) }
   claim self == if result is some(made) { turned(old self, made) } else { old self }
   claim terminates
   claim never allocates
@@ -56,6 +82,7 @@ pub fn Tracker.pull_heading(
   limit: Int? = none,
 ) -> Turn? {
   claim is_pull(result, (old self).heading_gap(sighting, axis), share, limit)
+  claim if result is some(made) { made.has_no_tilt((old self).sees(axis)) }
   claim self == if result is some(made) { turned(old self, made) } else { old self }
   claim terminates
   claim never allocates
@@ -81,6 +108,7 @@ fn turned(take tracker: Tracker, by: Turn) -> Tracker {
 
 fn Tracker.pull(edit self, whole: Gap, share: Fraction, limit: Int?) -> Turn? {
   claim is_pull(result, part_of(whole, one, none), share, limit)
+  claim if result is some(made) { made.follows(whole) }
   claim self == if result is some(made) { turned(old self, made) } else { old self }
 
   if limit is some(most) and most < 0 { return none }
@@ -90,12 +118,23 @@ fn Tracker.pull(edit self, whole: Gap, share: Fraction, limit: Int?) -> Turn? {
 }
 
 fn Tracker.tilt(self, sighting: Sighting) -> Gap? {
-  gap.tilt(try sighting.seen.direction(), @in_body(try sighting.known.direction()))
+  claim (result is none) == sighting.has_zero()
+  claim if result is some(whole) { never_spins(whole, @sees(sighting.known)) }
+
+  known = try @in_body(sighting.known)
+  whole = gap.tilt(try sighting.seen.direction(), known)
+  proof square_gap_never_spins(whole, known.exact(), @sees(sighting.known))
+  whole
 }
 
 fn Tracker.heading(self, sighting: Sighting, axis: Vector) -> Gap? {
-  (seen, known) = (try sighting.seen.direction(), try sighting.known.direction())
-  gap.heading(seen, @in_body(known), @in_body(try axis.direction()))
+  claim if sighting.has_zero() or axis.is_within(0) { result is none }
+  claim if result is some(whole) { never_tilts(whole, @sees(axis)) }
+
+  up = try @in_body(axis)
+  whole = try gap.heading(try sighting.seen.direction(), try @in_body(sighting.known), up)
+  proof parallel_gap_never_tilts(whole, up.exact(), @sees(axis))
+  whole
 }
 
 fn Vector.direction(self) -> Quad? {
@@ -103,14 +142,21 @@ fn Vector.direction(self) -> Quad? {
 }
 
 // The residue is left out, since it would turn a direction by at most 2^-60 radians.
-fn Tracker.in_body(self, v: Quad) -> Quad {
-  proved require direction.is_scaled(v)
+fn Tracker.in_body(self, v: Vector) -> Quad? {
+  claim (result is none) == v.is_within(0) and @sees(v).w == 0
+  claim if result is some(q) {
+    direction.is_direction(q) and axes.is_parallel(q.exact(), @sees(v), 200)
+  }
 
-  direction.in_body(@state.value, v)
+  in_world = try v.direction()
+  q = direction.in_body(@state.value, in_world)
+  proof direction.in_body_is_true(@state, v.exact(), in_world, q)
+  q
 }
 
 fn part_of(whole: Gap, share: Fraction, limit: Int?) -> Turn {
   proved require if limit is some(given) { given >= 0 }
+  claim result.follows(whole)
 
   most = if limit is some(given) { min(given, 180 * degree) } else { 180 * degree }
   turn = whole.turn(rounded(i128(whole.angle) * share, 30), most)

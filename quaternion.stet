@@ -6,7 +6,15 @@ pub module
 
 must not panic
 
-part blend, pulls, tracker, vectors, proofs/length, proofs/outputs, proofs/tracking, proofs/vectors
+part blend
+part pulls
+part tracker
+part vectors
+part proofs/length
+part proofs/outputs
+part proofs/pulls
+part proofs/tracking
+part proofs/vectors
 
 import ./core/arc
 import ./core/direction
@@ -17,6 +25,7 @@ import ./core/rounding { rounded }
 import ./core/step
 import ./core/trig
 import ./proofs/angles
+import ./proofs/axes
 import ./proofs/directions
 import ./proofs/norms
 import ./proofs/numbers { is_near, product_is_bounded, square_is_not_negative }

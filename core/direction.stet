@@ -2,10 +2,12 @@
 
 part proofs/frames
 
+import ../proofs/axes { is_parallel, is_square }
+import ../proofs/directions
 import ../proofs/norms
 import ../proofs/numbers { is_near, product_is_bounded }
 import ./exact { Exact, conjugate, is_within, minus, norm, product, scaled }
-import ./fine { Quad, exact_norm, one }
+import ./fine { Carried, Quad, exact_norm, one }
 
 // What `of` makes of a vector that isn't zero.
 pub spec fn is_scaled(v: Quad) -> Bool {
@@ -26,12 +28,13 @@ pub fn of(x: i128, y: i128, z: i128) -> Quad {
   spec v = Exact { w: 0, x, y, z }
   proved require is_within(v, 1 << 124)
   claim if is_within(v, 0) { result == fine.zero } else { is_scaled(result) }
+  claim is_within(v, 0) or is_parallel(result.exact(), v, 4)
 
   largest = max(max(x.abs(), y.abs()), max(z.abs(), 1))
   scale = scale_for(largest)
   proof scaling_fits(v, largest, scale)
   q = Quad { w: 0, x: Int((x * scale) >> 63), y: Int((y * scale) >> 63), z: Int((z * scale) >> 63) }
-  proof if not is_within(v, 0) { top_bits_are_scaled(scaled(v, scale), q) }
+  proof if not is_within(v, 0) { top_bits_keep_direction(v, scale, q) }
   q
 }
 
@@ -44,11 +47,17 @@ inline fn scale_for(n: i128) -> i128 {
   i128(1) << (124 - width)
 }
 
+// Whether each of q's parts is within 3 units of v's, taken into the frame of the pose.
+pub spec fn is_in_body(q: Exact, pose: Exact, v: Exact) -> Bool {
+  opaque
+  is_within(minus(scaled(q, one * one), exact.in_body(pose, v)), 3 << 122)
+}
+
 // A direction in the world's frame, as a body in this pose sees it. Halves round away from zero, so
 // the pose's negative gives the same integers.
 pub fn in_body(pose: Quad, v: Quad) -> Quad {
   proved require fine.is_unit(pose), is_scaled(v)
-  claim is_direction(result)
+  claim is_direction(result) and is_in_body(result.exact(), pose.exact(), v.exact())
 
   proof first_product_fits(pose, v)
   half = pose.conjugate().times(v).split().value
@@ -62,10 +71,13 @@ pub fn in_body(pose: Quad, v: Quad) -> Quad {
 // this is square to both, however nearly they're in line.
 pub fn across(a: Quad, b: Quad) -> Quad {
   proved require fits(a), fits(b)
-  claim result == fine.zero or is_scaled(result)
+  claim (result == fine.zero) == is_within(exact.cross(a.exact(), b.exact()), 0)
+  claim result == fine.zero or is_scaled(result) and is_square(result.exact(), b.exact(), 4)
 
   both = cross(a, b)
-  of(both.x, both.y, both.z)
+  normal = of(both.x, both.y, both.z)
+  proof if normal != fine.zero { cross_is_square(a.exact(), b.exact(), normal.exact()) }
+  normal
 }
 
 pub inline fn cross(a: Quad, b: Quad) -> fine.Wide {

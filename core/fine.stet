@@ -153,10 +153,12 @@ pub fn Quad.normalized(self) -> Quad? {
 pub fn Quad.fully_normalized(self) -> Quad? {
   claim (result is none) == (self == zero)
   claim if result is some(q) { is_unit(q) and is_within(q.exact(), max_part) }
+  claim if result is some(q) { is_along(q.exact(), @exact(), 2050) }
 
-  unit = Carried { value: try @normalized() }.corrected().value
-  proof norms.norm_bounds_parts(unit.exact(), max_part)
-  unit
+  rough = Carried { value: try @normalized() }
+  unit = rough.corrected()
+  proof last_correction_keeps_direction(rough, unit, self)
+  unit.value
 }
 
 spec fn size_of(q: Quad) -> Int { q.w.abs() + q.x.abs() + q.y.abs() + q.z.abs() }
@@ -280,9 +282,12 @@ pub inline fn Carried.restored(self) -> Carried {
   q
 }
 
-// What a correction multiplies by, less 1.
+// What a correction multiplies by.
+spec fn correction(q: Quad) -> Int { (3 * unit_norm - exact_norm(q) + one) / (2 * one) }
+
+// The same less 1, if the length has strayed.
 spec fn stretch(q: Quad) -> Int {
-  if is_unit(q) { 0 } else { (3 * unit_norm - exact_norm(q) + one) / (2 * one) - one }
+  if is_unit(q) { 0 } else { correction(q) - one }
 }
 
 // A correction only adds a multiple of the value, and drops none of that product's bits.
@@ -296,6 +301,7 @@ fn Carried.corrected(self) -> Carried {
   proved require @has_small_residue(), is_correctable(@value)
   claim result.has_small_residue()
   claim if not is_unit(@value) { is_stretched(self, result) }
+  claim result.total() == plus(scaled(@value.exact(), correction(@value)), @residue.exact())
   claim 64 * stray(result.value) <= 45 * stray(@value) + (1 << 73)
   claim if stray(@value) <= 1 << 96 { is_unit(result.value) }
   claim is_stray_squared(@value, result.value)

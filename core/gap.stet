@@ -2,6 +2,7 @@
 
 part proofs/gaps
 
+import ../proofs/axes { is_multiple, is_parallel, is_square }
 import ../proofs/norms
 import ../proofs/numbers { is_near, product_is_bounded }
 import ./exact { Exact, is_within, minus, norm, scaled }
@@ -17,18 +18,34 @@ pub type Gap { pub readonly axis: Quad, pub readonly angle: Int }
 spec fn is_axis(q: Quad) -> Bool { fine.is_unit(q) and is_within(q.exact(), 2 * fine.one) }
 
 const x_axis = Quad { w: 0, x: fine.one, y: 0, z: 0 }
+const z_axis = Quad { w: 0, x: 0, y: 0, z: fine.one }
 
 // The smallest turn that takes `seen` to `known`.
 pub fn tilt(seen: Quad, known: Quad) -> Gap {
   proved require is_scaled(seen), is_direction(known)
+  claim result.angle == 0 or is_square(result.axis.exact(), known.exact(), 2300)
 
   if are_opposite(seen, known) {
-    level = direction.of(-seen.y, seen.x, 0)
-    return Gap { axis: level.fully_normalized() else x_axis, angle: half_circle }
+    axis = axis_across(z_axis, seen) else x_axis
+    proof opposites_share_normals(seen, known, axis)
+    return Gap { axis, angle: half_circle }
   }
 
-  axis = across(seen, known).fully_normalized() else return Gap { axis: x_axis, angle: 0 }
+  axis = axis_across(seen, known) else return Gap { axis: x_axis, angle: 0 }
   Gap { axis, angle: angle_about(axis, seen, known).abs() }
+}
+
+// The unit axis along a x b, or none if they're in line.
+fn axis_across(a: Quad, b: Quad) -> Quad? {
+  proved require fits(a), fits(b)
+  claim (result is none) == is_within(exact.cross(a.exact(), b.exact()), 0)
+  claim if result is some(axis) { is_axis(axis) and is_square(axis.exact(), b.exact(), 2055) }
+
+  normal = across(a, b)
+  axis = try normal.fully_normalized()
+  proof axes.along_is_parallel(axis.exact(), normal.exact(), 2050, 2051)
+  proof axes.parallel_keeps_square(axis.exact(), normal.exact(), b.exact(), 2051, 4)
+  axis
 }
 
 // If two directions are truly opposite, rounding one into the body's frame leaves less than this in
@@ -37,6 +54,9 @@ const max_cross_error = i128(1) << 65
 
 fn are_opposite(a: Quad, b: Quad) -> Bool {
   proved require fits(a), fits(b)
+  claim if result {
+    is_within(exact.cross(a.exact(), b.exact()), max_cross_error)
+  }
 
   both = cross(a, b)
   dot(a, b) < 0 and max(max(both.x.abs(), both.y.abs()), both.z.abs()) <= max_cross_error
@@ -46,8 +66,10 @@ fn are_opposite(a: Quad, b: Quad) -> Bool {
 // either is too near to `up` or its opposite.
 pub fn heading(seen: Quad, known: Quad, up: Quad) -> Gap? {
   proved require fits(seen), fits(known), is_direction(up)
+  claim if result is some(gap) { is_parallel(gap.axis.exact(), up.exact(), 2300) }
 
   axis = try up.fully_normalized()
+  proof either_way_is_parallel(axis.exact(), up.exact())
   if is_steep(seen, axis) or is_steep(known, axis) { return none }
 
   // Crossing each with `up` drops its dip, and turns both by the same right angle.
@@ -96,6 +118,7 @@ fn angle_about(axis: Quad, from: Quad, to: Quad) -> Int {
 pub fn Gap.turn(self, angle: Int, limit: Int) -> Quad {
   proved require 0 <= angle, 0 <= limit <= half_circle
   claim result.w == 0 and exact_norm(result) <= limit * limit
+  claim axes.is_about(result.exact(), @axis.exact())
   claim if angle == 0 or limit == 0 { result == fine.zero }
 
   var length = min(angle, limit)
@@ -105,21 +128,17 @@ pub fn Gap.turn(self, angle: Int, limit: Int) -> Quad {
     decreases length
 
     turn = along(@axis, length)
+    prove axes.is_about(turn.exact(), @axis.exact())
     if turn.norm() <= i128(limit) * limit { return turn }
     proof rounding_adds_little(@axis, length, turn, limit)
     length -= 1
   }
 }
 
-// Whether a turn is the axis times `length`, rounded.
-spec fn is_multiple(turn: Quad, axis: Quad, length: Int) -> Bool {
-  vector = Exact { ..axis.exact(), w: 0 }
-  is_within(minus(scaled(turn.exact(), fine.one), scaled(vector, length)), fine.one / 2)
-}
-
 inline fn along(axis: Quad, length: Int) -> Quad {
   proved require is_axis(axis), 0 <= length <= half_circle
-  claim is_multiple(result, axis, length) and is_within(result.exact(), 2 * fine.one)
+  claim is_multiple(result.exact(), axis.exact(), length)
+    and is_within(result.exact(), 2 * fine.one)
 
   proof multiple_fits(axis.exact(), length)
   Quad {

@@ -155,7 +155,7 @@ proof fn nudge_keeps_sign(
   claim of_a + of_e > 0 and norm_e * n - of_e * of_e <= error * error * n
 }
 
-proof fn lengths_add(norm_u: Int, norm_v: Int, both: Int, n: Int, of_u: Int, of_v: Int) {
+pub proof fn lengths_add(norm_u: Int, norm_v: Int, both: Int, n: Int, of_u: Int, of_v: Int) {
   require n >= 0, of_u >= 0, of_v >= 0, both * both <= norm_u * norm_v
   require 0 <= norm_u <= of_u * of_u * n, 0 <= norm_v <= of_v * of_v * n
   claim norm_u + 2 * both + norm_v <= (of_u + of_v) * (of_u + of_v) * n
@@ -164,7 +164,7 @@ proof fn lengths_add(norm_u: Int, norm_v: Int, both: Int, n: Int, of_u: Int, of_
 }
 
 // The part of `a` that's at right angles to b, as seen from b.
-spec fn across(a: Exact, b: Exact) -> Exact { Exact { ..product(conjugate(b), a), w: 0 } }
+pub spec fn across(a: Exact, b: Exact) -> Exact { Exact { ..product(conjugate(b), a), w: 0 } }
 
 // The Cauchy-Schwarz inequality.
 proof fn off_line_is_not_negative(a: Exact, b: Exact) {
@@ -173,4 +173,10 @@ proof fn off_line_is_not_negative(a: Exact, b: Exact) {
   square_is_not_negative(across(a, b).x)
   square_is_not_negative(across(a, b).y)
   square_is_not_negative(across(a, b).z)
+}
+
+pub proof fn across_is_off_line(a: Exact, b: Exact) {
+  claim norm(across(a, b)) == off_line(a, b) and off_line(a, b) >= 0
+
+  off_line_is_not_negative(a, b)
 }

@@ -189,3 +189,16 @@ proof fn restoring_rescales(q: Quad, unit: Quad, start: Quad) {
   directions.widen(q.exact(), start.exact(), 2, 128)
   directions.directions_chain(unit.exact(), q.exact(), start.exact(), 1 << 10, 128)
 }
+
+proof fn last_correction_keeps_direction(q: Carried, next: Carried, start: Quad) {
+  require is_unit(q.value), points_along(q.value, start.exact()), q.residue == zero
+  require is_unit(next.value), next.has_small_residue()
+  require next.total() == scaled(q.value.exact(), correction(q.value))
+  claim is_along(next.value.exact(), start.exact(), 2050)
+    and is_within(next.value.exact(), max_part)
+
+  (from, to, factor) = (q.value.exact(), next.value.exact(), correction(q.value))
+  norms.norm_bounds_parts(to, max_part)
+  directions.large_norm_outweighs(norm(from), factor, 2048, one)
+  directions.rounding_keeps_direction(from, to, start.exact(), factor, one, one / 2, 2048, 2050)
+}

@@ -1,4 +1,5 @@
-// Why scaling a direction, and taking it into a body's frame, leave it a size that can be used.
+// Why scaling a direction, and taking it into a body's frame, keep its size in range and move it
+// very little.
 
 part of direction
 
@@ -8,14 +9,21 @@ proof fn scaling_fits(v: Exact, largest: Int, scale: Int) {
   claim if not is_within(v, largest - 1) { not is_within(scaled(v, scale), 1 << 123) }
 }
 
-proof fn top_bits_are_scaled(wide: Exact, q: Quad) {
-  require wide.w == 0, is_within(wide, 1 << 124), not is_within(wide, 1 << 123)
+proof fn top_bits_keep_direction(v: Exact, scale: Int, q: Quad) {
+  spec wide = scaled(v, scale)
+
+  require v.w == 0, scale > 0, is_within(wide, 1 << 124), not is_within(wide, 1 << 123)
   require q.w == 0, q.x == wide.x >> 63, q.y == wide.y >> 63, q.z == wide.z >> 63
-  claim is_scaled(q)
+
+  claim is_scaled(q) and is_parallel(q.exact(), v, 4)
 
   prove is_within(q.exact(), one) and not is_within(q.exact(), one / 2 - 1)
-
   long_vector_is_scaled(q)
+  if norm(wide) <= 1 << 246 { norms.norm_bounds_parts(wide, 1 << 123) }
+  directions.is_along_itself(wide)
+  directions.rounding_keeps_direction(wide, q.exact(), wide, 1, 1 << 63, 1 << 63, 0, 2)
+  directions.scaling_keeps_direction(q.exact(), v, 2, scale)
+  axes.along_is_parallel(q.exact(), v, 2, 4)
 }
 
 proof fn long_vector_is_scaled(q: Quad) {
@@ -56,6 +64,7 @@ proof fn rotating_keeps_length(pose: Quad, v: Quad, half: Quad, whole: Quad) {
   require is_rounding_of(half, product(conjugate(pose.exact()), v.exact()))
   require is_rounding_of(whole, product(half.exact(), pose.exact()))
   claim is_direction(Quad { ..whole, w: 0 })
+  claim is_in_body(Exact { ..whole.exact(), w: 0 }, pose.exact(), v.exact())
 
   first_product_fits(pose, v)
   second_product_fits(pose, v, half)
@@ -65,12 +74,6 @@ proof fn rotating_keeps_length(pose: Quad, v: Quad, half: Quad, whole: Quad) {
   prove is_near(exact_norm(whole), exact_norm(v), 1 << 76)
   product_is_bounded(whole.w, whole.w, 3, 3)
   norms.norm_bounds_parts(whole.exact(), 2 * one)
-}
-
-// Whether each of q's parts is within 3 units of v's, taken into the frame of the pose.
-spec fn is_in_body(q: Exact, pose: Exact, v: Exact) -> Bool {
-  opaque
-  is_within(minus(scaled(q, one * one), exact.in_body(pose, v)), 3 << 122)
 }
 
 proof fn roundings_add_up(pose: Quad, v: Quad, half: Quad, whole: Quad) {
@@ -122,4 +125,68 @@ pub proof fn negatives_see_alike(a: Quad, b: Quad, v: Quad) {
   second_product_fits(a, v, half_a)
   second_product_fits(b, v, half_b)
   prove half_a.times(a) == half_b.times(b)
+}
+
+proof fn cross_is_square(a: Exact, b: Exact, normal: Exact) {
+  spec both = exact.cross(a, b)
+
+  require a.w == 0, b.w == 0, not is_within(both, 0), is_parallel(normal, both, 4)
+
+  claim is_square(normal, b, 4)
+
+  prove exact.dot(both, b) == 0
+  if norm(both) <= 0 { norms.norm_bounds_parts(both, 0) }
+  axes.parallel_keeps_square(normal, both, b, 4, 0)
+}
+
+// q is the scaled vector v, taken into the body's frame without the pose's residue.
+pub proof fn in_body_is_true(pose: Carried, given: Exact, v: Quad, q: Quad) {
+  require fine.is_unit(pose.value), pose.has_small_residue()
+  require is_scaled(v), is_parallel(v.exact(), given, 4)
+  require is_direction(q), is_in_body(q.exact(), pose.value.exact(), v.exact())
+  claim is_parallel(q.exact(), exact.in_body(pose.total(), given), 200)
+
+  truth = exact.in_body(pose.total(), v.exact())
+  norms.norm_bounds_parts(pose.value.exact(), 9 << 58)
+  residue_adds_little(pose.value.exact(), pose.residue.exact(), v.exact())
+  prove is_within(minus(scaled(q.exact(), 1 << 244), truth), 23 << 244)
+  prove not is_within(q.exact(), 1 << 58) by { norms.parts_bound_norm(q.exact(), 1 << 58) }
+  if norm(truth) <= 1 << 600 { norms.norm_bounds_parts(truth, 1 << 300) }
+  directions.is_along_itself(truth)
+  directions.rounding_keeps_direction(truth, q.exact(), truth, 1, 1 << 244, 23 << 244, 0, 46)
+  axes.along_is_parallel(q.exact(), truth, 46, 196)
+  axes.frames_keep_angles(pose.total(), v.exact(), given, 4)
+  axes.parallels_chain(q.exact(), truth, exact.in_body(pose.total(), given), 196, 4)
+}
+
+proof fn residue_adds_little(value: Exact, residue: Exact, v: Exact) {
+  spec total = exact.plus(scaled(value, one), residue)
+
+  require is_within(value, 9 << 58), is_within(residue, one / 2), is_within(v, one)
+
+  claim is_within(
+    minus(exact.in_body(total, v), scaled(exact.in_body(value, v), one * one)),
+    20 << 244,
+  )
+
+  (of_residue, of_value) = (product(conjugate(residue), v), product(conjugate(value), v))
+  norms.product_is_within(conjugate(residue), v, one / 2, one)
+  norms.product_is_within(conjugate(value), v, 9 << 58, one)
+  norms.product_is_within(of_residue, total, 1 << 123, 10 << 119)
+  norms.product_is_within(of_value, residue, 9 << 121, one / 2)
+  prove product(conjugate(total), v) == exact.plus(scaled(of_value, one), of_residue)
+  carried_product(product(conjugate(total), v), total, of_value, of_residue, value, residue)
+}
+
+proof fn carried_product(
+  a: Exact,
+  b: Exact,
+  high_a: Exact,
+  low_a: Exact,
+  high_b: Exact,
+  low_b: Exact,
+) {
+  require a == exact.plus(scaled(high_a, one), low_a), b == exact.plus(scaled(high_b, one), low_b)
+  require is_within(product(low_a, b), 10 << 244), is_within(product(high_a, low_b), 9 << 183)
+  claim is_within(minus(product(a, b), scaled(product(high_a, high_b), one * one)), 20 << 244)
 }

@@ -1,4 +1,5 @@
-// Why a gap's arithmetic fits, and why rounding a turn adds little to its length.
+// Why a gap's arithmetic fits, why its axis is where it should be, and why rounding a turn adds
+// little to its length.
 
 part of gap
 
@@ -26,7 +27,8 @@ proof fn multiple_fits(axis: Exact, length: Int) {
 }
 
 proof fn rounding_adds_little(axis: Quad, length: Int, turn: Quad, limit: Int) {
-  require is_axis(axis), is_multiple(turn, axis, length), 0 <= length <= limit <= half_circle
+  require is_axis(axis), is_multiple(turn.exact(), axis.exact(), length)
+  require 0 <= length <= limit <= half_circle
   claim if length == 0 or length <= limit - 2048 { exact_norm(turn) <= limit * limit }
 
   vector = Exact { ..axis.exact(), w: 0 }
@@ -45,4 +47,27 @@ proof fn rounding_adds_little(axis: Quad, length: Int, turn: Quad, limit: Int) {
   if 0 < length <= limit - 2048 {
     product_grows(long + fine.one, long + fine.one, limit * fine.one, limit * fine.one)
   }
+}
+
+proof fn opposites_share_normals(seen: Quad, known: Quad, axis: Quad) {
+  spec (s, k) = (seen.exact(), known.exact())
+
+  require is_scaled(seen), is_direction(known), is_within(exact.cross(s, k), max_cross_error)
+  require is_square(axis.exact(), s, 2055) or axis == x_axis and seen.x == 0
+
+  claim is_square(axis.exact(), k, 2300)
+
+  prove exact.off_line(k, s) == norm(exact.cross(s, k))
+  norms.parts_bound_norm(exact.cross(s, k), max_cross_error)
+  product_grows(1 << 119, 1 << 120, norm(k), norm(s))
+  prove is_parallel(k, s, 245)
+  prove is_square(s, axis.exact(), 2055)
+  axes.parallel_keeps_square(k, s, axis.exact(), 245, 2055)
+}
+
+proof fn either_way_is_parallel(axis: Exact, up: Exact) {
+  require exact.is_along(axis, up, 2050), norm(axis) >= 7 << 119, up.w == 0
+  claim is_parallel(axis, up, 2300) and is_parallel(exact.conjugate(axis), up, 2300)
+
+  axes.along_is_parallel(axis, up, 2050, 2300)
 }

@@ -1,0 +1,54 @@
+// Why every part of a tilt gap is square to the known direction, and every part of a heading gap is
+// about its axis.
+
+part of quaternion
+
+spec fn Turn.follows(self, whole: Gap) -> Bool {
+  axes.is_about(@exact(), whole.axis.exact()) and if whole.angle == 0 { self == Turn {} }
+}
+
+spec fn never_spins(whole: Gap, about: Exact) -> Bool {
+  every turn: Turn {
+    if turn.follows(whole) { turn.has_no_spin(about) }
+  }
+}
+
+spec fn never_tilts(whole: Gap, about: Exact) -> Bool {
+  every turn: Turn {
+    if turn.follows(whole) { turn.has_no_tilt(about) }
+  }
+}
+
+proof fn square_gap_never_spins(whole: Gap, known: Exact, truth: Exact) {
+  require whole.angle == 0 or axes.is_square(whole.axis.exact(), known, 2300)
+  require norm(known) > 0, axes.is_parallel(known, truth, 200), truth.w == 0
+  claim never_spins(whole, truth)
+
+  axis = whole.axis.exact()
+  norms.norm_is_not_negative(truth)
+  if whole.angle != 0 {
+    axes.is_symmetric(known, truth, 200)
+    axes.is_symmetric(axis, known, 2300)
+    axes.parallel_keeps_square(truth, known, axis, 200, 2300)
+    axes.is_symmetric(truth, axis, 2500)
+  }
+
+  prove every turn: Turn {
+    if turn.follows(whole) { turn.has_no_spin(truth) }
+  } by {
+    axes.turn_keeps_axis(turn.exact(), axis, truth)
+  }
+}
+
+proof fn parallel_gap_never_tilts(whole: Gap, up: Exact, truth: Exact) {
+  require axes.is_parallel(whole.axis.exact(), up, 2300)
+  require norm(up) > 0, axes.is_parallel(up, truth, 200), truth.w == 0
+  claim never_tilts(whole, truth)
+
+  axes.parallels_chain(whole.axis.exact(), up, truth, 2300, 200)
+  prove every turn: Turn {
+    if turn.follows(whole) { turn.has_no_tilt(truth) }
+  } by {
+    axes.turn_keeps_axis(turn.exact(), whole.axis.exact(), truth)
+  }
+}
