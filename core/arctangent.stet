@@ -32,6 +32,9 @@ fn in_octant(run: Int, rise: Int) -> Int {
     // The steps that are left can't stretch x past 2^62.
     invariant 0 <= y <= 2 * x and x < (1 << 62) - (((11 << 60) >> step) >> step)
 
+    // A step's angle is at most its tangent, and those add up to 1.
+    invariant 0 <= angle <= (1 << 60) - ((1 << 61) >> step)
+
     if y >= x {
       (x, y) = (x + ((y >> step) >> step), y - x)
       angle += step_angles[step - 1]
