@@ -128,7 +128,6 @@ pub fn Gap.turn(self, angle: Int, limit: Int) -> Quad {
     decreases length
 
     turn = along(@axis, length)
-    prove axes.is_about(turn.exact(), @axis.exact())
     if turn.norm() <= i128(limit) * limit { return turn }
     proof rounding_adds_little(@axis, length, turn, limit)
     length -= 1

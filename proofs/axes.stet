@@ -30,7 +30,6 @@ pub proof fn along_is_parallel(a: Exact, b: Exact, distance: Int, angle: Int) {
   require distance * distance * (1 << 122) <= angle * angle * norm(a)
   claim is_parallel(a, b, angle)
 
-  norms.norm_is_not_negative(b)
   product_grows(distance * distance * (1 << 122), norm(b), angle * angle * norm(a), norm(b))
 }
 
@@ -42,13 +41,8 @@ pub proof fn parallels_chain(a: Exact, b: Exact, c: Exact, first: Int, second: I
   (u, v) = (across(rest, c), scaled(across(b, c), dot(a, b)))
   remainder_is_short(a, b)
   directions.across_is_off_line(rest, c)
-  directions.across_is_off_line(b, c)
-  directions.across_is_off_line(a, c)
-  norms.norm_is_not_negative(a)
-  norms.norm_is_not_negative(c)
   prove plus(u, v) == scaled(across(a, c), norm(b))
   scaling_squares(across(a, c), norm(b))
-  scaling_squares(across(b, c), dot(a, b))
   errors_add(
     u,
     v,
@@ -133,7 +127,6 @@ proof fn errors_add(
     norm_a * norm_b,
     second * second * (norm_b * norm_c),
   )
-  prove n >= 0
   distances_add(scaled(u, 1 << 61), scaled(v, 1 << 61), n, first, second)
   cancel(
     norm_b * norm_b,
@@ -152,8 +145,6 @@ proof fn distances_add(u: Exact, v: Exact, n: Int, of_u: Int, of_v: Int) {
   claim norm(plus(u, v)) <= (of_u + of_v) * (of_u + of_v) * n
 
   directions.across_is_off_line(u, v)
-  norms.norm_is_not_negative(u)
-  norms.norm_is_not_negative(v)
   directions.lengths_add(norm(u), norm(v), dot(u, v), n, of_u, of_v)
 }
 
@@ -162,7 +153,6 @@ pub proof fn frames_keep_angles(pose: Exact, a: Exact, b: Exact, angle: Int) {
   claim is_parallel(in_body(pose, a), in_body(pose, b), angle)
 
   frames_scale_dots(pose, a, a)
-  frames_scale_dots(pose, b, b)
   frames_scale_dots(pose, a, b)
   scaling_keeps_angle(
     norm(pose) * norm(pose),
@@ -195,14 +185,6 @@ proof fn scaling_keeps_angle(
 
 pub proof fn frames_scale_dots(pose: Exact, a: Exact, b: Exact) {
   claim dot(in_body(pose, a), in_body(pose, b)) == norm(pose) * norm(pose) * dot(a, b)
-
-  products_scale_dots(conjugate(pose), a, b)
-  products_scale_dots(pose, product(conjugate(pose), a), product(conjugate(pose), b))
-}
-
-proof fn products_scale_dots(q: Exact, a: Exact, b: Exact) {
-  claim dot(product(q, a), product(q, b)) == norm(q) * dot(a, b)
-  claim dot(product(a, q), product(b, q)) == norm(q) * dot(a, b)
 }
 
 // Whether a turn is a unit axis times `length`, rounded.
@@ -244,11 +226,9 @@ proof fn multiple_is_parallel(turn: Exact, axis: Exact, length: Int, target: Exa
 
   vector = Exact { ..axis, w: 0 }
   error = minus(scaled(turn, 1 << 61), scaled(vector, length))
-  norms.norm_is_not_negative(target)
   norms.parts_bound_norm(error, 1 << 60)
   directions.across_is_off_line(vector, target)
   directions.across_is_off_line(error, target)
-  directions.across_is_off_line(turn, target)
   prove off_line(vector, target) == off_line(axis, target) - axis.w * axis.w * norm(target)
   mul_nonnegative(axis.w * axis.w, norm(target))
   (u, e) = (across(vector, target), across(error, target))
@@ -262,7 +242,6 @@ proof fn multiple_is_square(turn: Exact, axis: Exact, length: Int, target: Exact
   claim dot(turn, target) * dot(turn, target) <= (1 << 24) * norm(target)
 
   error = minus(scaled(turn, 1 << 61), scaled(Exact { ..axis, w: 0 }, length))
-  norms.norm_is_not_negative(target)
   norms.parts_bound_norm(error, 1 << 60)
   directions.across_is_off_line(error, target)
   (u, e) = (scalar(dot(axis, target)), scalar(dot(error, target)))
@@ -286,11 +265,6 @@ proof fn rounding_adds(
   claim norm(of_turn) <= (1 << 24) * n
 
   mul_nonnegative((129 << 115) - norm_axis, n)
-  mul_nonnegative((1 << 122) - norm_error, n)
-  norms.norm_is_not_negative(of_axis)
-  scaling_squares(of_axis, length)
   product_grows(length, length, 51 << 56, 51 << 56)
-  product_grows(length * length, norm(of_axis), 2601 << 112, 2510 * 2510 * n)
   distances_add(scaled(of_axis, length), of_error, n, 4095 << 61, 1 << 61)
-  scaling_squares(of_turn, 1 << 61)
 }

@@ -100,6 +100,5 @@ pub proof fn lengths_add_up(a: Exact, b: Exact, of_a: Int, of_b: Int) {
 
   both = product(conjugate(a), b)
   product_grows(norm(a), norm(b), of_a * of_a, of_b * of_b)
-  prove norm(both) == norm(a) * norm(b)
   norm_bounds_parts(both, of_a * of_b)
 }

@@ -25,10 +25,8 @@ proof fn square_gap_never_spins(whole: Gap, known: Exact, truth: Exact) {
   claim never_spins(whole, truth)
 
   axis = whole.axis.exact()
-  norms.norm_is_not_negative(truth)
   if whole.angle != 0 {
     axes.is_symmetric(known, truth, 200)
-    axes.is_symmetric(axis, known, 2300)
     axes.parallel_keeps_square(truth, known, axis, 200, 2300)
     axes.is_symmetric(truth, axis, 2500)
   }

@@ -199,6 +199,5 @@ proof fn last_correction_keeps_direction(q: Carried, next: Carried, start: Quad)
 
   (from, to, factor) = (q.value.exact(), next.value.exact(), correction(q.value))
   norms.norm_bounds_parts(to, max_part)
-  directions.large_norm_outweighs(norm(from), factor, 2048, one)
   directions.rounding_keeps_direction(from, to, start.exact(), factor, one, one / 2, 2048, 2050)
 }

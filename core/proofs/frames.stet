@@ -17,10 +17,8 @@ proof fn top_bits_keep_direction(v: Exact, scale: Int, q: Quad) {
 
   claim is_scaled(q) and is_parallel(q.exact(), v, 4)
 
-  prove is_within(q.exact(), one) and not is_within(q.exact(), one / 2 - 1)
   long_vector_is_scaled(q)
   if norm(wide) <= 1 << 246 { norms.norm_bounds_parts(wide, 1 << 123) }
-  directions.is_along_itself(wide)
   directions.rounding_keeps_direction(wide, q.exact(), wide, 1, 1 << 63, 1 << 63, 0, 2)
   directions.scaling_keeps_direction(q.exact(), v, 2, scale)
   axes.along_is_parallel(q.exact(), v, 2, 4)
@@ -38,7 +36,6 @@ proof fn first_product_fits(pose: Quad, v: Quad) {
 
   norms.norm_bounds_parts(pose.exact(), 9 << 58)
   unit_keeps_norm(conjugate(pose.exact()), v.exact())
-  norms.norm_bounds_parts(product(conjugate(pose.exact()), v.exact()), 7 << 120)
 }
 
 // Whether q is a product, rounded to fine units.
@@ -52,7 +49,6 @@ proof fn second_product_fits(pose: Quad, v: Quad, half: Quad) {
   claim is_within(half.exact(), 2 * one) and is_near(exact_norm(half), exact_norm(v), 1 << 75)
   claim is_within(product(half.exact(), pose.exact()), 7 << 120)
 
-  first_product_fits(pose, v)
   unit_keeps_norm(conjugate(pose.exact()), v.exact())
   norms.carrying_keeps_norm(product(conjugate(pose.exact()), v.exact()), half.exact(), 1)
   unit_keeps_norm(pose.exact(), half.exact())
@@ -66,14 +62,11 @@ proof fn rotating_keeps_length(pose: Quad, v: Quad, half: Quad, whole: Quad) {
   claim is_direction(Quad { ..whole, w: 0 })
   claim is_in_body(Exact { ..whole.exact(), w: 0 }, pose.exact(), v.exact())
 
-  first_product_fits(pose, v)
   second_product_fits(pose, v, half)
   unit_keeps_norm(pose.exact(), half.exact())
   norms.carrying_keeps_norm(product(half.exact(), pose.exact()), whole.exact(), 1)
   roundings_add_up(pose, v, half, whole)
-  prove is_near(exact_norm(whole), exact_norm(v), 1 << 76)
   product_is_bounded(whole.w, whole.w, 3, 3)
-  norms.norm_bounds_parts(whole.exact(), 2 * one)
 }
 
 proof fn roundings_add_up(pose: Quad, v: Quad, half: Quad, whole: Quad) {
@@ -96,9 +89,9 @@ proof fn unit_keeps_norm(unit: Exact, q: Exact) {
   claim is_near(norm(product(unit, q)), norm(q) * (1 << 122), 1 << 196)
   claim is_near(norm(product(q, unit)), norm(q) * (1 << 122), 1 << 196)
 
-  norms.norm_is_not_negative(q)
   prove norm(product(unit, q)) == norm(unit) * norm(q)
   prove norm(product(q, unit)) == norm(unit) * norm(q)
+
   product_is_bounded(norm(unit) - (1 << 122), norm(q), 1 << 72, 1 << 124)
 }
 
@@ -106,10 +99,7 @@ proof fn cross_fits(a: Exact, b: Exact) {
   require a.w == 0, b.w == 0, norm(a) <= 13 << 120, norm(b) <= 13 << 120
   claim norm(exact.cross(a, b)) <= 169 << 240 and is_within(exact.cross(a, b), 13 << 120)
 
-  norms.norm_is_not_negative(a)
-  norms.norm_is_not_negative(b)
   norms.norms_multiply(a, b, 0, 13 << 120)
-  norms.norm_bounds_parts(exact.cross(a, b), 13 << 120)
 }
 
 pub proof fn negatives_see_alike(a: Quad, b: Quad, v: Quad) {
@@ -117,13 +107,9 @@ pub proof fn negatives_see_alike(a: Quad, b: Quad, v: Quad) {
   claim in_body(a, v) == in_body(b, v)
 
   first_product_fits(a, v)
-  first_product_fits(b, v)
   (of_a, of_b) = (a.conjugate().times(v), b.conjugate().times(v))
-  prove of_b.exact() == scaled(of_a.exact(), -1)
   (half_a, half_b) = (of_a.split().value, of_b.split().value)
   prove half_b.exact() == scaled(half_a.exact(), -1)
-  second_product_fits(a, v, half_a)
-  second_product_fits(b, v, half_b)
   prove half_a.times(a) == half_b.times(b)
 }
 
@@ -134,8 +120,8 @@ proof fn cross_is_square(a: Exact, b: Exact, normal: Exact) {
 
   claim is_square(normal, b, 4)
 
+  // The exact cross product is exactly square to b.
   prove exact.dot(both, b) == 0
-  if norm(both) <= 0 { norms.norm_bounds_parts(both, 0) }
   axes.parallel_keeps_square(normal, both, b, 4, 0)
 }
 
@@ -147,7 +133,6 @@ pub proof fn in_body_is_true(pose: Carried, given: Exact, v: Quad, q: Quad) {
   claim is_parallel(q.exact(), exact.in_body(pose.total(), given), 200)
 
   truth = exact.in_body(pose.total(), v.exact())
-  norms.norm_bounds_parts(pose.value.exact(), 9 << 58)
   residue_adds_little(pose.value.exact(), pose.residue.exact(), v.exact())
   prove is_within(minus(scaled(q.exact(), 1 << 244), truth), 23 << 244)
   prove not is_within(q.exact(), 1 << 58) by { norms.parts_bound_norm(q.exact(), 1 << 58) }
@@ -173,7 +158,6 @@ proof fn residue_adds_little(value: Exact, residue: Exact, v: Exact) {
   norms.product_is_within(conjugate(residue), v, one / 2, one)
   norms.product_is_within(conjugate(value), v, 9 << 58, one)
   norms.product_is_within(of_residue, total, 1 << 123, 10 << 119)
-  norms.product_is_within(of_value, residue, 9 << 121, one / 2)
   prove product(conjugate(total), v) == exact.plus(scaled(of_value, one), of_residue)
   carried_product(product(conjugate(total), v), total, of_value, of_residue, value, residue)
 }

@@ -20,10 +20,6 @@ proof fn multiple_fits(axis: Exact, length: Int) {
   claim is_within(scaled(axis, length), 15 << 119)
 
   norms.norm_bounds_parts(axis, 9 << 58)
-  product_is_bounded(axis.w, length, 9 << 58, half_circle)
-  product_is_bounded(axis.x, length, 9 << 58, half_circle)
-  product_is_bounded(axis.y, length, 9 << 58, half_circle)
-  product_is_bounded(axis.z, length, 9 << 58, half_circle)
 }
 
 proof fn rounding_adds_little(axis: Quad, length: Int, turn: Quad, limit: Int) {
@@ -42,7 +38,6 @@ proof fn rounding_adds_little(axis: Quad, length: Int, turn: Quad, limit: Int) {
     length * length,
   )
   norms.parts_bound_norm(error, fine.one / 2)
-  prove norm(exact_turn) <= long * long
   norms.lengths_add_up(exact_turn, error, long, fine.one)
   if 0 < length <= limit - 2048 {
     product_grows(long + fine.one, long + fine.one, limit * fine.one, limit * fine.one)
@@ -60,8 +55,9 @@ proof fn opposites_share_normals(seen: Quad, known: Quad, axis: Quad) {
   prove exact.off_line(k, s) == norm(exact.cross(s, k))
   norms.parts_bound_norm(exact.cross(s, k), max_cross_error)
   product_grows(1 << 119, 1 << 120, norm(k), norm(s))
+
+  // The two are so nearly in line that what's square to one is square to the other.
   prove is_parallel(k, s, 245)
-  prove is_square(s, axis.exact(), 2055)
   axes.parallel_keeps_square(k, s, axis.exact(), 245, 2055)
 }
 
