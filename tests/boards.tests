@@ -1,4 +1,4 @@
-import quaternion { Rotation, Tracker, Turn, Vector, one }
+import quaternion { Rotation, Sighting, Tracker, Turn, Vector, degree, one }
 import random
 import ./plain
 
@@ -68,4 +68,26 @@ test "a fixed chain of the other calls always gives the same bits" {
     y: -1_095_838_191_617_468_567,
     z: -139_102_708_075_012_392,
   }
+}
+
+// Every pull starts where the last one ended, and the other board is only sent the turns.
+test "a fixed stream of pulls always gives the same bits, on the board that's sent them too" {
+  var rng = random.new(5), sensing = Tracker.new(), other = Tracker.new()
+  for i in 0..500 {
+    [seen, known, axis] = [i % 62, 10, 61].map(bits => {
+      t = plain.any_turn(edit rng, bits)
+      Vector { x: t.x, y: t.y, z: t.z }
+    }) else panic("there are three")
+
+    sighting = Sighting { seen, known }
+    if sensing.pull_tilt(sighting, one >> (i % 31), 100 * degree) is some(turn) { other.turn(turn) }
+    if sensing.pull_heading(sighting, axis, one / 3) is some(turn) { other.turn(turn) }
+  }
+
+  expect other == sensing
+  expect sensing.words() == [
+    -324_078_026_553_992_610, -849_962_884_356_292_007, -592_417_175_429_825_119,
+    2_034_327_997_476_566_727, 1_140_774_615_313_913_292, -124_480_882_408_372_398,
+    1_121_013_947_579_044_796, -998_207_132_120_478_882,
+  ]
 }
