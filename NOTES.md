@@ -2,8 +2,9 @@
 
 ## Open questions about the spec
 - **How near is "exactly half a circle"?** A gap is worked out to 61 bits, so a true half circle can
-  come out a little to either side. We count any gap within 2^-51 radians of it as half a circle.
-  That's the same rotation to the stated precision, but a pull may then go the other way round.
+  come out a little to either side. We count a heading within about 2^-51 radians of it as half a
+  circle, and a tilt within 2^-54 or less. That still closes the gap to the stated precision, but a
+  pull may then go the other way round.
 
 ## Decisions
 The owner has settled these.

@@ -1,7 +1,8 @@
 # quaternion
 Integer rotations without drift, for boards that have no floating point and have to agree bit for
 bit. It folds gyroscope turns into a fixed-point quaternion, carries the bits that rounding would
-discard, and restores unit length by multiplying. It gives you rotated vectors, matrices and blends.
+discard, and restores unit length by multiplying. It gives you rotated vectors, matrices and blends,
+and it can hold a tracker to gravity and a compass.
 
 Add it to your project with `stet add DIR robot/quaternion`, where DIR is this folder. Then:
 
@@ -31,7 +32,8 @@ For a longer example, run `stet run demo/main.stet`.
   Build it from `degree` or `radian`. If a gyroscope counts sixteenths of a degree a second at
   1 kHz, its turn is `count * (degree / 16_000)`. Divide first, since `rate * degree` overflows from
   459 degrees up. A turn of 2^-29 radians is one output unit.
-- A **Vector** is three Ints in any unit, up to ±2^61. A larger one panics.
+- A **Vector** is three Ints in any unit, up to ±2^61. Rotating a larger one panics. Gaps and pulls
+  take any Ints.
 - Axes are right-handed, and a rotation takes a vector from the body's frame to the world's.
 
 ## Calls
@@ -40,6 +42,10 @@ For a longer example, run `stet run demo/main.stet`.
 | `Tracker.new(start)` | Starts tracking, from the identity if `start` is left out | |
 | `tracker.turn(turn)` | Folds in a turn of any size | 55 ns, or 130 above 1/16 radian |
 | `tracker.compose(q)` | Folds in a rotation, about the body's axes | |
+| `tracker.tilt_gap(sighting)` | The smallest turn that takes `seen` onto `known` | 600 ns |
+| `tracker.heading_gap(sighting, axis)` | The smallest that lines them up about `axis` alone | 650 ns |
+| `tracker.pull_tilt(sighting, share, limit)` | Makes a share of the tilt gap, and returns that turn | 680 ns |
+| `tracker.pull_heading(sighting, axis, share, limit)` | The same for the heading gap | 630 ns |
 | `tracker.rotation()` | The orientation so far | |
 | `tracker.words()`, `Tracker.of_words(words)` | All of its bits, for a board that joins late | |
 | `Rotation.identity()`, `Rotation.of_turn(turn)` | No rotation, or that of one turn | |
@@ -56,7 +62,72 @@ is corrected only when it strays. The package needs a 64-bit processor.
 A tracker adds next to no error of its own. In the worst steady spins that were measured, it would
 drift by an output unit in about two years at 1 kHz. Samples above 1/16 radian bring that down to
 weeks, and those of a few radians to days. It follows whatever it's given, so take your gyroscope's
-bias out first.
+bias out first, or pull against it.
+
+## Holding a tracker to gravity and a compass
+A **Sighting** is one direction, as it's `seen` in the body's frame and as it's `known` in the
+world's. The vectors' sizes don't matter. A *gap* is the turn that would make the tracker agree with
+it, and asking for one changes nothing. A *pull* makes a `share` of that turn, from 0 to `one`, and
+shortens it to `limit` if you give one. Both are right to 2^-48 radians, except that a tilt's axis
+is less exact within a degree of half a circle. Its turn still closes the gap.
+
+This is demo/level.stet. It levels a board from its first readings, and then holds it within 0.064
+degrees against a bias that would have put it 3.75 degrees out.
+
+```stet
+import robot/quaternion { Sighting, Tracker, Turn, Vector, degree, one }
+
+const up = Vector { x: 0, y: 0, z: 1 }
+const field = Vector { x: 200, y: 0, z: -400 }  // The earth's, with its dip.
+
+fn main() {
+  // At rest, an accelerometer reads up.
+  gravity = Sighting { seen: Vector { x: 0, y: 1000, z: 0 }, known: up }
+  compass = Sighting { seen: Vector { x: 0, y: -400, z: -200 }, known: field }
+
+  // Level first, since a heading is only as good as the tilt.
+  var tracker = Tracker.new()
+  if tracker.pull_tilt(gravity, one) is none or tracker.pull_heading(compass, up, one) is none {
+    Console.print("Those readings are no use, so wait for the next.")
+    return
+  }
+
+  Console.print("{tracker.rotation()}")  // (536870912, 536870912, -536870912, -536870912)
+
+  // A minute at 1 kHz, with a bias of 1/16 degree a second. Another board keeps in step.
+  var other = copy tracker
+  (share, limit) = (one / 1024, degree / 1000)
+  for _ in 0..60_000 {
+    sample = Turn { x: degree / 16_000 }
+    tracker.turn(sample)
+    other.turn(sample)
+    if tracker.pull_tilt(gravity, share, limit) is some(turn) { other.turn(turn) }
+    if tracker.pull_heading(compass, up, share, limit) is some(turn) { other.turn(turn) }
+  }
+
+  if tracker.tilt_gap(gravity) is some(gap) {
+    Console.print("{gap.x / (degree / 1000)} {other == tracker}")  // -63 true
+  }
+}
+```
+
+**Choosing a share.** With a share of `one / n`, a gap shrinks to about a third in n pulls, and a
+bias leaves the tracker out by what it adds in n pulls. Here n is 1,024, or about a second, so 1/16
+degree a second leaves 1/16 degree. A smaller n holds tighter, but lets more of the sensor's noise
+and the body's own acceleration into the pose. So take the largest n whose error you can accept:
+that error, divided by the bias between two pulls.
+
+**Choosing a limit.** It's the most that one bad reading, such as a footfall's jolt, can move the
+pose. Keep it well above the bias between two pulls, or they can't keep up. Omit it at start-up.
+
+**Refusals.** These return none, and change no bit:
+- a zero vector, as in free fall, or a zero axis
+- a negative limit
+- a heading whose `seen` or `known` is less than a degree from the axis, either way along it
+
+**At half a circle,** a tilt is about z × `seen`, which is (-y, x, 0) in the body's frame, or about
+the body's x axis if `seen` is along z. A heading is counterclockwise about the axis that you gave.
+To allow for rounding, a gap within about 2^-51 radians of half a circle may count as one.
 
 ## What's proved
 - Every Rotation's length is within 2 units of `one`, after any number of updates.
@@ -85,8 +156,20 @@ bias out first.
 - Each matrix entry, and each coordinate of a rotated vector of any allowed size, is within 0.501 of
   a unit of the true value for that quaternion.
 - A tracker's words restore exactly that tracker.
-- No call panics, given a vector and a share that are in range. Turning, composing, normalizing,
-  rotating and blending always finish, and never allocate in native code.
+- **A pull is never longer than its limit,** by even one unit, and no gap or pull is longer than
+  half a circle. A share or a limit of zero gives the zero turn, and a full pull with no limit is
+  exactly the gap.
+- **After a pull, a tracker has exactly the bits of one that was given its turn as a sample.** A
+  refused pull changes no bit.
+- **A tilt doesn't spin, and a heading doesn't tilt.** At most 2^-48 radians of a tilt's turn is
+  about the known direction, and at most that much of a heading's is off its axis. That's for gaps
+  and pulls of any size, measured with all of the tracker's bits.
+- A tracker and its negative give exactly the same gaps and pulls.
+- A tilt gap is refused just when a vector is zero, and a heading gap is refused if one is. A pull
+  is refused just when its gap is, or its limit is negative.
+- No call panics, so long as a share, or a vector that's to be rotated, is in range. Turning,
+  composing, normalizing, rotating, blending, gaps and pulls always finish, and never allocate in
+  native code.
 
 Apart from the length, these are about one call, and not about what many calls add up to. The "true"
 sine and cosine are those that core/trig.stet defines, by Taylor's series and the double-angle
@@ -98,12 +181,17 @@ refuses these calls. Use `must only panic explicitly`, and `stet prove deps` for
 ## What's only tested
 - That blends point the right way. They're compared with a textbook floating-point version, to 0.51
   of an output unit. Only their length and their two ends are proved.
+- **How large a gap or a pull is, and which way it goes.** That includes that a pull never widens or
+  overshoots its gap, and the rule at half a circle. They're compared with a textbook version in
+  large integers, to 2^-48 radians, with many sightings that are nearly right, nearly opposite or as
+  steep as they may be. The claims alone would allow a gap that was always zero.
+- That a heading is refused within a degree of its axis, and answered outside it.
 - That turns agree with a sine and cosine that are worked out another way, to 256 bits.
-- That errors don't build up. Thousands of tiny turns reach the output, and eight hours of spinning
-  or tumbling at 1 kHz end on exactly the right integers.
+- That errors don't build up. Thousands of tiny turns or pulls reach the output, and eight hours of
+  spinning or tumbling at 1 kHz end on exactly the right integers.
 - That negating a quaternion doesn't change the rotation that's composed, tracked or blended from it.
-- That boards agree. Tests pin the exact bits of two streams of turns and a chain of the other calls,
-  as plain and optimized native code, Wasm and JavaScript.
+- That boards agree. Tests pin the exact bits of two streams of turns, one of pulls and a chain of
+  the other calls, as plain and optimized native code, Wasm and JavaScript.
 - That nothing divides or calculates in floating point. test/machine_code.py builds every call in
   the table for x86-64, and allows only listed integer instructions in it. It needs Python and
   binutils. Other processors' code isn't read, and nor is the code that prints a Rotation. The
