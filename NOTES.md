@@ -1,10 +1,11 @@
 # Notes
 
 ## Open questions about the spec
-- **How near is "exactly half a circle"?** A gap is worked out to 61 bits, so a true half circle can
-  come out a little to either side. We count a heading within about 2^-51 radians of it as half a
-  circle, and a tilt within 2^-54 or less. That still closes the gap to the stated precision, but a
-  pull may then go the other way round.
+- **What if a mounted sample's turn doesn't fit in a Turn?** A sample is to be rotated as a vector
+  is, but a vector beyond 2^61 panics, and rule 6 says that no reading may. So a sample of any size
+  is rotated, with the same rounding. One that's longer than 8 radians (458 degrees) can then land
+  beyond an Int on one of the body's axes. Only then do we refuse it: the call returns none, and
+  changes nothing. Clamping it would make a wrong turn that nobody was told of.
 
 ## Decisions
 The owner has settled these.
@@ -19,16 +20,23 @@ The owner has settled these.
   1/16 radian the last few of those are off. A steady spin repeats that error. README.md says how
   slowly it adds up. Wider ones would make each turn slower.
 - **A blend takes the shorter arc at a steady speed** (slerp).
+- **A heading within about 2^-51 radians of half a circle counts as exactly that,** and so does a
+  tilt within 2^-54 or less. A gap is worked out to 61 bits, so a true half circle can come out a
+  little to either side. The gap still closes to the stated precision, but a pull may go the other
+  way round.
+- **A mounted sample's rounding is acceptable.** It's rounded to a Turn's units as a vector would
+  be, and what's rounded away isn't carried to the next sample.
 
 ## Rules that must always hold
 1. A rotation's length is within 2 units of one, after any number of updates.
 2. No turn is dropped for being small. Turns below one output unit add up until they show, and so
-   do pulls.
+   do pulls and mounted samples.
 3. A quaternion and its negative rotate every vector to exactly the same integers. A tracker and its
-   negative give exactly the same gaps and pulls, even at half a circle.
-4. Boards that are given the same turns hold the same bits, and a board that's given a pull's turn
-   holds the same bits as the board that pulled. Nothing calculates in floating point, divides at
-   run time or allocates.
+   negative give exactly the same gaps and pulls, even at half a circle. A mounting and its negative
+   give exactly the same turn.
+4. Boards that are given the same turns hold the same bits, and a board that's given the turn of a
+   pull or of a mounted sample holds the same bits as the board that made it. Nothing calculates in
+   floating point, divides at run time or allocates.
 5. An answer is the true rotation's, to within its last unit or two, apart from the drift above.
    Gaps and pulls are right to 2^-48 radians, apart from the axis of a tilt whose directions are
    within a degree of opposite.
@@ -37,7 +45,9 @@ The owner has settled these.
    than 2^-48 radians.
 8. A heading pull never tilts the body, and a tilt pull never spins it about the known direction, by
    more than 2^-48 radians.
-9. Asking for a gap changes no bit of a tracker, and nor does a refused pull.
+9. Asking for a gap changes no bit of a tracker, and nor does a refused pull or sample.
+10. A mounting takes a sample from the sensor's frame to the body's, to exactly the integers that it
+    would take a vector to. The tracker's pose and earlier mountings make no difference to the turn.
 
 ## Other rules
 - Halves round away from zero, so negating a quaternion negates what's composed or tracked from it.
