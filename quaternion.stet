@@ -7,6 +7,7 @@ pub module
 must not panic
 
 part blend
+part mounting
 part pulls
 part tracker
 part vectors
@@ -21,7 +22,7 @@ import ./core/direction
 import ./core/exact { Exact, Quotient, conjugate, norm, product }
 import ./core/fine { Carried, Quad, step_between }
 import ./core/gap { Gap }
-import ./core/rounding { rounded }
+import ./core/rounding { rounded, rounded_wide }
 import ./core/step
 import ./core/trig
 import ./proofs/angles

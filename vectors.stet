@@ -115,8 +115,9 @@ fn divisor_for(excess: Int) -> Divisor {
 }
 
 inline fn row_times(row: [Int; 3], v: Vector) -> i128 {
-  proved require is_row(row), v.is_within(max_coordinate)
-  claim is_near(result, 0, 13 << 119)
+  proved require is_row(row)
+  claim is_near(result, 0, 25 << 120)
+  claim if v.is_within(max_coordinate) { is_near(result, 0, 13 << 119) }
 
   i128(row[0]) * v.x + i128(row[1]) * v.y + i128(row[2]) * v.z
 }

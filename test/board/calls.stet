@@ -23,6 +23,10 @@ export fn tracker_rotation(tracker: Tracker) -> Rotation { tracker.rotation() }
 export fn tracker_words(tracker: Tracker) -> [Int; 8] { tracker.words() }
 export fn tracker_of_words(words: [Int; 8]) -> Tracker? { Tracker.of_words(words) }
 
+export fn tracker_turn_mounted(edit tracker: Tracker, sample: Turn, mounting: Rotation) -> Turn? {
+  tracker.turn_mounted(sample, mounting)
+}
+
 export fn tracker_tilt_gap(tracker: Tracker, sighting: Sighting) -> Turn? {
   tracker.tilt_gap(sighting)
 }

@@ -1,0 +1,128 @@
+import quaternion { Rotation, Tracker, Turn, Vector, degree, max_coordinate, one }
+import random
+import ./plain
+import ./precise
+
+fn rotation(w: Int, x: Int, y: Int, z: Int) -> Rotation {
+  Rotation.of(w, x, y, z) else panic("it isn't of unit length")
+}
+
+// The sensor's x is the body's y, its y is the body's z, and its z is the body's x.
+fn x_to_y() -> Rotation { rotation(one / 2, one / 2, one / 2, one / 2) }
+
+fn upside_down() -> Rotation { rotation(0, one, 0, 0) }
+fn at_45_degrees() -> Rotation { rotation(992_008_094, 0, 0, 410_903_207) }
+
+// Gives a new tracker the same sample many times. Each has to give back `want`, and leave the same
+// bits as `want` does on another board.
+fn tracked(sample: Turn, mounting: Rotation, want: Turn, times: Int = 1) -> Tracker {
+  var sensing = Tracker.new(), other = Tracker.new()
+  for _ in 0..times {
+    expect sensing.turn_mounted(sample, mounting) == want
+    other.turn(want)
+    expect other.words() == sensing.words()
+  }
+
+  sensing
+}
+
+test "the identity gives a sample back unchanged, even if its length is off" {
+  sample = each(
+    Turn { x: 123_456_789, y: -5, z: 1 << 50 },
+    Turn { x: Int.max_value(), y: Int.min_value(), z: max_coordinate + 1 },
+    Turn {},
+  )
+
+  _ = tracked(sample, rotation(each(one, one + 2, one - 2), 0, 0, 0), want: sample)
+}
+
+test "a mounting takes the sensor's axes to the body's, and so does its negative" {
+  (sample, want) = (Turn { x: 1000, y: 2000, z: -3000 }, Turn { x: -3000, y: 1000, z: 2000 })
+  expect tracked(sample, x_to_y(), want) == tracked(sample, x_to_y().negated(), want)
+}
+
+test "a gyroscope that's upside down turns the other way" {
+  z = 1_811_004_864_519_240
+  tracker = tracked(Turn { z }, upside_down(), want: Turn { z: -z }, times: 1000)
+  expect tracker.rotation() == rotation(759_250_125, 0, 0, -759_250_125)
+}
+
+test "a gyroscope at 45 degrees turns about two of the body's axes" {
+  want = Turn { x: 707_106_780_600_867, y: 707_106_781_772_228 }
+  tracker = tracked(Turn { x: 1_000_000_000_000_000 }, at_45_degrees(), want, times: 1000)
+  expect tracker.rotation() == rotation(974_340_334, 319_047_345, 319_047_346, 0)
+}
+
+test "mounted samples far below an output unit add up" {
+  want = Turn { x: 741_455, y: 741_455 }
+  tracker = tracked(Turn { x: 1_048_576 }, at_45_degrees(), want, times: 65_536)
+  expect tracker.rotation() == rotation(one, 23, 23, 0)
+}
+
+test "the pose makes no difference to the turn" {
+  quarter = 1_811_004_864_519_280_680
+  var tracker = Tracker.new()
+  tracker.turn(Turn { z: quarter })
+  expect tracker.turn_mounted(Turn { x: quarter }, x_to_y()) == Turn { y: quarter }
+  expect tracker.rotation() == rotation(one / 2, -one / 2, one / 2, one / 2)
+}
+
+test "each sample is rotated by its own mounting, just as a vector would be" (seed: Int) {
+  var rng = random.new(seed)
+  var tracker = plain.any_tracker(edit rng)
+  for bits in 0..=61 {
+    (mounting, sample) = (plain.any_rotation(edit rng), plain.any_turn(edit rng, bits))
+    made = tracker.turn_mounted(sample, mounting) else panic("it was refused")
+    expect vector(made) == mounting.rotate(vector(sample))
+  }
+}
+
+fn vector(turn: Turn) -> Vector { Vector { x: turn.x, y: turn.y, z: turn.z } }
+
+test "the smallest sample isn't dropped when it's spread over all three axes" {
+  x_to_diagonal = Rotation.normalized(2732, 0, -1000, 1000) else panic("it isn't zero")
+  n = each(1, -1)
+  _ = tracked(Turn { x: n }, x_to_diagonal, want: Turn { x: n, y: n, z: n })
+}
+
+test "any reading keeps boards in step, and only a huge one is refused" (seed: Int, odd: Turn) {
+  var rng = random.new(seed)
+  var sensing = plain.any_tracker(edit rng)
+  var opposite = copy sensing, other = copy sensing
+  large = plain.any_turn(edit rng, 61)
+  for sample in [odd, Turn { x: 4 * large.x, y: 4 * large.y, z: 4 * large.z }] {
+    mounting = plain.any_rotation(edit rng)
+    answer = sensing.turn_mounted(sample, mounting)
+    expect opposite.turn_mounted(sample, mounting.negated()) == answer
+    if answer is some(made) {
+      expect precise.rotation_error(mounting, vector(sample), vector(made)) <= 0.501
+      other.turn(made)
+    } else {
+      want = plain.of(mounting).rotate(vector(sample))
+      expect [want.x, want.y, want.z].any(n => n.abs() > 0.999_999_999_999 * F64(Int.max_value()))
+    }
+
+    expect other == sensing and opposite == sensing
+  }
+}
+
+test "a turn that just fits is made" {
+  (low, high) = (Int.min_value(), Int.max_value())
+  sample = Turn { x: low, y: low + 1, z: high }
+  _ = tracked(sample, upside_down(), want: Turn { x: low, y: high, z: -high })
+  _ = tracked(sample, x_to_y(), want: Turn { x: high, y: low, z: low + 1 })
+}
+
+test "a turn that doesn't fit is refused, and changes no bit" {
+  (sample, mounting) = each(
+    (Turn { y: Int.min_value() }, upside_down()),
+    (Turn { z: Int.min_value() }, upside_down()),
+    (Turn { x: -400 * degree, y: 400 * degree }, at_45_degrees()),
+  )
+
+  var rng = random.new(1)
+  before = plain.any_tracker(edit rng)
+  var after = copy before
+  expect after.turn_mounted(sample, mounting) is none
+  expect after == before
+}
