@@ -20,6 +20,17 @@ fn track(turns: [Turn]) -> Rotation {
   tracker.rotation()
 }
 
+fn track_mounted(samples: [(Turn, Rotation)]) -> Rotation {
+  var tracker = Tracker.new()
+  for (sample, mounting) in samples { _ = tracker.turn_mounted(sample, mounting) }
+  tracker.rotation()
+}
+
+// Each sample has its own mounting, so that no work can be hoisted out of the loop.
+fn with_mountings(samples: [Turn], mountings: [Rotation]) -> List<(Turn, Rotation)> {
+  List.filled_by(samples.size, i => (samples[i], mountings[i]))
+}
+
 const up = Vector { x: 0, y: 0, z: 1 }
 
 // Random directions, of a 16-bit sensor's size.
@@ -48,12 +59,16 @@ fn main() {
   large = timing.inputs([any_turns(2, 61)])
   poses = any_turns(3, 61).map(turn => Rotation.of_turn(turn))
   pairs = timing.inputs(List.filled_by(poses.size - 1, i => (poses[i], poses[i + 1])))
+  small_mounted = timing.inputs([with_mountings(any_turns(1, 54), poses)])
+  large_mounted = timing.inputs([with_mountings(any_turns(2, 61), poses)])
   sightings = any_sightings(4)
   readings = timing.inputs(List.filled_by(poses.size, i => (Tracker.new(poses[i]), sightings[i])))
   streams = timing.inputs([sightings])
   report = timing.run((edit bench) => {
     bench.time("1,000 small turns", small, turns => track(turns))
     bench.time("1,000 large turns", large, turns => track(turns))
+    bench.time("1,000 small mounted samples", small_mounted, samples => track_mounted(samples))
+    bench.time("1,000 large mounted samples", large_mounted, samples => track_mounted(samples))
     bench.time("compose", pairs, ((a, b)) => a.compose(b))
     bench.time("rotate", pairs, ((a, b)) => a.rotate(Vector { x: b.x, y: b.y, z: b.z }))
     bench.time("matrix", pairs, ((a, _)) => a.matrix())
