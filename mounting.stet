@@ -2,11 +2,40 @@
 
 part of quaternion
 
+// Whether the true rotation of the sample is beyond an Int about some axis.
+spec fn leaves_range(mounting: Rotation, sample: Turn) -> Bool {
+  opaque
+  (wide, n) = (exact.in_world(mounting.exact(), sample.exact()), norm(mounting.exact()))
+  is_beyond_int(wide.x, n) or is_beyond_int(wide.y, n) or is_beyond_int(wide.z, n)
+}
+
+spec fn is_beyond_int(wide: Int, divisor: Int) -> Bool {
+  wide < Int.min_value() * divisor or wide > Int.max_value() * divisor
+}
+
 // Folds in a sample that's about a sensor's own axes, and returns the turn that it made about the
 // body's. The mounting takes a vector from the sensor's frame to the body's. Returns none and
 // changes nothing if that turn doesn't fit in a Turn, which takes a sample of over 458 degrees.
 pub fn Tracker.turn_mounted(edit self, sample: Turn, mounting: Rotation) -> Turn? {
+  spec v = sample.vector()
+  claim if v.is_within(max_coordinate) {
+    result is some(turn) and turn.vector() == mounting.rotate(v)
+  }
+
+  claim if result is some(turn) { is_rotated(mounting, v, turn.x, turn.y, turn.z) }
+  claim if result is none { leaves_range(mounting, sample) }
+  claim self == if result is some(turn) { turned(old self, turn) } else { old self }
+
+  // No sample is lost for being small, and none of up to 458 degrees for being large.
+  claim (result == Turn {}) == (sample == Turn {})
+  claim if norm(sample.exact()) <= (458 * degree) * (458 * degree) { result is not none }
+
+  claim terminates
+  claim never allocates
+
+  proof short_sample_stays_in_range(mounting, sample)
   made = try mounting.rotate_turn(sample)
+  proof only_zero_rounds_to_zero(mounting, sample, made)
   @turn(made)
   made
 }
@@ -14,18 +43,51 @@ pub fn Tracker.turn_mounted(edit self, sample: Turn, mounting: Rotation) -> Turn
 // This is `rotate` for any Ints, since a gyroscope's reading mustn't panic. They're kept apart so
 // that `rotate` doesn't pay for the wider numbers.
 fn Rotation.rotate_turn(self, turn: Turn) -> Turn? {
+  claim if turn.vector().is_within(max_coordinate) {
+    result is some(made) and made.vector() == @rotate(turn.vector())
+  }
+
+  claim if result is some(made) { is_rotated(self, turn.vector(), made.x, made.y, made.z) }
+  claim if result is none { leaves_range(self, turn) }
+
   v = turn.vector()
   rows = @wide_rows()
   divisor = divisor_for(@excess())
   x = over_norm_wide(row_times(rows[0], v), divisor)
   y = over_norm_wide(row_times(rows[1], v), divisor)
   z = over_norm_wide(row_times(rows[2], v), divisor)
+  proof rows_rotate(self, v, x, y, z)
+  proof misfit_leaves_range(self, turn, x, y, z)
   Turn { x: try Int.of(x), y: try Int.of(y), z: try Int.of(z) }
 }
 
 fn Turn.vector(self) -> Vector { Vector { x: @x, y: @y, z: @z } }
 
 inline fn over_norm_wide(wide: i128, divisor: Divisor) -> i128 {
+  proved require is_near(wide, 0, 25 << 120), divisor.is_accurate()
+  claim is_quotient(result, wide, divisor.norm())
+  claim if is_near(wide, 0, 13 << 119) { result == over_norm(wide, divisor) }
+
   rough = rounded_wide(wide, 60)
-  rounded_wide(wide - ((rough * divisor.shrink) >> 30), 60)
+  proof product_is_bounded(rough, divisor.shrink, 25 << 60, 81 << 56)
+  answer = rounded_wide(wide - ((rough * divisor.shrink) >> 30), 60)
+  proof product_is_bounded(rough * (1 << 60) - wide, divisor.shrink, 1 << 59, 1 << 63)
+  proof reciprocal_divides(wide, divisor, answer)
+  answer
+}
+
+// The turn depends on neither the mounting's sign nor the tracker.
+pub proof fn mountings_turn_alike(a: Tracker, b: Tracker, sample: Turn, mounting: Rotation) {
+  claim mounted_turn(a, sample, mounting) == mounted_turn(b, sample, mounting)
+  claim mounted_turn(a, sample, mounting) == mounted_turn(b, sample, mounting.negated())
+
+  // Everything else is worked out from these two.
+  opposite = mounting.negated()
+  prove mounting.wide_rows() == opposite.wide_rows() and mounting.excess() == opposite.excess()
+}
+
+// A claim can't edit a tracker, so this turns a copy.
+fn mounted_turn(tracker: Tracker, sample: Turn, mounting: Rotation) -> Turn? {
+  var sensing = copy tracker
+  sensing.turn_mounted(sample, mounting)
 }

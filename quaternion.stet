@@ -12,6 +12,7 @@ part pulls
 part tracker
 part vectors
 part proofs/length
+part proofs/mounting
 part proofs/outputs
 part proofs/pulls
 part proofs/tracking

@@ -35,6 +35,9 @@ pub spec fn cross(a: Exact, b: Exact) -> Exact { Exact { ..product(a, b), w: 0 }
 // A vector in the world's frame as a body in this pose sees it, times the pose's norm.
 pub spec fn in_body(pose: Exact, v: Exact) -> Exact { product(product(conjugate(pose), v), pose) }
 
+// The other way, from the body's frame to the world's.
+pub spec fn in_world(pose: Exact, v: Exact) -> Exact { product(product(pose, v), conjugate(pose)) }
+
 pub spec fn scaled(q: Exact, k: Int) -> Exact {
   Exact { w: k * q.w, x: k * q.x, y: k * q.y, z: k * q.z }
 }

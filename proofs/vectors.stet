@@ -21,13 +21,13 @@ proof fn two_terms_are_enough(d: Divisor) {
 }
 
 proof fn reciprocal_divides(wide: Int, d: Divisor, answer: Int) {
-  require is_near(wide, 0, 1 << 123), d.is_accurate()
+  require is_near(wide, 0, 1 << 125), d.is_accurate()
   require is_near(answer * (1 << 150), wide * d.reciprocal(), (1 << 149) + (1 << 123))
   claim is_quotient(answer, wide, d.norm())
 
   error = answer * (1 << 150) - wide * d.reciprocal()
   product_is_bounded(error, d.norm(), (1 << 149) + (1 << 123), (1 << 60) + (5 << 30))
-  product_is_bounded(wide, d.norm() * d.reciprocal() - (1 << 150), 1 << 123, 1 << 68)
+  product_is_bounded(wide, d.norm() * d.reciprocal() - (1 << 150), 1 << 125, 1 << 68)
 }
 
 spec fn row_dot(row: [Int; 3], v: Vector) -> Int { row[0] * v.x + row[1] * v.y + row[2] * v.z }

@@ -1,0 +1,67 @@
+// Rotating keeps a sample's length, so a short one is never refused, and none is rounded away.
+
+part of quaternion
+
+proof fn rotating_keeps_length(q: Exact, v: Exact) {
+  require v.w == 0
+  claim exact.in_world(q, v).w == 0
+  claim norm(exact.in_world(q, v)) == norm(q) * norm(q) * norm(v)
+}
+
+spec fn fits_int(n: Int) -> Bool { Int.min_value() <= n <= Int.max_value() }
+
+proof fn misfit_leaves_range(mounting: Rotation, sample: Turn, x: Int, y: Int, z: Int) {
+  require is_rotated(mounting, sample.vector(), x, y, z)
+  claim fits_int(x) and fits_int(y) and fits_int(z) or leaves_range(mounting, sample)
+
+  (wide, n) = (exact.in_world(mounting.exact(), sample.exact()), norm(mounting.exact()))
+  quotient_fits(x, wide.x, n)
+  quotient_fits(y, wide.y, n)
+  quotient_fits(z, wide.z, n)
+}
+
+proof fn quotient_fits(answer: Int, wide: Int, n: Int) {
+  require n > 0, is_quotient(answer, wide, n)
+  claim fits_int(answer) or is_beyond_int(wide, n)
+}
+
+proof fn short_sample_stays_in_range(mounting: Rotation, sample: Turn) {
+  claim if leaves_range(mounting, sample) { norm(sample.exact()) > (458 * degree) * (458 * degree) }
+
+  (q, v) = (mounting.exact(), sample.exact())
+  rotating_keeps_length(q, v)
+  short_quotients_fit(exact.in_world(q, v), norm(q), norm(v))
+}
+
+proof fn short_quotients_fit(wide: Exact, n: Int, square: Int) {
+  require n > 0, norm(wide) == n * n * square
+  claim if square <= (458 * degree) * (458 * degree) { exact.is_within(wide, 458 * degree * n) }
+
+  if square <= (458 * degree) * (458 * degree) { norms.norm_bounds_parts(wide, 458 * degree * n) }
+}
+
+proof fn only_zero_rounds_to_zero(mounting: Rotation, sample: Turn, made: Turn) {
+  require is_rotated(mounting, sample.vector(), made.x, made.y, made.z)
+  claim (made == Turn {}) == (sample == Turn {})
+
+  (q, v) = (mounting.exact(), sample.exact())
+  rotating_keeps_length(q, v)
+  prove (norm(v) == 0) == (sample == Turn {})
+  some_quotient_shows(exact.in_world(q, v), norm(q), norm(v), made)
+}
+
+// A length of one unit puts at least 0.577 on some axis, which is too much to round away.
+proof fn some_quotient_shows(wide: Exact, n: Int, square: Int, made: Turn) {
+  require n > 0, wide.w == 0, norm(wide) == n * n * square
+  require is_quotient(made.x, wide.x, n), is_quotient(made.y, wide.y, n)
+  require is_quotient(made.z, wide.z, n)
+  claim (made == Turn {}) == (square == 0)
+
+  if made == Turn {} {
+    product_is_bounded(1000 * wide.x, 1000 * wide.x, 501 * n, 501 * n)
+    product_is_bounded(1000 * wide.y, 1000 * wide.y, 501 * n, 501 * n)
+    product_is_bounded(1000 * wide.z, 1000 * wide.z, 501 * n, 501 * n)
+  }
+
+  if square == 0 { norms.norm_bounds_parts(wide, 0) }
+}
