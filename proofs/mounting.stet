@@ -15,6 +15,8 @@ proof fn misfit_leaves_range(mounting: Rotation, sample: Turn, x: Int, y: Int, z
   claim fits_int(x) and fits_int(y) and fits_int(z) or leaves_range(mounting, sample)
 
   (wide, n) = (exact.in_world(mounting.exact(), sample.exact()), norm(mounting.exact()))
+
+  // On each axis, rounding can't carry a coordinate past an integer.
   quotient_fits(x, wide.x, n)
   quotient_fits(y, wide.y, n)
   quotient_fits(z, wide.z, n)
@@ -29,6 +31,8 @@ proof fn short_sample_stays_in_range(mounting: Rotation, sample: Turn) {
   claim if leaves_range(mounting, sample) { norm(sample.exact()) > (458 * degree) * (458 * degree) }
 
   (q, v) = (mounting.exact(), sample.exact())
+
+  // No coordinate is longer than the whole turn, which is as long as the sample.
   rotating_keeps_length(q, v)
   short_quotients_fit(exact.in_world(q, v), norm(q), norm(v))
 }
@@ -46,7 +50,6 @@ proof fn only_zero_rounds_to_zero(mounting: Rotation, sample: Turn, made: Turn) 
 
   (q, v) = (mounting.exact(), sample.exact())
   rotating_keeps_length(q, v)
-  prove (norm(v) == 0) == (sample == Turn {})
   some_quotient_shows(exact.in_world(q, v), norm(q), norm(v), made)
 }
 
@@ -62,6 +65,4 @@ proof fn some_quotient_shows(wide: Exact, n: Int, square: Int, made: Turn) {
     product_is_bounded(1000 * wide.y, 1000 * wide.y, 501 * n, 501 * n)
     product_is_bounded(1000 * wide.z, 1000 * wide.z, 501 * n, 501 * n)
   }
-
-  if square == 0 { norms.norm_bounds_parts(wide, 0) }
 }
