@@ -91,3 +91,26 @@ test "a fixed stream of pulls always gives the same bits, on the board that's se
     1_121_013_947_579_044_796, -998_207_132_120_478_882,
   ]
 }
+
+// The largest samples are too large to be rotated as vectors, and one of them is refused.
+test "a fixed stream of mounted samples always gives the same bits, on both boards" {
+  var rng = random.new(9), sensing = Tracker.new(), other = Tracker.new(), refused = 0
+  for i in 0..1000 {
+    t = plain.any_turn(edit rng, i % 62)
+    sample = Turn { x: 4 * t.x, y: 4 * t.y + 1, z: 4 * t.z + 3 }
+    mounting = Rotation.of_turn(plain.any_turn(edit rng, 61))
+    if sensing.turn_mounted(sample, mounting) is some(turn) {
+      other.turn(turn)
+    } else {
+      refused += 1
+    }
+  }
+
+  expect other == sensing
+  expect refused == 1
+  expect sensing.words() == [
+    -1_754_280_560_504_460_011, -609_028_015_488_685_799, -1_350_771_853_272_976_806,
+    -209_551_843_063_298_540, 481_784_968_777_911_879, -398_731_409_500_336_974,
+    332_525_769_258_525_683, -208_289_696_511_763_877,
+  ]
+}
