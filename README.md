@@ -32,8 +32,8 @@ For a longer example, run `stet run demo/main.stet`.
   Build it from `degree` or `radian`. If a gyroscope counts sixteenths of a degree a second at
   1 kHz, its turn is `count * (degree / 16_000)`. Divide first, since `rate * degree` overflows from
   459 degrees up. A turn of 2^-29 radians is one output unit.
-- A **Vector** is three Ints in any unit, up to ±2^61. Rotating a larger one panics. Gaps and pulls
-  take any Ints.
+- A **Vector** is three Ints in any unit, up to ±2^61. Rotating a larger one panics. Gaps, pulls and
+  mounted samples take any Ints.
 - Axes are right-handed, and a rotation takes a vector from the body's frame to the world's.
 
 ## Calls
@@ -41,6 +41,7 @@ For a longer example, run `stet run demo/main.stet`.
 |-|-|-|
 | `Tracker.new(start)` | Starts tracking, from the identity if `start` is left out | |
 | `tracker.turn(turn)` | Folds in a turn of any size | 55 ns, or 130 above 1/16 radian |
+| `tracker.turn_mounted(sample, mounting)` | Folds in a sample that's about a sensor's axes, and returns the body's turn | 85 ns, or 160 above 1/16 radian |
 | `tracker.compose(q)` | Folds in a rotation, about the body's axes | |
 | `tracker.tilt_gap(sighting)` | The smallest turn that takes `seen` onto `known` | 600 ns |
 | `tracker.heading_gap(sighting, axis)` | The smallest that lines them up about `axis` alone | 650 ns |
@@ -63,6 +64,30 @@ A tracker adds next to no error of its own. In the worst steady spins that were 
 drift by an output unit in about two years at 1 kHz. Samples above 1/16 radian bring that down to
 weeks, and those of a few radians to days. It follows whatever it's given, so take your gyroscope's
 bias out first, or pull against it.
+
+## A gyroscope that's mounted askew
+A *mounting* is the Rotation that takes a vector **from the sensor's frame to the body's.** It's how
+you'd turn a sensor that sat square to make it sit as yours does. This is from demo/mounted.stet:
+
+```stet
+// The sensor was turned a quarter circle counterclockwise about z, so its x is the body's y.
+mounting = Rotation.of_turn(Turn { z: 90 * degree })
+
+var tracker = Tracker.new(), other = Tracker.new()
+if tracker.turn_mounted(Turn { x: 1000 }, mounting) is some(turn) {
+  other.turn(turn)  // Another board needs no mounting.
+  Console.print("{turn.x} {turn.y} {turn.z} {other == tracker}")  // 0 1000 0 true
+}
+```
+
+If what you have goes from the body's frame to the sensor's, pass its `inverse()`. A tracker doesn't
+remember a mounting, so each sample can have its own.
+
+The turn is rounded as a vector is, by up to about half a Turn's unit on each axis, and that isn't
+carried forward. At worst, a steady spin at 1 kHz would add it up to an output unit in four weeks.
+
+No sample panics. One that's longer than 458 degrees may come out too large for an Int about one of
+the body's axes, and then the call returns none and changes no bit.
 
 ## Holding a tracker to gravity and a compass
 A **Sighting** is one direction, as it's `seen` in the body's frame and as it's `known` in the
@@ -156,7 +181,15 @@ To allow for rounding, a gap within about 2^-51 radians of half a circle may cou
 - Each matrix entry, and each coordinate of a rotated vector of any allowed size, is within 0.501 of
   a unit of the true value for that quaternion.
 - A tracker's words restore exactly that tracker.
-- **A pull is never longer than its limit,** by even one unit, and no gap or pull is longer than
+- **After a mounted sample, a tracker has exactly the bits of one that was given the returned turn
+  as an ordinary sample.** A refused one changes no bit.
+- **A mounting and its negative give exactly the same turn,** whatever the tracker holds.
+- That turn is exactly what `mounting.rotate` makes of the same integers, if they're in its range.
+  At any size, each axis is within 0.501 of a unit of the true value, and only the zero sample gives
+  the zero turn.
+- A mounted sample is refused only if its true turn is beyond an Int about some axis, so never if
+  its length is 458 degrees or less.
+ than its limit,** by even one unit, and no gap or pull is longer than
   half a circle. A share or a limit of zero gives the zero turn, and a full pull with no limit is
   exactly the gap.
 - **After a pull, a tracker has exactly the bits of one that was given its turn as a sample.** A
@@ -167,9 +200,9 @@ To allow for rounding, a gap within about 2^-51 radians of half a circle may cou
 - A tracker and its negative give exactly the same gaps and pulls.
 - A tilt gap is refused just when a vector is zero, and a heading gap is refused if one is. A pull
   is refused just when its gap is, or its limit is negative.
-- No call panics, so long as a share, or a vector that's to be rotated, is in range. Turning,
-  composing, normalizing, rotating, blending, gaps and pulls always finish, and never allocate in
-  native code.
+- No call panics, so long as a share, or a vector that's to be rotated, is in range. Turning, with or
+  without a mounting, composing, normalizing, rotating, blending, gaps and pulls always finish, and
+  never allocate in native code.
 
 Apart from the length, these are about one call, and not about what many calls add up to. The "true"
 sine and cosine are those that core/trig.stet defines, by Taylor's series and the double-angle
@@ -187,11 +220,12 @@ refuses these calls. Use `must only panic explicitly`, and `stet prove deps` for
   steep as they may be. The claims alone would allow a gap that was always zero.
 - That a heading is refused within a degree of its axis, and answered outside it.
 - That turns agree with a sine and cosine that are worked out another way, to 256 bits.
-- That errors don't build up. Thousands of tiny turns or pulls reach the output, and eight hours of
-  spinning or tumbling at 1 kHz end on exactly the right integers.
+- That errors don't build up. Thousands of tiny turns, mounted samples or pulls reach the output,
+  and eight hours of ordinary samples, spinning or tumbling at 1 kHz, end on exactly the right
+  integers.
 - That negating a quaternion doesn't change the rotation that's composed, tracked or blended from it.
-- That boards agree. Tests pin the exact bits of two streams of turns, one of pulls and a chain of
-  the other calls, as plain and optimized native code, Wasm and JavaScript.
+- That boards agree. Tests pin the exact bits of two streams of turns, one of pulls, one of mounted
+  samples and a chain of the other calls, as plain and optimized native code, Wasm and JavaScript.
 - That nothing divides or calculates in floating point. test/machine_code.py builds every call in
   the table for x86-64, and allows only listed integer instructions in it. It needs Python and
   binutils. Other processors' code isn't read, and nor is the code that prints a Rotation. The
