@@ -155,61 +155,63 @@ the body's x axis if `seen` is along z. A heading is counterclockwise about the 
 To allow for rounding, a gap within about 2^-51 radians of half a circle may count as one.
 
 ## What's proved
+**Rotations**
 - Every Rotation's length is within 2 units of `one`, after any number of updates.
-- **One turn, of any size, multiplies all of a tracker's bits by that turn's true quaternion.** About
-  each axis the error is at most a millionth of a Turn's unit plus 2^-48 of that axis's own turn,
-  however large the others are. In `w` it's about 2^-48 at most. `rotation()` is the top bits of that
-  state, rounded.
-- **No axis's turn is dropped** from a sample of up to half a circle. The state moves about each axis
-  by that axis's turn, give or take a ten-thousandth of a Turn's unit and this share of the turn:
-
-  | The sample | Share |
-  |-|-|
-  | Up to one output unit about each axis | none |
-  | Up to 1/16 radian about each axis (3,580 degrees a second at 1 kHz) | 0.1% |
-  | Up to half a circle in all, where the true quaternion falls 36% short too | 41.7% |
-
-- Each part of `Rotation.of_turn` is within 0.501 output units of the true quaternion's.
-- `Rotation.compose` and `Tracker.compose` point along the exact product, and `Rotation.normalized`
-  and `Tracker.new` along what they were given. The Rotation is within 1.001 output units of that
-  direction, and a tracker's state within a millionth of one. Composing a Rotation with the identity
-  changes nothing.
-- `Tracker.compose` keeps its residues. With them, the state is within a millionth of a Turn's unit
-  of the exact product's direction.
-- `inverse` is exactly the conjugate, so its exact product with the original has no turn left in it.
 - A quaternion and its negative give exactly the same rotated vectors and the same matrix.
-- Each matrix entry, and each coordinate of a rotated vector of any allowed size, is within 0.501 of
-  a unit of the true value for that quaternion.
-- A tracker's words restore exactly that tracker.
-- **After a mounted sample, a tracker has exactly the bits of one that was given the returned turn
-  as an ordinary sample.** A refused one changes no bit.
+- Each coordinate of a rotated vector, and each entry of a matrix, is within 0.501 of a unit of its
+  true value.
+- Each part of `Rotation.of_turn` is within 0.501 output units of its true value.
+- Composing gives the exact product's direction, and `Rotation.normalized` and `Tracker.new` keep the
+  direction that they're given. A Rotation is within 1.001 output units of that direction, and a
+  tracker's own bits are within a millionth of an output unit.
+- Composing a Rotation with the identity changes nothing, and `inverse` is exact.
+
+**Trackers**
+- **`tracker.turn` makes the true turn, at any size.** The error about each axis is at most a
+  millionth of a Turn's unit plus 2^-48 of that axis's own turn, however large the others are. In `w`
+  it's at most about 2^-48.
+- **`tracker.turn` drops no axis's turn, however small,** from a sample of up to half a circle. The
+  tracker's bits move by that turn, to a ten-thousandth of a Turn's unit, if the sample is at most an
+  output unit about each axis. A larger sample may also be off by 0.1% of the turn, up to 1/16 radian
+  about each axis. Up to half a circle it's 41.7%, since there even a true quaternion moves 36% less.
+- `tracker.compose` keeps the bits that a Rotation would round away, to a millionth of a Turn's unit.
+- `rotation()` is the tracker's bits, rounded, and a tracker's words restore exactly that tracker.
+- **After a mounted sample or a pull, a tracker has exactly the bits of one that was given the
+  returned turn as an ordinary sample.** A refused one changes no bit.
+
+**Mounted samples**
+- The turn is exactly what `mounting.rotate` makes of the same integers, if they're in its range. At
+  any size, each axis is within 0.501 of a unit of its true value.
 - **A mounting and its negative give exactly the same turn,** whatever the tracker holds.
-- That turn is exactly what `mounting.rotate` makes of the same integers, if they're in its range.
-  At any size, each axis is within 0.501 of a unit of the true value, and only the zero sample gives
-  the zero turn.
-- A mounted sample is refused only if its true turn is beyond an Int about some axis, so never if
-  its length is 458 degrees or less.
- than its limit,** by even one unit, and no gap or pull is longer than
-  half a circle. A share or a limit of zero gives the zero turn, and a full pull with no limit is
-  exactly the gap.
-- **After a pull, a tracker has exactly the bits of one that was given its turn as a sample.** A
-  refused pull changes no bit.
+- Only the zero sample gives the zero turn.
+- A sample is refused only if its true turn doesn't fit in a Turn, so never at 458 degrees or less.
+
+**Gaps and pulls.** That they close the gap is only tested. These are proved:
+- **A pull is never longer than its limit,** by even one unit, and no gap or pull is longer than
+  half a circle.
+- A share or a limit of zero gives the zero turn, and a full pull with no limit is exactly the gap.
 - **A tilt doesn't spin, and a heading doesn't tilt.** At most 2^-48 radians of a tilt's turn is
-  about the known direction, and at most that much of a heading's is off its axis. That's for gaps
-  and pulls of any size, measured with all of the tracker's bits.
+  about the known direction, and at most that much of a heading's is off its axis.
 - A tracker and its negative give exactly the same gaps and pulls.
-- A tilt gap is refused just when a vector is zero, and a heading gap is refused if one is. A pull
-  is refused just when its gap is, or its limit is negative.
-- No call panics, so long as a share, or a vector that's to be rotated, is in range. Turning, with or
-  without a mounting, composing, normalizing, rotating, blending, gaps and pulls always finish, and
-  never allocate in native code.
+- A tilt gap is refused just when a vector is zero. A heading gap is refused if a vector or the axis
+  is zero, and its other refusals are only tested.
+- A pull is refused just when its gap is, or its limit is negative.
 
-Apart from the length, these are about one call, and not about what many calls add up to. The "true"
-sine and cosine are those that core/trig.stet defines, by Taylor's series and the double-angle
-formulas. That they're within 2^-70 of the real ones was worked out by hand.
+**Every call**
+- No call panics, so long as a share, or a vector that's to be rotated, is in range.
+- Turning, with or without a mounting, composing, normalizing, rotating, blending, gaps and pulls
+  always finish. They never allocate in this package's own native build. That isn't checked again
+  when your program is built.
 
-Stet doesn't carry the proof that nothing panics over to your program, so `must not panic` there
-refuses these calls. Use `must only panic explicitly`, and `stet prove deps` for this package's claims.
+**Where the proofs stop**
+- Apart from the length, each rule is about one call. What many calls add up to is only tested.
+- Only a tracker keeps what's smaller than an output unit. `Rotation.of_turn`, `a.compose(b)` and
+  `blend` round it away, so give a small turn straight to `tracker.turn`.
+- A "true" turn uses the sine and cosine that core/trig.stet defines. That they're within 2^-70 of
+  the real ones was worked out by hand.
+- Stet doesn't carry the proof that nothing panics over to your program, so `must not panic` there
+  refuses these calls. Use `must only panic explicitly`, and `stet prove deps` for this package's
+  claims.
 
 ## What's only tested
 - That blends point the right way. They're compared with a textbook floating-point version, to 0.51
