@@ -47,3 +47,57 @@ None of these is counted as a bug.
 The other gaps that the notes name behave as they say, and shouldn't hurt a user: a refused mounted
 sample of over 458 degrees, a mounted sample's rounding, a limit of one unit that gives the zero turn,
 and a heading just short of half a circle that goes the other way.
+
+## 2027-01-08, of commit 17eaad7
+**One small bug was found.** This review looked where the one above didn't.
+
+### Bug: a matrix's column isn't always what `rotate` gives
+- **Input:** `q = Rotation.of_turn(Turn { x: radian >> 15, y: radian >> 15 })`, which is
+  (1073741824, 16384, 16384, 0), and then `q.matrix()`.
+- **Right answer:** the first column is (1073741824, **0**, -32768). The documentation of
+  `Rotation.matrix` says "Each column is what `rotate` makes of an axis whose length is `one`", and
+  the test "a matrix's columns are the rotated axes" asks for exactly that. It's what
+  `q.rotate(Vector { x: one, y: 0, z: 0 })` gives, and the true y is 0.49999999977.
+- **What it did:** the first column is (1073741824, **1**, -32768). So a board that reads the matrix
+  and one that rotates the axis get different integers from the same pose.
+
+It happened for 15 of the 900 turns `Turn { x: radian >> i, y: radian >> j }` with i and j below 30.
+It also happened once in a billion poses of a randomly turning tracker, which is 12 days at 1 kHz:
+for (717687007, 484670223, 632229614, -56809806), the first entry is 323204535, and `rotate` gives
+323204534. In these two examples both calls are within README.md's 0.501, so it's only the call's own
+promise that's broken. The tickets have asked that existing calls keep their bits.
+
+### What else was tried
+Most of this called a C build of the package, and true answers were worked out to 260 bits.
+- **Older versions.** In 200,000 rounds, the calls gave the same bits as before each of the last two
+  tickets (521343c and 3948b98), and saved words loaded. Those that were timed are as fast as they
+  were.
+- **Calls against each other,** in those rounds, with many powers of two and ties: negatives,
+  inverses, transposes, zero turns, and blends in either order, at and beside half a circle.
+- **ARM64.** No instruction that a call can reach divides or calculates in floating point. 26,000
+  calls gave x86-64's bits. They ran in an interpreter written for this review, and not on a board.
+- **Exact ties.** 407,680 full pulls, from poses and directions made of -1, 0 and 1 at many scales,
+  were all within 65 of a Turn's units, or rightly refused.
+- **Long runs.** Shaking and coning, for 20 million samples each, would take over 250 years to drift
+  an output unit. Five million of the same `tracker.compose` showed no drift. A tumbling body with a
+  mounted, biased gyroscope, jolts and free falls stayed within 0.09 degrees for 200 seconds, and a
+  second board kept the same bits.
+- **The slowest inputs.** Of 10,000 for each of nine calls, the worst took about a microsecond.
+
+### For the owner to decide
+None of these is counted as a bug. The four in the review above are still open.
+1. **README.md's way to build a Turn drifts far faster than the tracker does.** `degree / 16_000`
+   drops a remainder, which `count` then multiplies. An hour at 2,000 degrees a second, as
+   `Turn { z: 32_000 * (degree / 16_000) }`, ends at (1073741824, 0, 0, -15), while `2 * degree` ends
+   at the identity. That's an output unit in four minutes, beside the stated two years. With
+   thousandths of a degree a second, as `2_000_000 * (degree / 1_000_000)`, z ends at -1463. Both are
+   far below a real gyroscope's error, but README.md doesn't mention it.
+2. **Damaged saved words usually load.** `Tracker.of_words` took 291 to 365 of the 512 one-bit changes
+   to each of three trackers, and each of them with its last four words zeroed. The identity with bit
+   36 of its second word flipped loads as (1073741824, 32, 0, 0). A board that joins late would then
+   silently differ. The call's comment says that it's no checksum, but README.md and NOTES.md don't.
+3. **A vector that's in range can't always be rotated back.** 45 degrees about z takes
+   (2^61, 2^61, 0) to a y of 3260954456333195552, and `q.inverse().rotate` of that panics.
+4. **Negating a vector doesn't always negate its rotation.** (1073741822, 2, 2, -2) takes
+   (3, 134217728, 687194767360) to an x of 2564, and its negative to -2563. The true x is
+   2563.500000002. That was once in the 200,000 rounds, and only a negated quaternion is promised.
