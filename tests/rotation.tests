@@ -81,3 +81,23 @@ test "a matrix's columns are the rotated axes" (seed: Int) {
     expect q.rotate(axis) == Vector { x: rows[0][k], y: rows[1][k], z: rows[2][k] }
   }
 }
+
+fn columns(q: Rotation) -> List<(Int, Int, Int)> {
+  rows = q.matrix().rows
+  List.filled_by(3, k => (Int(rows[0][k]), Int(rows[1][k]), Int(rows[2][k])))
+}
+
+test "a matrix's entry that's just short of a half rounds down" {
+  q = Rotation.of(one, 16_384, 16_384, 0) else panic("it's in tolerance")
+  expect columns(each(q, q.negated()))
+    == [(one, 0, -32_768), (0, one, 32_768), (32_768, -32_768, one - 1)]
+}
+
+test "a matrix has the nearest integers in a pose that a tracker came to" {
+  q = Rotation.of(717_687_007, 484_670_223, 632_229_614, -56_809_806)
+  expect columns(q else panic("it's in tolerance")) == [
+    (323_204_534, 494_813_935, -896_448_271),
+    (646_700_203, 630_185_330, 581_004_992),
+    (793_876_049, -714_805_655, -108_329_128),
+  ]
+}
