@@ -126,3 +126,19 @@ test "a turn that doesn't fit is refused, and changes no bit" {
   expect after.turn_mounted(sample, mounting) is none
   expect after == before
 }
+
+test "a swing and its exact return give opposite turns when an axis is just past a half" {
+  sign = each(1, -1)
+  sample = Turn { x: sign * 3, y: sign * 134_217_728, z: sign * 687_194_767_360 }
+  want = Turn { x: sign * 2564, y: sign * 134_215_168, z: sign * 687_194_767_360 }
+  _ = tracked(sample, rotation(one - 2, 2, 2, -2), want)
+}
+
+test "a large sample is rounded the right way on either side of a half" {
+  (length, x, y) = each(
+    (8_423_769_861_775_753, 5_956_504_787_482_865, 5_956_504_797_350_138),
+    (48_745_891_497_781_157, 34_468_550_404_515_217, 34_468_550_461_614_238),
+  )
+
+  _ = tracked(Turn { x: length }, at_45_degrees(), want: Turn { x, y })
+}

@@ -101,3 +101,20 @@ test "a matrix has the nearest integers in a pose that a tracker came to" {
     (793_876_049, -714_805_655, -108_329_128),
   ]
 }
+
+test "opposite vectors come out opposite when a coordinate is just past a half" {
+  q = Rotation.of(one - 2, 2, 2, -2) else panic("it's in tolerance")
+  sign = each(1, -1)
+  expect q.rotate(Vector { x: sign * 3, y: sign * 134_217_728, z: sign * 687_194_767_360 })
+    == Vector { x: sign * 2564, y: sign * 134_215_168, z: sign * 687_194_767_360 }
+}
+
+test "a large vector is rounded the right way on either side of a half" {
+  q = Rotation.of(992_008_094, 0, 0, 410_903_207) else panic("it's in tolerance")
+  (length, x, y) = each(
+    (8_423_769_861_775_753, 5_956_504_787_482_865, 5_956_504_797_350_138),
+    (48_745_891_497_781_157, 34_468_550_404_515_217, 34_468_550_461_614_238),
+  )
+
+  expect q.rotate(Vector { x: length, y: 0, z: 0 }) == Vector { x, y, z: 0 }
+}
