@@ -2,7 +2,7 @@
 
 part of quaternion
 
-// Whether the true rotation of the sample is beyond an Int about some axis.
+// Whether the true rotation of the sample rounds to beyond an Int about some axis.
 spec fn leaves_range(mounting: Rotation, sample: Turn) -> Bool {
   opaque
   (wide, n) = (exact.in_world(mounting.exact(), sample.exact()), norm(mounting.exact()))
@@ -10,7 +10,7 @@ spec fn leaves_range(mounting: Rotation, sample: Turn) -> Bool {
 }
 
 spec fn is_beyond_int(wide: Int, divisor: Int) -> Bool {
-  wide < Int.min_value() * divisor or wide > Int.max_value() * divisor
+  2 * wide < (2 * Int.min_value() - 1) * divisor or 2 * wide > (2 * Int.max_value() + 1) * divisor
 }
 
 // Folds in a sample that's about a sensor's own axes, and returns the turn that it made about the
@@ -23,7 +23,7 @@ pub fn Tracker.turn_mounted(edit self, sample: Turn, mounting: Rotation) -> Turn
   }
 
   claim if result is some(turn) { is_rotated(mounting, v, turn.x, turn.y, turn.z) }
-  claim if result is none { leaves_range(mounting, sample) }
+  claim (result is none) == leaves_range(mounting, sample)
   claim self == if result is some(turn) { turned(old self, turn) } else { old self }
 
   // No sample is lost for being small, and none of up to 458 degrees for being large.
@@ -48,7 +48,7 @@ fn Rotation.rotate_turn(self, turn: Turn) -> Turn? {
   }
 
   claim if result is some(made) { is_rotated(self, turn.vector(), made.x, made.y, made.z) }
-  claim if result is none { leaves_range(self, turn) }
+  claim (result is none) == leaves_range(self, turn)
 
   v = turn.vector()
   rows = @wide_rows()
@@ -84,6 +84,20 @@ pub proof fn mountings_turn_alike(a: Tracker, b: Tracker, sample: Turn, mounting
   // Everything else is worked out from these two.
   opposite = mounting.negated()
   prove mounting.wide_rows() == opposite.wide_rows() and mounting.excess() == opposite.excess()
+}
+
+pub proof fn opposite_samples_stay_opposite(
+  tracker: Tracker,
+  a: Turn,
+  b: Turn,
+  mounting: Rotation,
+) {
+  require a.vector().is_opposite(b.vector())
+  claim if mounted_turn(tracker, a, mounting) is some(swing) {
+    if mounted_turn(tracker, b, mounting) is some(back) {
+      swing.vector().is_opposite(back.vector())
+    }
+  }
 }
 
 // A claim can't edit a tracker, so this turns a copy.

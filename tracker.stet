@@ -157,6 +157,11 @@ spec fn Rotation.is_of_turn(self, turn: Turn) -> Bool {
     and is_quotient(@z, half.sinc * turn.z, scale)
 }
 
+pub spec fn is_quotient(answer: Int, wide: Int, divisor: Int) -> Bool {
+  opaque
+  is_near(1000 * answer * divisor, 1000 * wide, 501 * divisor)
+}
+
 // The rotation that one turn makes, such as `Turn { z: 90 * degree }`.
 pub fn Rotation.of_turn(turn: Turn) -> Rotation {
   claim result.is_of_turn(turn)

@@ -16,18 +16,19 @@ pub spec fn Vector.is_within(self, limit: Int) -> Bool {
   is_near(@x, 0, limit) and is_near(@y, 0, limit) and is_near(@z, 0, limit)
 }
 
-// Whether x, y and z are each within 0.501 of the true rotation of v, which is q v q* / |q|^2.
+// Whether x, y and z are the integers nearest to the true rotation of v, which is q v q* / |q|^2.
 pub spec fn is_rotated(q: Rotation, v: Vector, x: Int, y: Int, z: Int) -> Bool {
   opaque
   forward = q.exact()
   wide = product(product(forward, Exact { w: 0, x: v.x, y: v.y, z: v.z }), conjugate(forward))
   n = norm(forward)
-  is_quotient(x, wide.x, n) and is_quotient(y, wide.y, n) and is_quotient(z, wide.z, n)
+  is_nearest(x, wide.x, n) and is_nearest(y, wide.y, n) and is_nearest(z, wide.z, n)
 }
 
-pub spec fn is_quotient(answer: Int, wide: Int, divisor: Int) -> Bool {
+// Whether the answer is less than half a unit from wide / divisor. Only one integer can be.
+pub spec fn is_nearest(answer: Int, wide: Int, divisor: Int) -> Bool {
   opaque
-  is_near(1000 * answer * divisor, 1000 * wide, 501 * divisor)
+  -divisor < 2 * (wide - answer * divisor) < divisor
 }
 
 // Rotates a vector, with the quaternion's own error in length taken out.
@@ -76,6 +77,23 @@ pub proof fn negatives_rotate_alike(a: Rotation, b: Rotation, v: Vector) {
   // Everything else is worked out from these two.
   prove a.wide_rows() == b.wide_rows() and a.excess() == b.excess()
 }
+
+pub proof fn columns_are_rotated_axes(q: Rotation) {
+  claim q.matrix().has_column(0, q.rotate(Vector { x: one, y: 0, z: 0 }))
+  claim q.matrix().has_column(1, q.rotate(Vector { x: 0, y: one, z: 0 }))
+  claim q.matrix().has_column(2, q.rotate(Vector { x: 0, y: 0, z: one }))
+}
+
+spec fn Matrix.has_column(self, k: Int, v: Vector) -> Bool {
+  0 <= k < 3 and @rows[0][k] == v.x and @rows[1][k] == v.y and @rows[2][k] == v.z
+}
+
+pub proof fn opposite_vectors_stay_opposite(q: Rotation, a: Vector, b: Vector) {
+  require a.is_within(max_coordinate), a.is_opposite(b)
+  claim q.rotate(a).is_opposite(q.rotate(b))
+}
+
+spec fn Vector.is_opposite(self, v: Vector) -> Bool { v.x == -@x and v.y == -@y and v.z == -@z }
 
 // The rotation's matrix times the quaternion's norm, exactly.
 inline fn Rotation.wide_rows(self) -> [[Int; 3]; 3] {

@@ -23,7 +23,7 @@ proof fn misfit_leaves_range(mounting: Rotation, sample: Turn, x: Int, y: Int, z
 }
 
 proof fn quotient_fits(answer: Int, wide: Int, n: Int) {
-  require n > 0, is_quotient(answer, wide, n)
+  require n > 0, is_nearest(answer, wide, n)
   claim fits_int(answer) or is_beyond_int(wide, n)
 }
 
@@ -56,13 +56,13 @@ proof fn only_zero_rounds_to_zero(mounting: Rotation, sample: Turn, made: Turn) 
 // A length of one unit puts at least 0.577 on some axis, which is too much to round away.
 proof fn some_quotient_shows(wide: Exact, n: Int, square: Int, made: Turn) {
   require n > 0, wide.w == 0, norm(wide) == n * n * square
-  require is_quotient(made.x, wide.x, n), is_quotient(made.y, wide.y, n)
-  require is_quotient(made.z, wide.z, n)
+  require is_nearest(made.x, wide.x, n), is_nearest(made.y, wide.y, n)
+  require is_nearest(made.z, wide.z, n)
   claim (made == Turn {}) == (square == 0)
 
   if made == Turn {} {
-    product_is_bounded(1000 * wide.x, 1000 * wide.x, 501 * n, 501 * n)
-    product_is_bounded(1000 * wide.y, 1000 * wide.y, 501 * n, 501 * n)
-    product_is_bounded(1000 * wide.z, 1000 * wide.z, 501 * n, 501 * n)
+    product_is_bounded(2 * wide.x, 2 * wide.x, n, n)
+    product_is_bounded(2 * wide.y, 2 * wide.y, n, n)
+    product_is_bounded(2 * wide.z, 2 * wide.z, n, n)
   }
 }

@@ -34,8 +34,8 @@ spec fn row_dot(row: [Int; 3], v: Vector) -> Int { row[0] * v.x + row[1] * v.y +
 
 // Multiplying by the rows is the same as working out q v q*.
 proof fn rows_rotate(q: Rotation, v: Vector, x: Int, y: Int, z: Int) {
-  require is_quotient(x, row_dot(q.wide_rows()[0], v), norm(q.exact()))
-  require is_quotient(y, row_dot(q.wide_rows()[1], v), norm(q.exact()))
-  require is_quotient(z, row_dot(q.wide_rows()[2], v), norm(q.exact()))
+  require is_nearest(x, row_dot(q.wide_rows()[0], v), norm(q.exact()))
+  require is_nearest(y, row_dot(q.wide_rows()[1], v), norm(q.exact()))
+  require is_nearest(z, row_dot(q.wide_rows()[2], v), norm(q.exact()))
   claim is_rotated(q, v, x, y, z)
 }

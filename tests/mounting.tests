@@ -94,14 +94,8 @@ test "any reading keeps boards in step, and only a huge one is refused" (seed: I
     mounting = plain.any_rotation(edit rng)
     answer = sensing.turn_mounted(sample, mounting)
     expect opposite.turn_mounted(sample, mounting.negated()) == answer
-    if answer is some(made) {
-      expect precise.rotation_error(mounting, vector(sample), vector(made)) <= 0.501
-      other.turn(made)
-    } else {
-      want = plain.of(mounting).rotate(vector(sample))
-      expect [want.x, want.y, want.z].any(n => n.abs() > 0.999_999_999_999 * F64(Int.max_value()))
-    }
-
+    expect answer.map(vector) == precise.rotated(mounting, vector(sample))
+    if answer is some(made) { other.turn(made) }
     expect other == sensing and opposite == sensing
   }
 }
@@ -141,4 +135,23 @@ test "a large sample is rounded the right way on either side of a half" {
   )
 
   _ = tracked(Turn { x: length }, at_45_degrees(), want: Turn { x, y })
+}
+
+// Each sample's true y is within 2^-54 of half a unit beyond an Int.
+test "a sample is refused just when its turn rounds to beyond an Int" {
+  (fits, want, beyond) = each(
+    (
+      Turn { x: 6_520_554_596_027_970_368, y: 6_523_263_229_307_055_347 },
+      Turn { x: -1_915_300_598_896_270, y: Int.max_value() },
+      Turn { x: 6_521_329_575_209_739_202, y: 6_522_488_250_124_002_718 },
+    ),
+    (
+      Turn { x: -6_522_157_438_514_148_915, y: -6_521_660_386_818_221_606 },
+      Turn { x: -351_460_985_282_747, y: Int.min_value() },
+      Turn { x: -6_522_932_417_695_917_749, y: -6_520_885_407_635_168_977 },
+    ),
+  )
+
+  var tracker = tracked(fits, at_45_degrees(), want)
+  expect tracker.turn_mounted(beyond, at_45_degrees()) is none
 }

@@ -44,16 +44,10 @@ fn quotient(a: Integer, b: Integer) -> Integer { a.div_rounded(b, :half_even) el
 
 fn ratio(a: Integer, b: Integer) -> F64 { a.divide_to_float(b) else panic("it's out of range") }
 
-// The largest difference between a coordinate of `got` and that of v truly rotated by q.
-pub fn rotation_error(q: Rotation, v: Vector, got: Vector) -> F64 {
-  wide = of(q).times(of_parts(0, v.x, v.y, v.z)).times(of(q).conjugate())
-  norm = of(q).norm()
-  var worst = 0.0
-  for (want, coordinate) in [(wide.x, got.x), (wide.y, got.y), (wide.z, got.z)] {
-    worst = max(worst, ratio(norm.mul_int(coordinate).sub(want), norm).abs())
-  }
-
-  worst
+// The integers nearest to v truly rotated by q, or none if one of them is beyond an Int.
+pub fn rotated(q: Rotation, v: Vector) -> Vector? {
+  want = of(q).times(of_vector(v)).times(of(q).conjugate()).map(n => quotient(n, of(q).norm()))
+  Vector { x: try want.x.to_int(), y: try want.y.to_int(), z: try want.z.to_int() }
 }
 
 // What `of_turn` and `step_between` scale their quaternions by.

@@ -39,7 +39,7 @@ test "a vector of any size is rotated to the nearest unit" (seed: Int) {
     q = plain.any_rotation(edit rng)
     parts = plain.any_turn(edit rng, bits)
     v = Vector { x: parts.x, y: parts.y, z: parts.z }
-    expect precise.rotation_error(q, v, q.rotate(v)) <= 0.5001
+    expect q.rotate(v) == precise.rotated(q, v)
   }
 }
 
@@ -55,7 +55,7 @@ test "the largest vectors rotate without overflow" (seed: Int, is_negative: [Boo
   ends = is_negative.map(it_is => if it_is { -max_coordinate } else { max_coordinate })
   v = Vector { x: ends[0], y: ends[1], z: ends[2] }
   got = q.rotate(v)
-  expect precise.rotation_error(q, v, got) <= 0.5001
+  expect got == precise.rotated(q, v)
   expect q.negated().rotate(v) == got
   expect Rotation.identity().rotate(v) == v
 }
