@@ -38,6 +38,8 @@ The owner has settled these.
    pull or of a mounted sample holds the same bits as the board that made it. Nothing calculates in
    floating point, divides at run time or allocates.
 5. An answer is the true rotation's, to within its last unit or two, apart from the drift above.
+   Each coordinate of a rotated vector, entry of a matrix and axis of a mounted sample's turn is the
+   integer nearest to its true value, and a sample is refused just when one of those doesn't fit.
    Gaps and pulls are right to 2^-48 radians, apart from the axis of a tilt whose directions are
    within a degree of opposite.
 6. No reading of a gyroscope, of gravity or of a compass crashes or hangs a board.
@@ -48,6 +50,9 @@ The owner has settled these.
 9. Asking for a gap changes no bit of a tracker, and nor does a refused pull or sample.
 10. A mounting takes a sample from the sensor's frame to the body's, to exactly the integers that it
     would take a vector to. The tracker's pose and earlier mountings make no difference to the turn.
+11. A matrix's columns are exactly the rotated axes.
+12. A vector and its negative rotate to exactly opposite integers. So do a mounted sample and its
+    negative, unless one is refused.
 
 ## Other rules
 - Halves round away from zero, so negating a quaternion negates what's composed or tracked from it.

@@ -83,7 +83,7 @@ if tracker.turn_mounted(Turn { x: 1000 }, mounting) is some(turn) {
 If what you have goes from the body's frame to the sensor's, pass its `inverse()`. A tracker doesn't
 remember a mounting, so each sample can have its own.
 
-The turn is rounded as a vector is, by up to about half a Turn's unit on each axis, and that isn't
+The turn is rounded as a vector is, by less than half a Turn's unit on each axis, and that isn't
 carried forward. At worst, a steady spin at 1 kHz would add it up to an output unit in four weeks.
 
 No sample panics. One that's longer than 458 degrees may come out too large for an Int about one of
@@ -158,8 +158,10 @@ To allow for rounding, a gap within about 2^-51 radians of half a circle may cou
 **Rotations**
 - Every Rotation's length is within 2 units of `one`, after any number of updates.
 - A quaternion and its negative give exactly the same rotated vectors and the same matrix.
-- Each coordinate of a rotated vector, and each entry of a matrix, is within 0.501 of a unit of its
-  true value.
+- **Each coordinate of a rotated vector, and each entry of a matrix, is the integer nearest to its
+  true value,** which has the quaternion's error in length taken out. There's never a tie.
+- A matrix's columns are exactly the rotated axes.
+- A vector and its negative rotate to exactly opposite integers.
 - Each part of `Rotation.of_turn` is within 0.501 output units of its true value.
 - Composing gives the exact product's direction, and `Rotation.normalized` and `Tracker.new` keep the
   direction that they're given. A Rotation is within 1.001 output units of that direction, and a
@@ -181,10 +183,12 @@ To allow for rounding, a gap within about 2^-51 radians of half a circle may cou
 
 **Mounted samples**
 - The turn is exactly what `mounting.rotate` makes of the same integers, if they're in its range. At
-  any size, each axis is within 0.501 of a unit of its true value.
+  any size, each axis is the integer nearest to its true value.
+- A sample and its negative give exactly opposite turns, unless one is refused.
 - **A mounting and its negative give exactly the same turn,** whatever the tracker holds.
 - Only the zero sample gives the zero turn.
-- A sample is refused only if its true turn doesn't fit in a Turn, so never at 458 degrees or less.
+- A sample is refused just when one of those nearest integers doesn't fit in an Int, so never at 458
+  degrees or less.
 
 **Gaps and pulls.** That they close the gap is only tested. These are proved:
 - **A pull is never longer than its limit,** by even one unit, and no gap or pull is longer than

@@ -41,7 +41,7 @@ pub fn Tracker.turn_mounted(edit self, sample: Turn, mounting: Rotation) -> Turn
 }
 
 // This is `rotate` for any Ints, since a gyroscope's reading mustn't panic. They're kept apart so
-// that `rotate` doesn't pay for the wider numbers.
+// that `rotate` doesn't pay to test that its answer fits.
 fn Rotation.rotate_turn(self, turn: Turn) -> Turn? {
   claim if turn.vector().is_within(max_coordinate) {
     result is some(made) and made.vector() == @rotate(turn.vector())
@@ -53,28 +53,15 @@ fn Rotation.rotate_turn(self, turn: Turn) -> Turn? {
   v = turn.vector()
   rows = @wide_rows()
   divisor = divisor_for(@excess())
-  x = over_norm_wide(row_times(rows[0], v), divisor)
-  y = over_norm_wide(row_times(rows[1], v), divisor)
-  z = over_norm_wide(row_times(rows[2], v), divisor)
+  x = over_norm(row_times(rows[0], v), divisor)
+  y = over_norm(row_times(rows[1], v), divisor)
+  z = over_norm(row_times(rows[2], v), divisor)
   proof rows_rotate(self, v, x, y, z)
   proof misfit_leaves_range(self, turn, x, y, z)
   Turn { x: try Int.of(x), y: try Int.of(y), z: try Int.of(z) }
 }
 
 fn Turn.vector(self) -> Vector { Vector { x: @x, y: @y, z: @z } }
-
-inline fn over_norm_wide(wide: i128, divisor: Divisor) -> i128 {
-  proved require is_near(wide, 0, 25 << 120), divisor.is_accurate()
-  claim is_quotient(result, wide, divisor.norm())
-  claim if is_near(wide, 0, 13 << 119) { result == over_norm(wide, divisor) }
-
-  rough = rounded_wide(wide, 60)
-  proof product_is_bounded(rough, divisor.shrink, 25 << 60, 81 << 56)
-  answer = rounded_wide(wide - ((rough * divisor.shrink) >> 30), 60)
-  proof product_is_bounded(rough * (1 << 60) - wide, divisor.shrink, 1 << 59, 1 << 63)
-  proof reciprocal_divides(wide, divisor, answer)
-  answer
-}
 
 // The turn depends on neither the mounting's sign nor the tracker.
 pub proof fn mountings_turn_alike(a: Tracker, b: Tracker, sample: Turn, mounting: Rotation) {
@@ -97,6 +84,10 @@ pub proof fn opposite_samples_stay_opposite(
     if mounted_turn(tracker, b, mounting) is some(back) {
       swing.vector().is_opposite(back.vector())
     }
+  }
+
+  if mounting.rotate_turn(a) is some(of_a) and mounting.rotate_turn(b) is some(of_b) {
+    opposites_round_alike(mounting, a.vector(), b.vector(), of_a.vector(), of_b.vector())
   }
 }
 

@@ -23,7 +23,7 @@ import ./core/direction
 import ./core/exact { Exact, Quotient, conjugate, norm, product }
 import ./core/fine { Carried, Quad, step_between }
 import ./core/gap { Gap }
-import ./core/rounding { rounded, rounded_wide }
+import ./core/rounding { rounded }
 import ./core/step
 import ./core/trig
 import ./proofs/angles

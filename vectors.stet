@@ -42,9 +42,9 @@ pub fn Rotation.rotate(self, v: Vector) -> Vector {
 
   rows = @wide_rows()
   divisor = divisor_for(@excess())
-  x = over_norm(row_times(rows[0], v), divisor)
-  y = over_norm(row_times(rows[1], v), divisor)
-  z = over_norm(row_times(rows[2], v), divisor)
+  x = Int(over_norm(row_times(rows[0], v), divisor))
+  y = Int(over_norm(row_times(rows[1], v), divisor))
+  z = Int(over_norm(row_times(rows[2], v), divisor))
   proof rows_rotate(self, v, x, y, z)
   Vector { x, y, z }
 }
@@ -60,13 +60,13 @@ pub fn Rotation.matrix(self) -> Matrix {
 
   rows = @wide_rows()
   divisor = divisor_for(@excess())
-  Matrix {
-    rows: [
-      matrix_row(rows[0], divisor),
-      matrix_row(rows[1], divisor),
-      matrix_row(rows[2], divisor),
-    ],
-  }
+  x = matrix_row(rows[0], divisor)
+  y = matrix_row(rows[1], divisor)
+  z = matrix_row(rows[2], divisor)
+  proof rows_rotate(self, Vector { x: one, y: 0, z: 0 }, x[0], y[0], z[0])
+  proof rows_rotate(self, Vector { x: 0, y: one, z: 0 }, x[1], y[1], z[1])
+  proof rows_rotate(self, Vector { x: 0, y: 0, z: one }, x[2], y[2], z[2])
+  Matrix { rows: [x, y, z] }
 }
 
 pub proof fn negatives_rotate_alike(a: Rotation, b: Rotation, v: Vector) {
@@ -91,6 +91,8 @@ spec fn Matrix.has_column(self, k: Int, v: Vector) -> Bool {
 pub proof fn opposite_vectors_stay_opposite(q: Rotation, a: Vector, b: Vector) {
   require a.is_within(max_coordinate), a.is_opposite(b)
   claim q.rotate(a).is_opposite(q.rotate(b))
+
+  opposites_round_alike(q, a, b, q.rotate(a), q.rotate(b))
 }
 
 spec fn Vector.is_opposite(self, v: Vector) -> Bool { v.x == -@x and v.y == -@y and v.z == -@z }
@@ -117,17 +119,18 @@ inline fn Rotation.excess(self) -> Int {
   Int(@w) * @w + Int(@x) * @x + Int(@y) * @y + Int(@z) * @z - one * one
 }
 
-// Stands in for dividing by a norm of 1 + e. `excess` is e, with 60 fraction bits, and `shrink` is
-// the share that dividing takes off a number, with 90.
-data Divisor { excess: Int, shrink: Int }
+// Stands in for dividing by a norm of 1 + e. `norm` has 60 fraction bits, and `shrink` is the share
+// that dividing takes off a number, with 90.
+data Divisor { norm: Int, shrink: Int }
 
 // e is so small that multiplying by 1 - (e - e^2) is within about 2^-84 of dividing by 1 + e.
 fn divisor_for(excess: Int) -> Divisor {
   proved require is_near(excess, 0, 5 << 30)
-  claim result.is_accurate() and result.excess == excess
+  claim result.is_accurate() and result.norm == one * one + excess
 
   proof product_is_bounded(excess, excess, 5 << 30, 5 << 30)
-  divisor = Divisor { excess, shrink: excess * (1 << 30) - Int((i128(excess) * excess) >> 30) }
+  shrink = excess * (1 << 30) - Int((i128(excess) * excess) >> 30)
+  divisor = Divisor { norm: one * one + excess, shrink }
   proof two_terms_are_enough(divisor)
   divisor
 }
@@ -142,29 +145,43 @@ inline fn row_times(row: [Int; 3], v: Vector) -> i128 {
 
 inline fn matrix_row(row: [Int; 3], divisor: Divisor) -> [i32; 3] {
   proved require is_row(row), divisor.is_accurate()
-  claim is_quotient(result[0], row[0] * one, divisor.norm())
-  claim is_quotient(result[1], row[1] * one, divisor.norm())
-  claim is_quotient(result[2], row[2] * one, divisor.norm())
+  claim is_within_half(result[0], row[0] * one, divisor.norm)
+  claim is_within_half(result[1], row[1] * one, divisor.norm)
+  claim is_within_half(result[2], row[2] * one, divisor.norm)
 
   [entry(row[0], divisor), entry(row[1], divisor), entry(row[2], divisor)]
 }
 
-fn entry(wide: Int, divisor: Divisor) -> i32 {
+// This is `over_norm` of `wide * one`, in numbers that are narrower and so faster.
+inline fn entry(wide: Int, divisor: Divisor) -> i32 {
   proved require is_near(wide, 0, max_norm), divisor.is_accurate()
-  claim is_quotient(result, wide * one, divisor.norm())
+  claim is_within_half(result, wide * one, divisor.norm)
 
-  answer = rounded(wide - Int((i128(wide) * divisor.shrink) >> 90), 30)
-  proof reciprocal_divides(wide * one, divisor, answer)
-  i32(answer)
+  lower = (wide - Int((i128(wide) * divisor.shrink) >> 90)) >> 30
+  proof reciprocal_divides(wide * one, divisor, lower)
+  i32(nearer(lower, i128(wide) * one, divisor))
 }
 
-inline fn over_norm(wide: i128, divisor: Divisor) -> Int {
-  proved require is_near(wide, 0, 13 << 119), divisor.is_accurate()
-  claim is_quotient(result, wide, divisor.norm())
+// Divides by the norm, to the nearest integer.
+inline fn over_norm(wide: i128, divisor: Divisor) -> i128 {
+  proved require is_near(wide, 0, 25 << 120), divisor.is_accurate()
+  claim is_within_half(result, wide, divisor.norm)
 
-  rough = rounded(wide, 60)
-  answer = rounded(wide - ((i128(rough) * divisor.shrink) >> 30), 60)
-  proof product_is_bounded(rough * (1 << 60) - wide, divisor.shrink, 1 << 59, 1 << 63)
-  proof reciprocal_divides(wide, divisor, answer)
-  answer
+  rough = wide >> 60
+  proof product_is_bounded(rough, divisor.shrink, 25 << 60, 81 << 56)
+  lower = (wide - ((rough * divisor.shrink) >> 30)) >> 60
+  proof product_is_bounded(rough * (1 << 60) - wide, divisor.shrink, 1 << 60, 1 << 63)
+  proof reciprocal_divides(wide, divisor, lower)
+  nearer(lower, wide, divisor)
+}
+
+// Multiplying can't tell which side of a half a quotient is on. So it only narrows the answer to
+// `lower` or the next integer, and the exact remainder chooses between them.
+inline fn nearer(lower: i128, wide: i128, divisor: Divisor) -> i128 {
+  proved require is_near(lower, 0, 1 << 65), divisor.is_accurate()
+  proved require is_roughly_floor(lower, wide, divisor.norm)
+  claim is_within_half(result, wide, divisor.norm)
+
+  remainder = Int(wide - lower * divisor.norm)
+  if 2 * remainder > divisor.norm { lower + 1 } else { lower }
 }

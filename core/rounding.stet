@@ -9,16 +9,8 @@ pub inline fn rounded(wide: i128, bits: Int) -> Int {
   proved require is_near(wide, 0, (7 << 60) << bits)
   claim is_near(result * (1 << bits), wide, 1 << (bits - 1))
 
-  Int(rounded_wide(wide, bits))
-}
-
-// The same, for an answer that may not fit in an Int.
-pub inline fn rounded_wide(wide: i128, bits: Int) -> i128 {
-  require 1 <= bits <= 62
-  proved require is_near(wide, 0, 1 << 126)
-
   sign = wide >> 127  // This is -1 or 0.
-  (wide + (i128(1) << (bits - 1)) + sign) >> bits
+  Int((wide + (i128(1) << (bits - 1)) + sign) >> bits)
 }
 
 test rounded {

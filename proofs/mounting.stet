@@ -2,17 +2,11 @@
 
 part of quaternion
 
-proof fn rotating_keeps_length(q: Exact, v: Exact) {
-  require v.w == 0
-  claim exact.in_world(q, v).w == 0
-  claim norm(exact.in_world(q, v)) == norm(q) * norm(q) * norm(v)
-}
-
 spec fn fits_int(n: Int) -> Bool { Int.min_value() <= n <= Int.max_value() }
 
 proof fn misfit_leaves_range(mounting: Rotation, sample: Turn, x: Int, y: Int, z: Int) {
   require is_rotated(mounting, sample.vector(), x, y, z)
-  claim fits_int(x) and fits_int(y) and fits_int(z) or leaves_range(mounting, sample)
+  claim (fits_int(x) and fits_int(y) and fits_int(z)) != leaves_range(mounting, sample)
 
   (wide, n) = (exact.in_world(mounting.exact(), sample.exact()), norm(mounting.exact()))
 
@@ -24,7 +18,7 @@ proof fn misfit_leaves_range(mounting: Rotation, sample: Turn, x: Int, y: Int, z
 
 proof fn quotient_fits(answer: Int, wide: Int, n: Int) {
   require n > 0, is_nearest(answer, wide, n)
-  claim fits_int(answer) or is_beyond_int(wide, n)
+  claim fits_int(answer) != is_beyond_int(wide, n)
 }
 
 proof fn short_sample_stays_in_range(mounting: Rotation, sample: Turn) {
