@@ -50,6 +50,14 @@ test "a full pull rights a body that's upside down" {
   expect tracker.rotation().rotate(seen) == vector(0, 0, 1000)
 }
 
+test "a full pull of half a circle is about z x seen, even for a large reading" {
+  var tracker = Tracker.new()
+  z = (1 << 61) + 1
+  sighting = Sighting { seen: vector(1, 0, z), known: vector(-1, 0, -z) }
+  expect tracker.pull_tilt(sighting, one) is not none
+  expect tracker.rotation() == Rotation.of(0, 0, one, 0)
+}
+
 test "a refused pull changes no bit, even with a share of zero" {
   start = turned(Tracker.new(), Turn { z: each(0, 12_345_678_901) })
   var tracker = copy start

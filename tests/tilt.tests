@@ -63,3 +63,16 @@ test "any integers at all have the true tilt gap" (turn: Turn, sighting: Sightin
     check_gap(turned(Tracker.new(), turn), sighting)
   }
 }
+
+test "a large reading doesn't change a half circle's axis" {
+  (seen, x, y) = each(
+    (vector(1, 0, (1 << 61) + 1), 0, 3_622_009_729_038_561_360),
+    (vector(1, 0, Int.max_value()), 0, 3_622_009_729_038_561_360),
+    (vector(3, 1, 1 << 62), -1_145_380_045_105_116_745, 3_436_140_135_315_350_234),
+    (vector(1, 2, -(1 << 62)), -3_239_623_987_718_326_879, 1_619_811_993_859_163_440),
+    (vector(0, 0, 1 << 62), 3_622_009_729_038_561_360, 0),
+  )
+
+  known = vector(-seen.x, -seen.y, -seen.z)
+  expect is_about(Tracker.new().tilt_gap(Sighting { seen, known }), Turn { x, y })
+}
