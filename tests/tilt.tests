@@ -76,3 +76,27 @@ test "a large reading doesn't change a half circle's axis" {
   known = vector(-seen.x, -seen.y, -seen.z)
   expect is_about(Tracker.new().tilt_gap(Sighting { seen, known }), Turn { x, y })
 }
+
+// A random Int of any size, which is often beyond 2^61.
+fn any_coordinate(edit rng: random.Rng) -> Int {
+  n = 4 * plain.any_turn(edit rng, 61).x + rng.below(4)
+  if rng.below(3) == 0 { n } else { n >> rng.below(64) }
+}
+
+test "any integers follow the rule at half a circle, in gaps and pulls" (seed: Int, odd: Vector) {
+  var rng = random.new(seed)
+  mixed = vector(any_coordinate(edit rng), any_coordinate(edit rng), any_coordinate(edit rng))
+  for seen in [odd, mixed] {
+    if seen == vector(0, 0, 0) { continue }
+    across = precise.of_vector(up).cross(precise.of_vector(seen))
+    axis = if seen.x == 0 and seen.y == 0 { precise.of_parts(0, 1, 0, 0) } else { across }
+    whole = axis.with_length(180 * degree)
+    want = Turn { x: whole.x, y: whole.y, z: whole.z }
+
+    // This is opposite to within 2^-63 radians, which counts as half a circle.
+    var tracker = plain.any_tracker(edit rng)
+    known = precise.in_world(tracker, precise.of_vector(seen)).with_length(-Int.max_value())
+    expect is_about(tracker.tilt_gap(Sighting { seen, known }), want)
+    expect is_about(tracker.pull_tilt(Sighting { seen, known }, one), want)
+  }
+}
