@@ -41,7 +41,7 @@ The owner has settled these.
    Each coordinate of a rotated vector, entry of a matrix and axis of a mounted sample's turn is the
    integer nearest to its true value, and a sample is refused just when one of those doesn't fit.
    Gaps and pulls are right to 2^-48 radians, apart from the axis of a tilt whose directions are
-   within a degree of opposite.
+   within a degree of opposite. At half a circle, README.md's rule for it holds for any integers.
 6. No reading of a gyroscope, of gravity or of a compass crashes or hangs a board.
 7. A pull never exceeds its limit, by even one unit. It never widens or overshoots its gap by more
    than 2^-48 radians.

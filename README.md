@@ -151,8 +151,9 @@ pose. Keep it well above the bias between two pulls, or they can't keep up. Omit
 - a heading whose `seen` or `known` is less than a degree from the axis, either way along it
 
 **At half a circle,** a tilt is about z × `seen`, which is (-y, x, 0) in the body's frame, or about
-the body's x axis if `seen` is along z. A heading is counterclockwise about the axis that you gave.
-To allow for rounding, a gap within about 2^-51 radians of half a circle may count as one.
+the body's x axis if x and y are both 0. That holds to 2^-48 radians, for any Ints. A heading is
+counterclockwise about the axis that you gave. To allow for rounding, a gap within about 2^-51
+radians of half a circle may count as one.
 
 ## What's proved
 **Rotations**

@@ -122,7 +122,8 @@ fn Tracker.tilt(self, sighting: Sighting) -> Gap? {
   claim if result is some(whole) { never_spins(whole, @sees(sighting.known)) }
 
   known = try @in_body(sighting.known)
-  whole = gap.tilt(try sighting.seen.direction(), known)
+  seen = sighting.seen
+  whole = try gap.tilt(Quad { w: 0, x: seen.x, y: seen.y, z: seen.z }, known)
   proof square_gap_never_spins(whole, known.exact(), @sees(sighting.known))
   whole
 }

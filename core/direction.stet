@@ -73,6 +73,7 @@ pub fn across(a: Quad, b: Quad) -> Quad {
   proved require fits(a), fits(b)
   claim (result == fine.zero) == is_within(exact.cross(a.exact(), b.exact()), 0)
   claim result == fine.zero or is_scaled(result) and is_square(result.exact(), b.exact(), 4)
+  claim result == fine.zero or is_parallel(result.exact(), exact.cross(a.exact(), b.exact()), 4)
 
   both = cross(a, b)
   normal = of(both.x, both.y, both.z)

@@ -20,13 +20,18 @@ spec fn is_axis(q: Quad) -> Bool { fine.is_unit(q) and is_within(q.exact(), 2 * 
 const x_axis = Quad { w: 0, x: fine.one, y: 0, z: 0 }
 const z_axis = Quad { w: 0, x: 0, y: 0, z: fine.one }
 
-// The smallest turn that takes `seen` to `known`.
-pub fn tilt(seen: Quad, known: Quad) -> Gap {
-  proved require is_scaled(seen), is_direction(known)
-  claim result.angle == 0 or is_square(result.axis.exact(), known.exact(), 2300)
+// The smallest turn that takes a reading of any size to `known`, or none if the reading is zero.
+pub fn tilt(reading: Quad, known: Quad) -> Gap? {
+  proved require reading.w == 0, is_direction(known)
+  claim (result is none) == (reading == fine.zero)
+  claim if result is some(gap) {
+    gap.angle == 0 or is_square(gap.axis.exact(), known.exact(), 2300)
+  }
 
+  if reading == fine.zero { return none }
+  seen = direction.of(reading.x, reading.y, reading.z)
   if are_opposite(seen, known) {
-    axis = axis_across(z_axis, seen) else x_axis
+    axis = half_circle_axis(reading, seen)
     proof opposites_share_normals(seen, known, axis)
     return Gap { axis, angle: half_circle }
   }
@@ -35,16 +40,41 @@ pub fn tilt(seen: Quad, known: Quad) -> Gap {
   Gap { axis, angle: angle_about(axis, seen, known).abs() }
 }
 
+// Scaling a huge reading drops the last bits of its x and y. So long as one of them is still this
+// large, that moves a half circle's turn by less than 2^-48 radians.
+const min_off_z = 1 << 50
+
+// The unit axis along z x reading, or x if they're in line. `seen` is the reading, scaled.
+fn half_circle_axis(reading: Quad, seen: Quad) -> Quad {
+  proved require reading.w == 0, reading != fine.zero
+  proved require seen == direction.of(reading.x, reading.y, reading.z)
+  claim is_axis(result)
+  claim is_square(result.exact(), seen.exact(), 2063) or result == x_axis and seen.x == 0
+
+  if max(seen.x.abs(), seen.y.abs()) >= min_off_z {
+    return axis_across(z_axis, seen) else panic("it isn't along z")
+  }
+
+  // Without z, x and y keep their bits. Doing this further from z would change boards' last units.
+  flat = direction.of(reading.x, reading.y, 0)
+  axis = axis_across(z_axis, flat) else return x_axis
+  proof flattening_keeps_normal(reading, seen, flat, axis)
+  axis
+}
+
 // The unit axis along a x b, or none if they're in line.
 fn axis_across(a: Quad, b: Quad) -> Quad? {
+  spec both = exact.cross(a.exact(), b.exact())
   proved require fits(a), fits(b)
-  claim (result is none) == is_within(exact.cross(a.exact(), b.exact()), 0)
+  claim (result is none) == is_within(both, 0)
   claim if result is some(axis) { is_axis(axis) and is_square(axis.exact(), b.exact(), 2055) }
+  claim if result is some(axis) { is_parallel(axis.exact(), both, 2055) }
 
   normal = across(a, b)
   axis = try normal.fully_normalized()
   proof axes.along_is_parallel(axis.exact(), normal.exact(), 2050, 2051)
   proof axes.parallel_keeps_square(axis.exact(), normal.exact(), b.exact(), 2051, 4)
+  proof axes.parallels_chain(axis.exact(), normal.exact(), both, 2051, 4)
   axis
 }
 

@@ -166,7 +166,7 @@ pub proof fn frames_keep_angles(pose: Exact, a: Exact, b: Exact, angle: Int) {
   )
 }
 
-proof fn scaling_keeps_angle(
+pub proof fn scaling_keeps_angle(
   k: Int,
   a: Int,
   b: Int,

@@ -114,3 +114,10 @@ test "a fixed stream of mounted samples always gives the same bits, on both boar
     332_525_769_258_525_683, -208_289_696_511_763_877,
   ]
 }
+
+test "a huge reading's half circle always gives the same bits" {
+  seen = Vector { x: (1 << 54) + 3, y: 3 - (1 << 53), z: Int.max_value() }
+  known = Vector { x: -seen.x, y: -seen.y, z: -seen.z }
+  expect Tracker.new().tilt_gap(Sighting { seen, known })
+    == Turn { x: 1_619_811_993_859_163_438, y: 3_239_623_987_718_326_879 }
+}

@@ -77,6 +77,14 @@ test "a large reading doesn't change a half circle's axis" {
   expect is_about(Tracker.new().tilt_gap(Sighting { seen, known }), Turn { x, y })
 }
 
+test "the last bits of x and y don't spoil a half circle's axis, at any distance from z" {
+  size = 1 << each(2..62)
+  seen = vector(size + 3, 3 - size / 2, Int.max_value())
+  known = vector(-seen.x, -seen.y, -seen.z)
+  want = precise.of_parts(0, -seen.y, seen.x, 0).with_length(180 * degree)
+  expect is_about(Tracker.new().tilt_gap(Sighting { seen, known }), Turn { x: want.x, y: want.y })
+}
+
 // A random Int of any size, which is often beyond 2^61.
 fn any_coordinate(edit rng: random.Rng) -> Int {
   n = 4 * plain.any_turn(edit rng, 61).x + rng.below(4)

@@ -44,11 +44,43 @@ proof fn rounding_adds_little(axis: Quad, length: Int, turn: Quad, limit: Int) {
   }
 }
 
+// z x flat is in line with z x reading, which is exactly square to the reading.
+proof fn flattening_keeps_normal(reading: Quad, seen: Quad, flat: Quad, axis: Quad) {
+  spec (r, z) = (reading.exact(), z_axis.exact())
+
+  require reading.w == 0, reading.x != 0 or reading.y != 0, is_parallel(seen.exact(), r, 4)
+  require is_scaled(flat), flat.z == 0, is_parallel(flat.exact(), Exact { ..r, z: 0 }, 4)
+  require is_parallel(axis.exact(), exact.cross(z, flat.exact()), 2055)
+
+  claim is_square(axis.exact(), seen.exact(), 2063)
+
+  (of_flat, of_reading) = (exact.cross(z, flat.exact()), exact.cross(z, r))
+  crossing_keeps_angle(flat.exact(), r)
+  axes.parallel_keeps_square(of_flat, of_reading, r, 4, 0)
+  axes.parallel_keeps_square(axis.exact(), of_flat, r, 2055, 4)
+  axes.is_symmetric(axis.exact(), r, 2059)
+  axes.parallel_keeps_square(seen.exact(), r, axis.exact(), 4, 2059)
+  axes.is_symmetric(axis.exact(), seen.exact(), 2063)
+}
+
+proof fn crossing_keeps_angle(flat: Exact, v: Exact) {
+  spec z = z_axis.exact()
+
+  require flat.w == 0, flat.z == 0, v.w == 0, is_parallel(flat, Exact { ..v, z: 0 }, 4)
+
+  claim is_parallel(exact.cross(z, flat), exact.cross(z, v), 4)
+  claim is_square(exact.cross(z, v), v, 0)
+
+  (a, b, level) = (exact.cross(z, flat), exact.cross(z, v), Exact { ..v, z: 0 })
+  (before, after) = (exact.dot(flat, level), exact.dot(a, b))
+  axes.scaling_keeps_angle(norm(z), norm(flat), norm(level), before, norm(a), norm(b), after, 4)
+}
+
 proof fn opposites_share_normals(seen: Quad, known: Quad, axis: Quad) {
   spec (s, k) = (seen.exact(), known.exact())
 
   require is_scaled(seen), is_direction(known), is_within(exact.cross(s, k), max_cross_error)
-  require is_square(axis.exact(), s, 2055) or axis == x_axis and seen.x == 0
+  require is_square(axis.exact(), s, 2063) or axis == x_axis and seen.x == 0
 
   claim is_square(axis.exact(), k, 2300)
 
@@ -57,8 +89,8 @@ proof fn opposites_share_normals(seen: Quad, known: Quad, axis: Quad) {
   product_grows(1 << 119, 1 << 120, norm(k), norm(s))
 
   // The two are so nearly in line that what's square to one is square to the other.
-  prove is_parallel(k, s, 245)
-  axes.parallel_keeps_square(k, s, axis.exact(), 245, 2055)
+  prove is_parallel(k, s, 237)
+  axes.parallel_keeps_square(k, s, axis.exact(), 237, 2063)
 }
 
 proof fn either_way_is_parallel(axis: Exact, up: Exact) {
