@@ -1,6 +1,7 @@
 // Tracks hours of samples at 1 kHz, on motions whose true ends are known exactly.
 
 import quaternion { Rotation, Tracker, Turn, degree, one, tolerance }
+import ../demo/counts { sixteenths, thousandths }
 
 const samples_per_hour = 3_600_000
 
@@ -46,6 +47,11 @@ fn main() {
   tumble = List.filled(100, Turn { x: 90 * degree / 100 })
     + List.filled(100, Turn { y: 90 * degree / 100 })
   check("eight hours of tumbling", track(tumble, 8 * samples_per_hour), Rotation.identity())
+
+  for z in [sixteenths.angle(32_000), thousandths.angle(2_000_000)] {
+    end = track([Turn { z }], samples_per_hour)
+    check("an hour at 2,000 degrees a second", end, Rotation.identity())
+  }
 
   // An output unit is 2^31 of a Turn's, so this is about a millionth of one in each sample.
   check("a creep", track([Turn { y: 1 << 11 }], 10 << 20), Rotation.of(one, 0, 10, 0))
