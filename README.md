@@ -11,6 +11,7 @@ import robot/quaternion { Rotation, Tracker, Turn, Vector, degree, one }
 
 fn main() {
   // One second at 90 degrees a second about z, sampled at 1 kHz.
+  // Dividing first drifts over a longer run: see "Building a turn from counts".
   var tracker = Tracker.new()
   for _ in 0..1000 { tracker.turn(Turn { z: 90 * (degree / 1000) }) }
 
@@ -29,9 +30,7 @@ For a longer example, run `stet run demo/main.stet`.
 - A **Rotation** is four 32-bit integers `w`, `x`, `y` and `z`, in which `one` (2^30) stands for 1.
   A step of 1 in them is an *output unit*. **Its length is always within 2 units of `one`.**
 - A **Turn** is a rate times a sample period, about the body's own axes, in units of 2^-60 radians.
-  Build it from `degree` or `radian`. If a gyroscope counts sixteenths of a degree a second at
-  1 kHz, its turn is `count * (degree / 16_000)`. Divide first, since `rate * degree` overflows from
-  459 degrees up. A turn of 2^-29 radians is one output unit.
+  Build it from `degree` or `radian`, as below. A turn of 2^-29 radians is one output unit.
 - A **Vector** is three Ints in any unit, up to ±2^61. Rotating a larger one panics. Gaps, pulls and
   mounted samples take any Ints.
 - Axes are right-handed, and a rotation takes a vector from the body's frame to the world's.
@@ -64,6 +63,37 @@ A tracker adds next to no error of its own. In the worst steady spins that were 
 drift by an output unit in about two years at 1 kHz. Samples above 1/16 radian bring that down to
 weeks, and those of a few radians to days. It follows whatever it's given, so take your gyroscope's
 bias out first, or pull against it.
+
+## Building a turn from counts
+A gyroscope's count is a turn of count × `degree` ÷ divisor. At 1 kHz, the divisor is 16,000 if it
+counts sixteenths of a degree a second, and 1,000,000 for thousandths.
+
+`count * degree` overflows from a count of 459 up. **`count * (degree / divisor)` drifts,** since it
+multiplies what the division dropped. At 2,000 degrees a second, that's 15 output units an hour for
+sixteenths, and 1,463 for thousandths. So copy this from demo/counts.stet, and write
+`Turn { z: sixteenths.angle(count) }`:
+
+```stet
+// One count's angle in a Turn's units, and 32 bits of the fraction that `whole` leaves out.
+pub data Scale { whole: Int, fraction: Int }
+
+fn scale_for(divisor: Int) -> Scale {
+  Scale { whole: degree / divisor, fraction: ((degree % divisor) << 32) / divisor }
+}
+
+// Counts in a degree a second, times samples in a second. The compiler does the divisions.
+pub const sixteenths = scale_for(16 * 1000)
+pub const thousandths = scale_for(1000 * 1000)
+
+pub fn Scale.angle(self, count: Int) -> Int {
+  count * @whole + ((count * @fraction + (1 << 31)) >> 32)
+}
+```
+
+For both divisors, and every count up to ±2,000 degrees a second, that's within 0.501 of a Turn's
+unit, and opposite counts give opposite turns. Nothing overflows, and nothing divides at run time so
+long as the Scale is a `const`. At worst, a steady spin about all three axes would add its rounding
+up to an output unit in four weeks.
 
 ## A gyroscope that's mounted askew
 A *mounting* is the Rotation that takes a vector **from the sensor's frame to the body's.** It's how
@@ -230,6 +260,7 @@ radians of half a circle may count as one.
 - That errors don't build up. Thousands of tiny turns, mounted samples or pulls reach the output,
   and eight hours of ordinary samples, spinning or tumbling at 1 kHz, end on exactly the right
   integers.
+- That demo/counts.stet is as close as it's said to be. Every count in its range is tried.
 - That negating a quaternion doesn't change the rotation that's composed, tracked or blended from it.
 - That boards agree. Tests pin the exact bits of two streams of turns, one of pulls, one of mounted
   samples and a chain of the other calls, as plain and optimized native code, Wasm and JavaScript.

@@ -6,8 +6,8 @@ part of quaternion
 // Its direction is the axis, and its length is the angle, counterclockwise.
 pub data Turn { x: Int = 0, y: Int = 0, z: Int = 0 }
 
-// Angles in a Turn's units. An Int holds up to 8 radians, or 458 degrees, so divide by the sample
-// rate before you multiply by a reading: `reading * (degree / 1000)`.
+// Angles in a Turn's units. An Int holds up to 8 radians, or 458 degrees, so `count * degree` can
+// overflow, while `count * (degree / divisor)` drifts. README.md shows a closer way.
 pub const radian = 1 << 60
 pub const degree = 20_122_276_272_436_452
 

@@ -1,10 +1,7 @@
-// A forearm with a gyroscope on it, sampled at 1 kHz.
+// A forearm with a gyroscope on it, which counts sixteenths of a degree a second at 1 kHz.
 
 import quaternion { Rotation, Tracker, Turn, Vector, degree, one, radian }
-
-// This gyroscope counts in sixteenths of a degree a second, so one count in one sample is this
-// turn.
-const per_count = degree / (16 * 1000)
+import ./counts { sixteenths }
 
 // Where the hand is when the arm is at rest, in micrometers from the elbow.
 const hand = Vector { x: 300_000, y: 0, z: 0 }
@@ -17,9 +14,9 @@ fn print_pose(label: Str, pose: Rotation) {
 fn main() {
   Console.print("The arm swings at 45 degrees a second for 2 s, and then lifts at 30 for 1 s.")
   var tracker = Tracker.new()
-  for _ in 0..2000 { tracker.turn(Turn { z: 45 * 16 * per_count }) }
+  for _ in 0..2000 { tracker.turn(Turn { z: sixteenths.angle(45 * 16) }) }
   print_pose("swung", tracker.rotation())
-  for _ in 0..1000 { tracker.turn(Turn { y: -30 * 16 * per_count }) }
+  for _ in 0..1000 { tracker.turn(Turn { y: sixteenths.angle(-30 * 16) }) }
   pose = tracker.rotation()
   print_pose("lifted", pose)
   print_pose("its negative", pose.negated())
