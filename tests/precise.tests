@@ -65,6 +65,9 @@ pub fn of_turn(turn: Turn) -> Precise {
   sum
 }
 
+// The quaternion of twice the turn, at the scale of `of_turn`.
+pub fn Precise.squared(self) -> Precise { @times(self).map(n => n.shr(bits)) }
+
 // The quaternion that was folded into `before` to make `after`, from all of their bits.
 pub fn step_between(before: Tracker, after: Tracker) -> Precise {
   start = total(before)

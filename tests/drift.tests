@@ -1,0 +1,32 @@
+// README.md's figures for the drift of a steady spin at 1 kHz.
+
+import quaternion { Tracker, Turn }
+import ./precise
+
+// The days that it gives for an output unit, by the size of the sample.
+const up_to_a_sixteenth = 730.0
+const up_to_a_third = 14.0
+const at_any_size = 2.0
+
+// Each repeat adds the same error, so 1,024 of them show its rate.
+fn days_to_drift(sample: Turn) -> F64 {
+  var tracker = Tracker.new()
+  for _ in 0..1024 { tracker.turn(sample) }
+
+  var truth = precise.of_turn(sample)
+  for _ in 0..10 { truth = truth.squared() }
+
+  output_units = precise.angle_between(precise.total(tracker), truth) / F64(1 << 31)
+  1.024 / output_units / 86_400.0
+}
+
+test "the worst spins that were measured don't beat README.md's figures" {
+  (x, y, z, days) = each(
+    (-71_364_762_274_211_103, -70_902_170_098_313_006, -69_984_364_179_126_633, up_to_a_sixteenth),
+    (194_234_783_511_892_159, 246_604_506_222_162_347, -190_988_005_732_529_277, up_to_a_third),
+    (965_754_855_265_085_868, -1_075_566_858_908_942_093, -79_164_889_837_511_892, at_any_size),
+    (6_794_688_170_384_404_031, 9_019_473_423_202_214_526, -1_767_569_559_576_383_302, at_any_size),
+  )
+
+  expect days_to_drift(Turn { x, y, z }) >= days
+}
