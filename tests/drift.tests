@@ -1,9 +1,11 @@
 // README.md's figures for the drift of a steady spin at 1 kHz.
 
-import quaternion { Tracker, Turn }
+import quaternion { Tracker, Turn, degree, radian }
+import random
 import ./precise
 
 // The days that it gives for an output unit, by the size of the sample.
+const up_to_two_degrees = 730.0
 const up_to_a_sixteenth = 730.0
 const up_to_a_third = 14.0
 const at_any_size = 2.0
@@ -29,4 +31,20 @@ test "the worst spins that were measured don't beat README.md's figures" {
   )
 
   expect days_to_drift(Turn { x, y, z }) >= days
+}
+
+// The seed is fixed, since the figures aren't bounds.
+test "nor do random spins near the top of each range" {
+  (most, days) = each(
+    (2 * degree, up_to_two_degrees),
+    (radian / 16, up_to_a_sixteenth),
+    (11 * degree, up_to_a_third),
+    (Int.max_value(), at_any_size),
+  )
+
+  var rng = random.new(1)
+  for _ in 0..100 {
+    parts = List.filled_by(3, _ => most - rng.below(most / 2))
+    expect days_to_drift(Turn { x: parts[0], y: parts[1], z: parts[2] }) >= days
+  }
 }
