@@ -59,10 +59,19 @@ For a longer example, run `stet run demo/main.stet`.
 The times are from bench/main.stet on an x86-64 server. They vary with the input, since the length
 is corrected only when it strays. The package needs a 64-bit processor.
 
-A tracker adds next to no error of its own. In the worst steady spins that were measured, it would
-drift by an output unit in about two years at 1 kHz. Samples above 1/16 radian bring that down to
-weeks, and those of a few radians to days. It follows whatever it's given, so take your gyroscope's
-bias out first, or pull against it.
+## Drift
+A tracker follows whatever it's given, so take your gyroscope's bias out first, or pull against it.
+It adds little error of its own, but a steady spin repeats the same error in every sample:
+
+| The sample, repeated at 1 kHz | An output unit of drift, at the soonest |
+|-|-|
+| Up to 2,000 degrees a second about each axis | 2 years |
+| Up to 1/16 radian about each axis, or 3,580 degrees a second | 1 year |
+| Up to 1/3 radian long | 5 days |
+| Any size | 18 hours |
+
+**These figures are measured, and are not bounds.** Each is the worst of 20 million random samples in
+its range, rounded down. Rounding a count or a mounted sample to a Turn adds its own drift, as below.
 
 ## Building a turn from counts
 A gyroscope's count is a turn of count × `degree` ÷ divisor. At 1 kHz, the divisor is 16,000 if it
@@ -257,9 +266,10 @@ radians of half a circle may count as one.
   steep as they may be. The claims alone would allow a gap that was always zero.
 - That a heading is refused within a degree of its axis, and answered outside it.
 - That turns agree with a sine and cosine that are worked out another way, to 256 bits.
-- That errors don't build up. Thousands of tiny turns, mounted samples or pulls reach the output,
+- That errors barely build up. Thousands of tiny turns, mounted samples or pulls reach the output,
   and eight hours of ordinary samples, spinning or tumbling at 1 kHz, end on exactly the right
   integers.
+- The figures for drift, on the worst samples that were found and on a hundred more of each size.
 - That demo/counts.stet is as close as it's said to be. Every count in its range is tried.
 - That negating a quaternion doesn't change the rotation that's composed, tracked or blended from it.
 - That boards agree. Tests pin the exact bits of two streams of turns, one of pulls, one of mounted
