@@ -1,11 +1,7 @@
 # Notes
 
 ## Open questions about the spec
-- **What if a mounted sample's turn doesn't fit in a Turn?** A sample is to be rotated as a vector
-  is, but a vector beyond 2^61 panics, and rule 6 says that no reading may. So a sample of any size
-  is rotated, with the same rounding. One that's longer than 8 radians (458 degrees) can then land
-  beyond an Int on one of the body's axes. Only then do we refuse it: the call returns none, and
-  changes nothing. Clamping it would make a wrong turn that nobody was told of.
+None.
 
 ## Decisions
 The owner has settled these.
@@ -26,11 +22,18 @@ The owner has settled these.
   way round.
 - **A mounted sample's rounding is acceptable.** It's rounded to a Turn's units as a vector would
   be, and what's rounded away isn't carried to the next sample.
+- **A mounted sample whose turn doesn't fit in a Turn is refused.** Clamping it would make a wrong
+  turn that nobody was told of.
+- **"Never simply dropped" is a tracker's promise.** A rotation that's made from a turn, a
+  composition or a blend is rounded to output units, so repeated small blends may stop short.
+- **The limit on a vector that's to be rotated stays,** though an answer may lie beyond it, and then
+  can't be rotated back.
+- **Saved words have no checksum.** Catching damage is for whatever carries them.
 
 ## Rules that must always hold
 1. A rotation's length is within 2 units of one, after any number of updates.
-2. No turn is dropped for being small. Turns below one output unit add up until they show, and so
-   do pulls and mounted samples.
+2. A tracker drops no turn for being small. Turns below one output unit add up until they show, and
+   so do pulls and mounted samples.
 3. A quaternion and its negative rotate every vector to exactly the same integers. A tracker and its
    negative give exactly the same gaps and pulls, even at half a circle. A mounting and its negative
    give exactly the same turn.

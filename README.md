@@ -31,8 +31,8 @@ For a longer example, run `stet run demo/main.stet`.
   A step of 1 in them is an *output unit*. **Its length is always within 2 units of `one`.**
 - A **Turn** is a rate times a sample period, about the body's own axes, in units of 2^-60 radians.
   Build it from `degree` or `radian`, as below. A turn of 2^-29 radians is one output unit.
-- A **Vector** is three Ints in any unit, up to ±2^61. Rotating a larger one panics. Gaps, pulls and
-  mounted samples take any Ints.
+- A **Vector** is three Ints in any unit, up to ±2^61. Rotating a larger one panics, even if it
+  came from `rotate`. Gaps, pulls and mounted samples take any Ints.
 - Axes are right-handed, and a rotation takes a vector from the body's frame to the world's.
 
 ## Calls
@@ -47,7 +47,7 @@ For a longer example, run `stet run demo/main.stet`.
 | `tracker.pull_tilt(sighting, share, limit)` | Makes a share of the tilt gap, and returns that turn | 680 ns |
 | `tracker.pull_heading(sighting, axis, share, limit)` | The same for the heading gap | 630 ns |
 | `tracker.rotation()` | The orientation so far | |
-| `tracker.words()`, `Tracker.of_words(words)` | All of its bits, for a board that joins late | |
+| `tracker.words()`, `Tracker.of_words(words)` | All of its bits, for a board that joins late. They have no checksum | |
 | `Rotation.identity()`, `Rotation.of_turn(turn)` | No rotation, or that of one turn | |
 | `Rotation.of(w, x, y, z)` | Those exact integers, or none if out of tolerance | |
 | `Rotation.normalized(w, x, y, z)` | Their direction at any scale, or none if all are 0 | |
