@@ -63,6 +63,8 @@ pub fn Rotation.matrix(self) -> Matrix {
   x = matrix_row(rows[0], divisor)
   y = matrix_row(rows[1], divisor)
   z = matrix_row(rows[2], divisor)
+
+  // Each column is a rotated vector, so none of its entries was a tie.
   proof rows_rotate(self, Vector { x: one, y: 0, z: 0 }, x[0], y[0], z[0])
   proof rows_rotate(self, Vector { x: 0, y: one, z: 0 }, x[1], y[1], z[1])
   proof rows_rotate(self, Vector { x: 0, y: 0, z: one }, x[2], y[2], z[2])

@@ -55,9 +55,6 @@ proof fn rows_rotate(q: Rotation, v: Vector, x: Int, y: Int, z: Int) {
   claim is_rotated(q, v, x, y, z)
 
   (wide, n, square) = (exact.in_world(q.exact(), v.exact()), norm(q.exact()), norm(v.exact()))
-  prove wide.x == row_dot(q.wide_rows()[0], v)
-  prove wide.y == row_dot(q.wide_rows()[1], v)
-  prove wide.z == row_dot(q.wide_rows()[2], v)
   rotating_keeps_length(q.exact(), v.exact())
   rounding_has_no_ties(wide, n, square, x, y, z)
 }
@@ -88,17 +85,18 @@ proof fn is_no_half(a: Int, b: Int, c: Int, n: Int, square: Int, k: Int) {
 
   if n % 2 == 0 {
     half = n / 2
-    prove n * n * square == 4 * (half * half * square)
     three_squares_halve(a, b, c, half * half * square)
     is_no_half(a / 2, b / 2, c / 2, half, square, k)
   }
 }
 
-// An odd square is one more than a multiple of 4, so it would take four of them to make one.
+// An odd square is one more than a multiple of 4, so three squares add up to a multiple of 4 only
+// if all are even.
 proof fn three_squares_halve(a: Int, b: Int, c: Int, quarter: Int) {
   require a * a + b * b + c * c == 4 * quarter
   claim a % 2 == 0 and (a / 2) * (a / 2) + (b / 2) * (b / 2) + (c / 2) * (c / 2) == quarter
 
+  // Each square leaves 0 or 1 over, and together they leave 0.
   square_by_halves(a)
   square_by_halves(b)
   square_by_halves(c)

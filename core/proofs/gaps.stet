@@ -58,9 +58,7 @@ proof fn flattening_keeps_normal(reading: Quad, seen: Quad, flat: Quad, axis: Qu
   crossing_keeps_angle(flat.exact(), r)
   axes.parallel_keeps_square(of_flat, of_reading, r, 4, 0)
   axes.parallel_keeps_square(axis.exact(), of_flat, r, 2055, 4)
-  axes.is_symmetric(axis.exact(), r, 2059)
   axes.parallel_keeps_square(seen.exact(), r, axis.exact(), 4, 2059)
-  axes.is_symmetric(axis.exact(), seen.exact(), 2063)
 }
 
 proof fn crossing_keeps_angle(flat: Exact, v: Exact) {
