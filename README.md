@@ -39,22 +39,23 @@ For a longer example, run `stet run demo/main.stet`.
 | Call | What it does | Time |
 |-|-|-|
 | `Tracker.new(start)` | Starts tracking, from the identity if `start` is left out | |
-| `tracker.turn(turn)` | Folds in a turn of any size | 55 ns, or 130 above 1/16 radian |
-| `tracker.turn_mounted(sample, mounting)` | Folds in a sample that's about a sensor's axes, and returns the body's turn | 85 ns, or 160 above 1/16 radian |
+| `tracker.turn(turn)` | Folds in a turn of any size | 50 ns, or 90 above 1/16 radian |
+| `tracker.turn_mounted(sample, mounting)` | Folds in a sample that's about a sensor's axes, and returns the body's turn | 70 ns, or 110 above 1/16 radian |
 | `tracker.compose(q)` | Folds in a rotation, about the body's axes | |
-| `tracker.tilt_gap(sighting)` | The smallest turn that takes `seen` onto `known` | 600 ns |
-| `tracker.heading_gap(sighting, axis)` | The smallest that lines them up about `axis` alone | 650 ns |
-| `tracker.pull_tilt(sighting, share, limit)` | Makes a share of the tilt gap, and returns that turn | 680 ns |
-| `tracker.pull_heading(sighting, axis, share, limit)` | The same for the heading gap | 630 ns |
+| `tracker.tilt_gap(sighting)` | The smallest turn that takes `seen` onto `known` | 550 ns |
+| `tracker.heading_gap(sighting, axis)` | The smallest that lines them up about `axis` alone | 590 ns |
+| `tracker.pull_tilt(sighting, share, limit)` | Makes a share of the tilt gap, and returns that turn | 610 ns |
+| `tracker.pull_heading(sighting, axis, share, limit)` | The same for the heading gap | 560 ns |
 | `tracker.rotation()` | The orientation so far | |
 | `tracker.words()`, `Tracker.of_words(words)` | All of its bits, for a board that joins late. They have no checksum | |
 | `Rotation.identity()`, `Rotation.of_turn(turn)` | No rotation, or that of one turn | |
 | `Rotation.of(w, x, y, z)` | Those exact integers, or none if out of tolerance | |
 | `Rotation.normalized(w, x, y, z)` | Their direction at any scale, or none if all are 0 | |
-| `a.compose(b)` | `b` and then `a`, rounded. For a long chain, use a tracker | 15 ns |
+| `a.compose(b)` | `b` and then `a`, rounded. For a long chain, use a tracker | 10 ns |
 | `q.inverse()`, `q.negated()` | The opposite rotation, or the same one's other quaternion | |
-| `q.rotate(v)`, `q.matrix()` | A rotated vector, or a matrix scaled by `one` | 25 ns |
-| `a.blend(b, share)` | The shorter arc at a steady speed, for a `share` from 0 to `one` | 250 ns |
+| `q.rotate(v)` | A rotated vector, to the nearest integers | 25 ns |
+| `q.matrix()` | Its matrix, scaled by `one`, to the nearest integers | 30 ns |
+| `a.blend(b, share)` | The shorter arc at a steady speed, for a `share` from 0 to `one` | 200 ns |
 
 The times are from bench/main.stet on an x86-64 server. They vary with the input, since the length
 is corrected only when it strays. The package needs a 64-bit processor.
@@ -63,7 +64,7 @@ is corrected only when it strays. The package needs a 64-bit processor.
 A tracker follows whatever it's given, so take your gyroscope's bias out first, or pull against it.
 It adds little error of its own, but a steady spin repeats the same error in every sample:
 
-| The sample, repeated at 1 kHz | An output unit of drift, at the soonest |
+| The sample, repeated at 1 kHz | Shortest time found for an output unit |
 |-|-|
 | Up to 2,000 degrees a second about each axis | 2 years |
 | Up to 1/16 radian about each axis, or 3,580 degrees a second | 1 year |
