@@ -192,8 +192,9 @@ pose. Keep it well above the bias between two pulls, or they can't keep up. Omit
 
 **At half a circle,** a tilt is about z × `seen`, which is (-y, x, 0) in the body's frame, or about
 the body's x axis if x and y are both 0. That holds to 2^-48 radians, for any Ints. A heading is
-counterclockwise about the axis that you gave. To allow for rounding, a gap within about 2^-51
-radians of half a circle may count as one.
+counterclockwise about the axis that you gave. To allow for rounding, a heading within about 2^-51
+radians of half a circle counts as one, and so does a tilt within 2^-54 or less. The gap still
+closes, but a pull may go the other way round.
 
 ## What's proved
 **Rotations**
@@ -251,7 +252,8 @@ radians of half a circle may count as one.
 **Where the proofs stop**
 - Apart from the length, each rule is about one call. What many calls add up to is only tested.
 - Only a tracker keeps what's smaller than an output unit. `Rotation.of_turn`, `a.compose(b)` and
-  `blend` round it away, so give a small turn straight to `tracker.turn`.
+  `blend` round it away, so give a small turn straight to `tracker.turn`. Repeated small blends may
+  stop short.
 - A "true" turn uses the sine and cosine that core/trig.stet defines. That they're within 2^-70 of
   the real ones was worked out by hand.
 - Stet doesn't carry the proof that nothing panics over to your program, so `must not panic` there
@@ -278,4 +280,4 @@ radians of half a circle may count as one.
 - That nothing divides or calculates in floating point. test/machine_code.py builds every call in
   the table for x86-64, and allows only listed integer instructions in it. It needs Python and
   binutils. Other processors' code isn't read, and nor is the code that prints a Rotation. The
-  compiler does copy records through floating-point registers: see NOTES.md.
+  compiler does copy some records through floating-point registers, on x86-64 and ARM64.
