@@ -20,6 +20,12 @@ test "a blend starts and ends exactly at its poses" (seed: Int) {
   expect a.blend(b, 0) == a and a.blend(b, one) == b
 }
 
+test "a blend that would move by less than half an output unit stays where it is" {
+  (goal, z) = each((2000, 0), (2100, 1))
+  to = Rotation.of(one, 0, 0, goal) else panic("it's in tolerance")
+  expect Rotation.identity().blend(to, one / 4096) == Rotation.of(one, 0, 0, z)
+}
+
 type TurnBits = Int where 0 <= it <= 61
 
 test "a blend of near or far poses is the true one, rounded" (seed: Int, bits: TurnBits) {

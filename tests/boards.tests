@@ -23,6 +23,18 @@ test "words that no tracker could hold are refused" {
   expect Tracker.of_words([0; 8]) is none
 }
 
+test "a damaged word loads unless it spoils the length" {
+  var words = Tracker.new().words()
+  expect words == [1 << 61, 0, 0, 0, 0, 0, 0, 0]
+
+  words[1] = 1 << 36
+  expect Tracker.of_words(words)?.rotation()
+    == (Rotation.of(one, 32, 0, 0) else panic("it's in tolerance"))
+
+  words[1] = 1 << 37
+  expect Tracker.of_words(words) is none
+}
+
 // Boards can't be mixed across a change that moves these bits, so such a change has to be meant.
 // The first four are within 2^-50 of the same turns worked out to 100 digits.
 test "a fixed stream of turns always gives the same bits" {

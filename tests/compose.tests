@@ -1,4 +1,4 @@
-import quaternion { Rotation, Vector, one }
+import quaternion { Rotation, Tracker, Vector, one }
 import random
 import ./plain { Plain }
 
@@ -43,6 +43,13 @@ test "composing with the identity changes nothing" (seed: Int) {
   q = plain.any_rotation(edit rng)
   expect q.compose(Rotation.identity()) == q
   expect Rotation.identity().compose(q) == q
+}
+
+test "composing corrects a length once it's out of tolerance, and a new tracker always does" {
+  long = Rotation.of(one + 2, 0, 0, 0) else panic("it's in tolerance")
+  expect long.compose(long) == Rotation.identity()
+  expect long.compose(Rotation.identity()) == long
+  expect Tracker.new(long).rotation() == Rotation.identity()
 }
 
 test "a rotation's inverse undoes it, from either side" (seed: Int) {

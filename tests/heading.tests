@@ -46,6 +46,13 @@ test "a heading just short of half a circle goes the shorter way" {
   expect is_about(Tracker.new().heading_gap(sighting, up), degrees(0, 0, -180 * side))
 }
 
+test "a heading within rounding of half a circle counts as one, from either side" {
+  sighting = Sighting { seen: vector(-(1 << 55), each(1, -1), 0), known: north }
+  sign = each(1, -1)
+  expect Tracker.new().heading_gap(sighting, vector(0, 0, sign))
+    == Turn { z: sign * 3_622_009_729_038_561_360 }
+}
+
 test "half a circle is counterclockwise about the axis, whatever the pose" (seed: Int) {
   var rng = random.new(seed)
   (tracker, pose) = sightings.any_simple_pose(edit rng)

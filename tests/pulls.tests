@@ -19,6 +19,22 @@ test "a pull is shortened to its limit" {
   expect tracker.pull_tilt(on_its_side, one, 1) == Turn { x: 1 }
 }
 
+test "a limit is on the whole turn, so a limit of one unit may leave none of it" {
+  var tracker = Tracker.new()
+  expect tracker.pull_tilt(Sighting { seen: vector(-1, 1, 0), known: up }, one, 1) == Turn {}
+  expect tracker.words() == Tracker.new().words()
+  expect tracker.pull_tilt(Sighting { seen: vector(-4, 3, 0), known: up }, one, 5)
+    == Turn { x: 3, y: 4 }
+}
+
+test "a heading pull is shortened to its limit, whichever way its axis points" {
+  var tracker = Tracker.new()
+  compass = Sighting { seen: vector(0, 1000, -500), known: vector(1000, 0, -500) }
+  made = tracker.pull_heading(compass, vector(0, 0, each(1, -1)), one / 2, 10 * degree)
+  expect made == Turn { z: -201_222_762_724_364_520 }
+  expect tracker.rotation() == Rotation.of(1_069_655_912, 0, 0, -93_582_766)
+}
+
 test "a pull is about the body's axes, like a sample" {
   start = turned(Tracker.new(), degrees(0, 0, 90))
   var tracker = copy start

@@ -1,5 +1,7 @@
 import quaternion { Rotation, Vector, max_coordinate, one }
 import random
+import sim
+import tasks
 import ./plain
 import ./precise
 
@@ -117,4 +119,15 @@ test "a large vector is rounded the right way on either side of a half" {
   )
 
   expect q.rotate(Vector { x: length, y: 0, z: 0 }) == Vector { x, y, z: 0 }
+}
+
+test "a vector beyond the limit panics, even if it came from rotating one within it" {
+  q = Rotation.of(992_008_094, 0, 0, 410_903_207) else panic("it's in tolerance")
+  beyond = q.rotate(Vector { x: 1 << 61, y: 1 << 61, z: 0 })
+  expect beyond == Vector { x: -2_700_973_859, y: 3_260_954_456_333_195_552, z: 0 }
+
+  sim.allow_panics(1)
+  (by, v) =
+    each((q.inverse(), beyond), (Rotation.identity(), Vector { x: 0, y: 0, z: -(1 << 61) - 1 }))
+  expect tasks.isolated(() => by.rotate(v)) fails tasks.StopReport { reason: :panic, .. }
 }

@@ -41,6 +41,15 @@ test "turns of a thousandth of an output unit add up" (seed: Int) {
   expect want.distance(plain.parts(tracker.rotation())) <= 0.5001
 }
 
+test "a turn that a rotation rounds away adds up in a tracker" {
+  turn = Turn { z: 1 << 29 }
+  expect Rotation.of_turn(turn) == Rotation.identity()
+
+  var tracker = Tracker.new()
+  for _ in 0..100_000 { tracker.turn(turn) }
+  expect tracker.rotation() == Rotation.of(one, 0, 0, 25_000)
+}
+
 test "the smallest turn that can be written isn't dropped" (seed: Int) {
   var rng = random.new(seed)
   before = Tracker.new(plain.any_rotation(edit rng))
