@@ -40,8 +40,7 @@ pub fn Tracker.turn_mounted(edit self, sample: Turn, mounting: Rotation) -> Turn
   made
 }
 
-// This is `rotate` for any Ints, since a gyroscope's reading mustn't panic. They're kept apart so
-// that `rotate` doesn't pay to test that its answer fits.
+// Returns none if the answer doesn't fit in a Turn, since a gyroscope's reading mustn't panic.
 fn Rotation.rotate_turn(self, turn: Turn) -> Turn? {
   claim if turn.vector().is_within(max_coordinate) {
     result is some(made) and made.vector() == @rotate(turn.vector())
@@ -50,13 +49,7 @@ fn Rotation.rotate_turn(self, turn: Turn) -> Turn? {
   claim if result is some(made) { is_rotated(self, turn.vector(), made.x, made.y, made.z) }
   claim (result is none) == leaves_range(self, turn)
 
-  v = turn.vector()
-  rows = @wide_rows()
-  divisor = divisor_for(@excess())
-  x = over_norm(row_times(rows[0], v), divisor)
-  y = over_norm(row_times(rows[1], v), divisor)
-  z = over_norm(row_times(rows[2], v), divisor)
-  proof rows_rotate(self, v, x, y, z)
+  (x, y, z) = @rotate_wide(turn.vector())
   proof misfit_leaves_range(self, turn, x, y, z)
   Turn { x: try Int.of(x), y: try Int.of(y), z: try Int.of(z) }
 }
@@ -68,9 +61,7 @@ pub proof fn mountings_turn_alike(a: Tracker, b: Tracker, sample: Turn, mounting
   claim mounted_turn(a, sample, mounting) == mounted_turn(b, sample, mounting)
   claim mounted_turn(a, sample, mounting) == mounted_turn(b, sample, mounting.negated())
 
-  // Everything else is worked out from these two.
-  opposite = mounting.negated()
-  prove mounting.wide_rows() == opposite.wide_rows() and mounting.excess() == opposite.excess()
+  negatives_share_rows(mounting, mounting.negated())
 }
 
 pub proof fn opposite_samples_stay_opposite(

@@ -40,14 +40,28 @@ pub fn Rotation.rotate(self, v: Vector) -> Vector {
   claim terminates
   claim never allocates
 
+  (x, y, z) = @rotate_wide(v)
+  Vector { x: Int(x), y: Int(y), z: Int(z) }
+}
+
+// Rotates any Ints at all, so the answer may not fit in them. It's left to the caller to test that,
+// so that `rotate`, whose answer always fits, doesn't pay for the test.
+inline fn Rotation.rotate_wide(self, v: Vector) -> (i128, i128, i128) {
+  claim is_rotated(self, v, result.0, result.1, result.2)
+  claim if v.is_within(max_coordinate) {
+    fits_int(result.0) and fits_int(result.1) and fits_int(result.2)
+  }
+
   rows = @wide_rows()
   divisor = divisor_for(@excess())
-  x = Int(over_norm(row_times(rows[0], v), divisor))
-  y = Int(over_norm(row_times(rows[1], v), divisor))
-  z = Int(over_norm(row_times(rows[2], v), divisor))
+  x = over_norm(row_times(rows[0], v), divisor)
+  y = over_norm(row_times(rows[1], v), divisor)
+  z = over_norm(row_times(rows[2], v), divisor)
   proof rows_rotate(self, v, x, y, z)
-  Vector { x, y, z }
+  (x, y, z)
 }
+
+spec fn fits_int(n: Int) -> Bool { Int.min_value() <= n <= Int.max_value() }
 
 // Each column is what `rotate` makes of an axis whose length is `one`.
 pub fn Rotation.matrix(self) -> Matrix {
@@ -76,8 +90,7 @@ pub proof fn negatives_rotate_alike(a: Rotation, b: Rotation, v: Vector) {
   claim if v.is_within(max_coordinate) { a.rotate(v) == b.rotate(v) }
   claim a.matrix() == b.matrix()
 
-  // Everything else is worked out from these two.
-  prove a.wide_rows() == b.wide_rows() and a.excess() == b.excess()
+  negatives_share_rows(a, b)
 }
 
 pub proof fn columns_are_rotated_axes(q: Rotation) {

@@ -2,8 +2,6 @@
 
 part of quaternion
 
-spec fn fits_int(n: Int) -> Bool { Int.min_value() <= n <= Int.max_value() }
-
 proof fn misfit_leaves_range(mounting: Rotation, sample: Turn, x: Int, y: Int, z: Int) {
   require is_rotated(mounting, sample.vector(), x, y, z)
   claim (fits_int(x) and fits_int(y) and fits_int(z)) != leaves_range(mounting, sample)

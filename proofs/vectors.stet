@@ -107,6 +107,12 @@ proof fn square_by_halves(n: Int) {
   claim n * n == 4 * (half * half) + if n % 2 == 0 { 0 } else { 4 * half.abs() + 1 }
 }
 
+// Rotated vectors, matrices and mounted samples depend on a quaternion only through these two.
+proof fn negatives_share_rows(a: Rotation, b: Rotation) {
+  require b.exact() == exact.scaled(a.exact(), -1)
+  claim a.wide_rows() == b.wide_rows() and a.excess() == b.excess()
+}
+
 proof fn opposites_round_alike(q: Rotation, a: Vector, b: Vector, of_a: Vector, of_b: Vector) {
   require a.is_opposite(b)
   require is_rotated(q, a, of_a.x, of_a.y, of_a.z), is_rotated(q, b, of_b.x, of_b.y, of_b.z)
