@@ -8,6 +8,7 @@ must not panic
 
 part blend
 part mounting
+part nearness
 part pulls
 part tracker
 part vectors

@@ -151,15 +151,10 @@ spec fn Rotation.is_of_turn(self, turn: Turn) -> Bool {
   opaque
   half = trig.half_angle(turn.x, turn.y, turn.z)
   scale = trig.unit() << extra_bits
-  is_quotient(@w, half.cos * fine.one, scale)
-    and is_quotient(@x, half.sinc * turn.x, scale)
-    and is_quotient(@y, half.sinc * turn.y, scale)
-    and is_quotient(@z, half.sinc * turn.z, scale)
-}
-
-pub spec fn is_quotient(answer: Int, wide: Int, divisor: Int) -> Bool {
-  opaque
-  is_near(1000 * answer * divisor, 1000 * wide, 501 * divisor)
+  is_within_thousandths(@w, half.cos * fine.one, scale, 501)
+    and is_within_thousandths(@x, half.sinc * turn.x, scale, 501)
+    and is_within_thousandths(@y, half.sinc * turn.y, scale, 501)
+    and is_within_thousandths(@z, half.sinc * turn.z, scale, 501)
 }
 
 // The rotation that one turn makes, such as `Turn { z: 90 * degree }`.

@@ -25,12 +25,6 @@ pub spec fn is_rotated(q: Rotation, v: Vector, x: Int, y: Int, z: Int) -> Bool {
   is_nearest(x, wide.x, n) and is_nearest(y, wide.y, n) and is_nearest(z, wide.z, n)
 }
 
-// Whether the answer is less than half a unit from wide / divisor. Only one integer can be.
-pub spec fn is_nearest(answer: Int, wide: Int, divisor: Int) -> Bool {
-  opaque
-  -divisor < 2 * (wide - answer * divisor) < divisor
-}
-
 // Rotates a vector, with the quaternion's own error in length taken out.
 pub fn Rotation.rotate(self, v: Vector) -> Vector {
   require -max_coordinate <= v.x <= max_coordinate
@@ -160,9 +154,9 @@ inline fn row_times(row: [Int; 3], v: Vector) -> i128 {
 
 inline fn matrix_row(row: [Int; 3], divisor: Divisor) -> [i32; 3] {
   proved require is_row(row), divisor.is_accurate()
-  claim is_within_half(result[0], row[0] * one, divisor.norm)
-  claim is_within_half(result[1], row[1] * one, divisor.norm)
-  claim is_within_half(result[2], row[2] * one, divisor.norm)
+  claim is_within_thousandths(result[0], row[0] * one, divisor.norm, 500)
+  claim is_within_thousandths(result[1], row[1] * one, divisor.norm, 500)
+  claim is_within_thousandths(result[2], row[2] * one, divisor.norm, 500)
 
   [entry(row[0], divisor), entry(row[1], divisor), entry(row[2], divisor)]
 }
@@ -170,7 +164,7 @@ inline fn matrix_row(row: [Int; 3], divisor: Divisor) -> [i32; 3] {
 // This is `over_norm` of `wide * one`, in numbers that are narrower and so faster.
 inline fn entry(wide: Int, divisor: Divisor) -> i32 {
   proved require is_near(wide, 0, max_norm), divisor.is_accurate()
-  claim is_within_half(result, wide * one, divisor.norm)
+  claim is_within_thousandths(result, wide * one, divisor.norm, 500)
 
   lower = (wide - Int((i128(wide) * divisor.shrink) >> 90)) >> 30
   proof reciprocal_divides(wide * one, divisor, lower)
@@ -180,7 +174,7 @@ inline fn entry(wide: Int, divisor: Divisor) -> i32 {
 // Divides by the norm, to the nearest integer.
 inline fn over_norm(wide: i128, divisor: Divisor) -> i128 {
   proved require is_near(wide, 0, 25 << 120), divisor.is_accurate()
-  claim is_within_half(result, wide, divisor.norm)
+  claim is_within_thousandths(result, wide, divisor.norm, 500)
 
   rough = wide >> 60
   proof product_is_bounded(rough, divisor.shrink, 25 << 60, 81 << 56)
@@ -195,7 +189,7 @@ inline fn over_norm(wide: i128, divisor: Divisor) -> i128 {
 inline fn nearer(lower: i128, wide: i128, divisor: Divisor) -> i128 {
   proved require is_near(lower, 0, 1 << 65), divisor.is_accurate()
   proved require is_roughly_floor(lower, wide, divisor.norm)
-  claim is_within_half(result, wide, divisor.norm)
+  claim is_within_thousandths(result, wide, divisor.norm, 500)
 
   remainder = Int(wide - lower * divisor.norm)
   if 2 * remainder > divisor.norm { lower + 1 } else { lower }

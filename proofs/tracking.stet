@@ -94,5 +94,5 @@ proof fn first_turn_shows(start: Carried, after: Carried, by: Turn, output: Rota
 proof fn move_shows(moved: Int, size: Int, ratio: Int, output: Int) {
   require is_true_move(moved, 1 << 244, size, ratio), is_near(size, 0, 1 << 63)
   require is_near(output * (1 << 275), moved, (1 << 274) + (1 << 244))
-  claim is_quotient(output, ratio * size, 1 << 169)
+  claim is_within_thousandths(output, ratio * size, 1 << 169, 501)
 }

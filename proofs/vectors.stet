@@ -39,19 +39,13 @@ proof fn reciprocal_divides(wide: Int, d: Divisor, lower: Int) {
   product_is_bounded(wide, d.norm * d.reciprocal() - (1 << 150), 1 << 125, 1 << 68)
 }
 
-// Unlike `is_nearest`, this allows a tie.
-spec fn is_within_half(answer: Int, wide: Int, divisor: Int) -> Bool {
-  opaque
-  is_near(2 * (wide - answer * divisor), 0, divisor)
-}
-
 spec fn row_dot(row: [Int; 3], v: Vector) -> Int { row[0] * v.x + row[1] * v.y + row[2] * v.z }
 
 // Multiplying by the rows is the same as working out q v q*.
 proof fn rows_rotate(q: Rotation, v: Vector, x: Int, y: Int, z: Int) {
-  require is_within_half(x, row_dot(q.wide_rows()[0], v), norm(q.exact()))
-  require is_within_half(y, row_dot(q.wide_rows()[1], v), norm(q.exact()))
-  require is_within_half(z, row_dot(q.wide_rows()[2], v), norm(q.exact()))
+  require is_within_thousandths(x, row_dot(q.wide_rows()[0], v), norm(q.exact()), 500)
+  require is_within_thousandths(y, row_dot(q.wide_rows()[1], v), norm(q.exact()), 500)
+  require is_within_thousandths(z, row_dot(q.wide_rows()[2], v), norm(q.exact()), 500)
   claim is_rotated(q, v, x, y, z)
 
   (wide, n, square) = (exact.in_world(q.exact(), v.exact()), norm(q.exact()), norm(v.exact()))
@@ -68,7 +62,9 @@ proof fn rotating_keeps_length(q: Exact, v: Exact) {
 // A vector whose squared length is an integer has no coordinate that's an integer and a half.
 proof fn rounding_has_no_ties(wide: Exact, n: Int, square: Int, x: Int, y: Int, z: Int) {
   require n > 0, wide.w == 0, norm(wide) == n * n * square
-  require is_within_half(x, wide.x, n), is_within_half(y, wide.y, n), is_within_half(z, wide.z, n)
+  require is_within_thousandths(x, wide.x, n, 500)
+  require is_within_thousandths(y, wide.y, n, 500)
+  require is_within_thousandths(z, wide.z, n, 500)
   claim is_nearest(x, wide.x, n) and is_nearest(y, wide.y, n) and is_nearest(z, wide.z, n)
 
   is_no_half(wide.x, wide.y, wide.z, n, square, x)
