@@ -2,9 +2,6 @@
 
 part of quaternion
 
-// A share of the way, from 0 to `one`.
-pub type Fraction = Int where 0 <= it <= one
-
 // The pose that's a share of the way from this one to `to`, along the shorter arc and at a steady
 // speed. Negating either quaternion gives the same rotation.
 pub fn Rotation.blend(self, to: Rotation, share: Fraction) -> Rotation {

@@ -54,8 +54,6 @@ fn Rotation.rotate_turn(self, turn: Turn) -> Turn? {
   Turn { x: try Int.of(x), y: try Int.of(y), z: try Int.of(z) }
 }
 
-fn Turn.vector(self) -> Vector { Vector { x: @x, y: @y, z: @z } }
-
 // The turn depends on neither the mounting's sign nor the tracker.
 pub proof fn mountings_turn_alike(a: Tracker, b: Tracker, sample: Turn, mounting: Rotation) {
   claim mounted_turn(a, sample, mounting) == mounted_turn(b, sample, mounting)

@@ -11,8 +11,6 @@ spec fn Sighting.has_zero(self) -> Bool { @seen.is_within(0) or @known.is_within
 // A direction in the world, taken into the body's frame by all of the tracker's bits.
 spec fn Tracker.sees(self, v: Vector) -> Exact { exact.in_body(@state.total(), v.exact()) }
 
-spec fn Vector.exact(self) -> Exact { Exact { w: 0, x: @x, y: @y, z: @z } }
-
 // 2^-48 radians, in a Turn's units.
 const precision = radian >> 48
 

@@ -11,6 +11,7 @@ part mounting
 part nearness
 part pulls
 part tracker
+part turn
 part vectors
 part proofs/length
 part proofs/mounting
@@ -41,6 +42,9 @@ pub const one = 1 << 30
 pub const tolerance = 2
 
 pub type Part = i32 where -one - tolerance <= it <= one + tolerance
+
+// A share of a blend or a pull, from none of it at 0 to all of it at `one`.
+pub type Fraction = Int where 0 <= it <= one
 
 // The quaternion w + xi + yj + zk, scaled by `one`. `==` compares the integers, so it tells a
 // quaternion from its negative.

@@ -12,6 +12,8 @@ pub const max_coordinate = 1 << 61
 // Entries are scaled by `one`, and the matrix multiplies a column vector on its right.
 pub data Matrix { rows: [[i32; 3]; 3] }
 
+spec fn Vector.exact(self) -> Exact { Exact { w: 0, x: @x, y: @y, z: @z } }
+
 pub spec fn Vector.is_within(self, limit: Int) -> Bool {
   is_near(@x, 0, limit) and is_near(@y, 0, limit) and is_near(@z, 0, limit)
 }
