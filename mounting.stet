@@ -53,35 +53,3 @@ fn Rotation.rotate_turn(self, turn: Turn) -> Turn? {
   proof misfit_leaves_range(self, turn, x, y, z)
   Turn { x: try Int.of(x), y: try Int.of(y), z: try Int.of(z) }
 }
-
-// The turn depends on neither the mounting's sign nor the tracker.
-pub proof fn mountings_turn_alike(a: Tracker, b: Tracker, sample: Turn, mounting: Rotation) {
-  claim mounted_turn(a, sample, mounting) == mounted_turn(b, sample, mounting)
-  claim mounted_turn(a, sample, mounting) == mounted_turn(b, sample, mounting.negated())
-
-  negatives_share_rows(mounting, mounting.negated())
-}
-
-pub proof fn opposite_samples_stay_opposite(
-  tracker: Tracker,
-  a: Turn,
-  b: Turn,
-  mounting: Rotation,
-) {
-  require a.vector().is_opposite(b.vector())
-  claim if mounted_turn(tracker, a, mounting) is some(swing) {
-    if mounted_turn(tracker, b, mounting) is some(back) {
-      swing.vector().is_opposite(back.vector())
-    }
-  }
-
-  if mounting.rotate_turn(a) is some(of_a) and mounting.rotate_turn(b) is some(of_b) {
-    opposites_round_alike(mounting, a.vector(), b.vector(), of_a.vector(), of_b.vector())
-  }
-}
-
-// A claim can't edit a tracker, so this turns a copy.
-fn mounted_turn(tracker: Tracker, sample: Turn, mounting: Rotation) -> Turn? {
-  var sensing = copy tracker
-  sensing.turn_mounted(sample, mounting)
-}

@@ -98,12 +98,6 @@ spec fn is_pull(answer: Turn?, of_gap: Turn?, share: Int, limit: Int?) -> Bool {
     and if share == one and limit is none { made == of_gap }
 }
 
-// The tracker of a board that's given this turn as a sample.
-fn turned(take tracker: Tracker, by: Turn) -> Tracker {
-  tracker.turn(by)
-  tracker
-}
-
 fn Tracker.pull(edit self, whole: Gap, share: Fraction, limit: Int?) -> Turn? {
   claim is_pull(result, part_of(whole, one, none), share, limit)
   claim if result is some(made) { made.follows(whole) }
@@ -160,51 +154,4 @@ fn part_of(whole: Gap, share: Fraction, limit: Int?) -> Turn {
   most = if limit is some(given) { min(given, 180 * degree) } else { 180 * degree }
   turn = whole.turn(rounded(i128(whole.angle) * share, 30), most)
   Turn { x: turn.x, y: turn.y, z: turn.z }
-}
-
-pub proof fn negatives_pull_alike(
-  a: Tracker,
-  b: Tracker,
-  sighting: Sighting,
-  axis: Vector,
-  share: Fraction,
-  limit: Int?,
-) {
-  require every i in 0..8 { b.words()[i] == -a.words()[i] }
-  claim a.tilt_gap(sighting) == b.tilt_gap(sighting)
-  claim a.heading_gap(sighting, axis) == b.heading_gap(sighting, axis)
-  claim tilt_pull(a, sighting, share, limit) == tilt_pull(b, sighting, share, limit)
-  claim heading_pull(a, sighting, axis, share, limit)
-    == heading_pull(b, sighting, axis, share, limit)
-
-  // A tracker is only used to take these two into its frame.
-  prove b.state.value.exact() == exact.scaled(a.state.value.exact(), -1)
-
-  if sighting.known.direction() is some(v) {
-    direction.negatives_see_alike(a.state.value, b.state.value, v)
-  }
-
-  if axis.direction() is some(v) {
-    direction.negatives_see_alike(a.state.value, b.state.value, v)
-  }
-
-  prove a.tilt(sighting) == b.tilt(sighting)
-  prove a.heading(sighting, axis) == b.heading(sighting, axis)
-}
-
-// A claim can't edit a tracker, so these pull a copy.
-fn tilt_pull(tracker: Tracker, sighting: Sighting, share: Fraction, limit: Int?) -> Turn? {
-  var pulled = copy tracker
-  pulled.pull_tilt(sighting, share, limit)
-}
-
-fn heading_pull(
-  tracker: Tracker,
-  sighting: Sighting,
-  axis: Vector,
-  share: Fraction,
-  limit: Int?,
-) -> Turn? {
-  var pulled = copy tracker
-  pulled.pull_heading(sighting, axis, share, limit)
 }

@@ -7,6 +7,7 @@ pub module
 must not panic
 
 part blend
+part laws
 part mounting
 part nearness
 part pulls

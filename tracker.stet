@@ -123,7 +123,3 @@ pub fn Tracker.of_words(words: [Int; 8]) -> Tracker? {
 
   if state.is_settled() { Tracker { state } } else { none }
 }
-
-pub proof fn words_restore_a_tracker(tracker: Tracker) {
-  claim Tracker.of_words(tracker.words()) == tracker
-}

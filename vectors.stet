@@ -81,33 +81,6 @@ pub fn Rotation.matrix(self) -> Matrix {
   Matrix { rows: [x, y, z] }
 }
 
-pub proof fn negatives_rotate_alike(a: Rotation, b: Rotation, v: Vector) {
-  require b.w == -a.w, b.x == -a.x, b.y == -a.y, b.z == -a.z
-  claim if v.is_within(max_coordinate) { a.rotate(v) == b.rotate(v) }
-  claim a.matrix() == b.matrix()
-
-  negatives_share_rows(a, b)
-}
-
-pub proof fn columns_are_rotated_axes(q: Rotation) {
-  claim q.matrix().has_column(0, q.rotate(Vector { x: one, y: 0, z: 0 }))
-  claim q.matrix().has_column(1, q.rotate(Vector { x: 0, y: one, z: 0 }))
-  claim q.matrix().has_column(2, q.rotate(Vector { x: 0, y: 0, z: one }))
-}
-
-spec fn Matrix.has_column(self, k: Int, v: Vector) -> Bool {
-  0 <= k < 3 and @rows[0][k] == v.x and @rows[1][k] == v.y and @rows[2][k] == v.z
-}
-
-pub proof fn opposite_vectors_stay_opposite(q: Rotation, a: Vector, b: Vector) {
-  require a.is_within(max_coordinate), a.is_opposite(b)
-  claim q.rotate(a).is_opposite(q.rotate(b))
-
-  opposites_round_alike(q, a, b, q.rotate(a), q.rotate(b))
-}
-
-spec fn Vector.is_opposite(self, v: Vector) -> Bool { v.x == -@x and v.y == -@y and v.z == -@z }
-
 // The rotation's matrix times the quaternion's norm, exactly.
 inline fn Rotation.wide_rows(self) -> [[Int; 3]; 3] {
   claim is_row(result[0]) and is_row(result[1]) and is_row(result[2])
