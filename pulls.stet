@@ -151,7 +151,7 @@ fn part_of(whole: Gap, share: Fraction, limit: Int?) -> Turn {
   proved require if limit is some(given) { given >= 0 }
   claim result.follows(whole)
 
-  most = if limit is some(given) { min(given, 180 * degree) } else { 180 * degree }
+  most = if limit is some(given) { min(given, half_circle) } else { half_circle }
   turn = whole.turn(rounded(i128(whole.angle) * share, 30), most)
   Turn { x: turn.x, y: turn.y, z: turn.z }
 }

@@ -29,6 +29,7 @@ import ./core/gap { Gap }
 import ./core/rounding { rounded }
 import ./core/step
 import ./core/trig
+import ./core/units { half_circle }
 import ./proofs/angles
 import ./proofs/axes
 import ./proofs/directions

@@ -8,8 +8,8 @@ pub data Turn { x: Int = 0, y: Int = 0, z: Int = 0 }
 
 // Angles in a Turn's units. An Int holds up to 8 radians, or 458 degrees, so `count * degree` can
 // overflow, while `count * (degree / divisor)` drifts. README.md shows a closer way.
-pub const radian = 1 << 60
-pub const degree = 20_122_276_272_436_452
+pub const radian = units.radian
+pub const degree = units.degree
 
 fn Turn.vector(self) -> Vector { Vector { x: @x, y: @y, z: @z } }
 
@@ -18,9 +18,7 @@ spec fn Turn.exact(self) -> Exact { Exact { w: 0, x: @x, y: @y, z: @z } }
 // Up to 1/16 radian about each axis, which is 3,580 degrees a second at 1 kHz.
 spec fn Turn.is_ordinary(self) -> Bool { exact.is_within(@exact(), radian / 16) }
 
-spec fn Turn.is_within_half_circle(self) -> Bool {
-  norm(@exact()) <= (180 * degree) * (180 * degree)
-}
+spec fn Turn.is_within_half_circle(self) -> Bool { norm(@exact()) <= half_circle * half_circle }
 
 // Whether each part is within 0.501 output units of the turn's true quaternion.
 spec fn Rotation.is_of_turn(self, turn: Turn) -> Bool {

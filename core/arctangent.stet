@@ -1,9 +1,8 @@
 // The angle of a point, by shifts and additions alone (CORDIC). Angles are in a Turn's units.
 
 import ../proofs/numbers { is_near }
+import ./units { half_circle }
 
-// These are 180 and 90 times `degree`, so that a right angle is the one that a caller would write.
-pub const half_circle = 3_622_009_729_038_561_360
 const quarter_circle = half_circle / 2
 
 pub const max_coordinate = 1 << 60

@@ -5,11 +5,12 @@ part proofs/gaps
 import ../proofs/axes { is_multiple, is_parallel, is_square }
 import ../proofs/norms
 import ../proofs/numbers { is_near, product_is_bounded }
-import ./exact { Exact, is_within, minus, norm, scaled }
-import ./arctangent { half_circle }
+import ./arctangent
 import ./direction { across, cross, dot, fits, is_direction, is_scaled }
+import ./exact { Exact, is_within, minus, norm, scaled }
 import ./fine { Quad, exact_norm }
 import ./rounding { rounded }
+import ./units { half_circle }
 
 // The angle is in a Turn's units.
 pub type Gap { pub readonly axis: Quad, pub readonly angle: Int }
