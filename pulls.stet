@@ -114,10 +114,31 @@ fn Tracker.tilt(self, sighting: Sighting) -> Gap? {
   claim if result is some(whole) { never_spins(whole, @sees(sighting.known)) }
 
   known = try @in_body(sighting.known)
-  seen = sighting.seen
-  whole = try gap.tilt(Quad { w: 0, x: seen.x, y: seen.y, z: seen.z }, known)
+  seen = try sighting.seen.direction()
+  whole = if gap.are_opposite(seen, known) {
+    bearing = if is_near_z(seen) { direction.of(sighting.seen.x, sighting.seen.y, 0) } else { seen }
+    flip = gap.flip(bearing)
+    proof gap.flip_is_square(sighting.seen.exact(), seen, bearing, known, flip.axis)
+    flip
+  } else {
+    gap.tilt(seen, known)
+  }
+
   proof square_gap_never_spins(whole, known.exact(), @sees(sighting.known))
   whole
+}
+
+// Whether a scaled reading is within about 2^-10 radians of the z axis.
+//
+// A half circle's axis is (-y, x, 0), so it depends only on the ratio of the reading's x and y.
+// Scaling a huge reading down drops their last bits, and near z those may be all the bits that they
+// have. So there `tilt` scales x and y again, without z. Further out, what's dropped moves the turn
+// by less than 2^-48 radians, and it keeps the scaled reading. Scaling again would be as right, but
+// it rounds differently, and boards have to agree with earlier builds to the last unit.
+fn is_near_z(seen: Quad) -> Bool {
+  proved require direction.is_scaled(seen)
+
+  max(seen.x.abs(), seen.y.abs()) < 1 << 50
 }
 
 fn Tracker.heading(self, sighting: Sighting, axis: Vector) -> Gap? {

@@ -1,4 +1,5 @@
-// The turn from one direction to another. All directions here are in the body's frame.
+// The turn from one direction to another. The caller has already refused zero vectors, scaled the
+// others and taken them into the body's frame.
 
 part proofs/gaps
 
@@ -21,46 +22,21 @@ spec fn is_axis(q: Quad) -> Bool { fine.is_unit(q) and is_within(q.exact(), 2 * 
 const x_axis = Quad { w: 0, x: fine.one, y: 0, z: 0 }
 const z_axis = Quad { w: 0, x: 0, y: 0, z: fine.one }
 
-// The smallest turn that takes a reading of any size to `known`, or none if the reading is zero.
-pub fn tilt(reading: Quad, known: Quad) -> Gap? {
-  proved require reading.w == 0, is_direction(known)
-  claim (result is none) == (reading == fine.zero)
-  claim if result is some(gap) {
-    gap.angle == 0 or is_square(gap.axis.exact(), known.exact(), 2300)
-  }
-
-  if reading == fine.zero { return none }
-  seen = direction.of(reading.x, reading.y, reading.z)
-  if are_opposite(seen, known) {
-    axis = half_circle_axis(reading, seen)
-    proof opposites_share_normals(seen, known, axis)
-    return Gap { axis, angle: half_circle }
-  }
+// The smallest turn that takes `seen` to `known`. Opposites have many, so they use `flip`.
+pub fn tilt(seen: Quad, known: Quad) -> Gap {
+  proved require fits(seen), fits(known), not are_opposite(seen, known)
+  claim result.angle == 0 or is_square(result.axis.exact(), known.exact(), 2300)
 
   axis = axis_across(seen, known) else return Gap { axis: x_axis, angle: 0 }
   Gap { axis, angle: angle_about(axis, seen, known).abs() }
 }
 
-// Scaling a huge reading drops the last bits of its x and y. So long as one of them is still this
-// large, that moves a half circle's turn by less than 2^-48 radians.
-const min_off_z = 1 << 50
+// Half a circle about z x v, or about x if that's zero. It takes v to its opposite.
+pub fn flip(v: Quad) -> Gap {
+  proved require fits(v)
+  claim is_flip_axis(result.axis, v)
 
-// The unit axis along z x reading, or x if they're in line. `seen` is the reading, scaled.
-fn half_circle_axis(reading: Quad, seen: Quad) -> Quad {
-  proved require reading.w == 0, reading != fine.zero
-  proved require seen == direction.of(reading.x, reading.y, reading.z)
-  claim is_axis(result)
-  claim is_square(result.exact(), seen.exact(), 2063) or result == x_axis and seen.x == 0
-
-  if max(seen.x.abs(), seen.y.abs()) >= min_off_z {
-    return axis_across(z_axis, seen) else panic("it isn't along z")
-  }
-
-  // Without z, x and y keep their bits. Doing this further from z would change boards' last units.
-  flat = direction.of(reading.x, reading.y, 0)
-  axis = axis_across(z_axis, flat) else return x_axis
-  proof flattening_keeps_normal(reading, seen, flat, axis)
-  axis
+  Gap { axis: axis_across(z_axis, v) else x_axis, angle: half_circle }
 }
 
 // The unit axis along a x b, or none if they're in line.
@@ -83,7 +59,7 @@ fn axis_across(a: Quad, b: Quad) -> Quad? {
 // their cross product. It's an angle of at most 2^-54 radians.
 const max_cross_error = i128(1) << 65
 
-fn are_opposite(a: Quad, b: Quad) -> Bool {
+pub fn are_opposite(a: Quad, b: Quad) -> Bool {
   proved require fits(a), fits(b)
   claim if result {
     is_within(exact.cross(a.exact(), b.exact()), max_cross_error)

@@ -44,21 +44,45 @@ proof fn rounding_adds_little(axis: Quad, length: Int, turn: Quad, limit: Int) {
   }
 }
 
-// z x flat is in line with z x reading, which is exactly square to the reading.
-proof fn flattening_keeps_normal(reading: Quad, seen: Quad, flat: Quad, axis: Quad) {
-  spec (r, z) = (reading.exact(), z_axis.exact())
+pub spec fn is_flip_axis(axis: Quad, v: Quad) -> Bool {
+  if v.x == 0 and v.y == 0 { return axis == x_axis }
+  is_square(axis.exact(), v.exact(), 2055)
+    and is_parallel(axis.exact(), exact.cross(z_axis.exact(), v.exact()), 2055)
+}
 
-  require reading.w == 0, reading.x != 0 or reading.y != 0, is_parallel(seen.exact(), r, 4)
-  require is_scaled(flat), flat.z == 0, is_parallel(flat.exact(), Exact { ..r, z: 0 }, 4)
+// `seen` is the reading, scaled. What's flipped is either that, or the reading's x and y alone.
+pub proof fn flip_is_square(reading: Exact, seen: Quad, bearing: Quad, known: Quad, axis: Quad) {
+  spec level = Exact { ..reading, z: 0 }
+
+  require reading.w == 0, is_within(reading, 1 << 63), not is_within(reading, 0)
+  require seen == direction.of(reading.x, reading.y, reading.z)
+  require bearing == seen or bearing == direction.of(reading.x, reading.y, 0)
+  require is_direction(known), are_opposite(seen, known), is_flip_axis(axis, bearing)
+
+  claim is_square(axis.exact(), known.exact(), 2300)
+
+  if bearing != seen and not is_within(level, 0) {
+    flattening_keeps_normal(reading, seen, bearing, axis)
+  }
+
+  opposites_share_normals(seen, known, axis)
+}
+
+// z x flat is in line with z x reading, which is exactly square to the reading.
+proof fn flattening_keeps_normal(reading: Exact, seen: Quad, flat: Quad, axis: Quad) {
+  spec z = z_axis.exact()
+
+  require reading.w == 0, reading.x != 0 or reading.y != 0, is_parallel(seen.exact(), reading, 4)
+  require is_scaled(flat), flat.z == 0, is_parallel(flat.exact(), Exact { ..reading, z: 0 }, 4)
   require is_parallel(axis.exact(), exact.cross(z, flat.exact()), 2055)
 
   claim is_square(axis.exact(), seen.exact(), 2063)
 
-  (of_flat, of_reading) = (exact.cross(z, flat.exact()), exact.cross(z, r))
-  crossing_keeps_angle(flat.exact(), r)
-  axes.parallel_keeps_square(of_flat, of_reading, r, 4, 0)
-  axes.parallel_keeps_square(axis.exact(), of_flat, r, 2055, 4)
-  axes.parallel_keeps_square(seen.exact(), r, axis.exact(), 4, 2059)
+  (of_flat, of_reading) = (exact.cross(z, flat.exact()), exact.cross(z, reading))
+  crossing_keeps_angle(flat.exact(), reading)
+  axes.parallel_keeps_square(of_flat, of_reading, reading, 4, 0)
+  axes.parallel_keeps_square(axis.exact(), of_flat, reading, 2055, 4)
+  axes.parallel_keeps_square(seen.exact(), reading, axis.exact(), 4, 2059)
 }
 
 proof fn crossing_keeps_angle(flat: Exact, v: Exact) {
