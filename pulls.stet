@@ -11,17 +11,14 @@ spec fn Sighting.has_zero(self) -> Bool { @seen.is_within(0) or @known.is_within
 // A direction in the world, taken into the body's frame by all of the tracker's bits.
 spec fn Tracker.sees(self, v: Vector) -> Exact { exact.in_body(@state.total(), v.exact()) }
 
-// 2^-48 radians, in a Turn's units.
-const precision = radian >> 48
-
-// Whether at most `precision` of the turn is about this direction.
+// Whether at most 2^-48 radians of the turn is about this direction.
 spec fn Turn.has_no_spin(self, about: Exact) -> Bool {
   opaque
   spin = exact.dot(@exact(), about)
   spin * spin <= precision * precision * norm(about)
 }
 
-// Whether all but `precision` of it is.
+// Whether all but 2^-48 radians of it is.
 spec fn Turn.has_no_tilt(self, about: Exact) -> Bool {
   opaque
   exact.off_line(@exact(), about) <= precision * precision * norm(about)
@@ -159,7 +156,7 @@ fn Vector.direction(self) -> Quad? {
 fn Tracker.in_body(self, v: Vector) -> Quad? {
   claim (result is none) == v.is_within(0) and @sees(v).w == 0
   claim if result is some(q) {
-    direction.is_direction(q) and axes.is_parallel(q.exact(), @sees(v), 200)
+    direction.is_direction(q) and axes.is_parallel(q.exact(), @sees(v), budget.in_body)
   }
 
   in_world = try v.direction()

@@ -32,6 +32,7 @@ import ./core/trig
 import ./core/units { half_circle }
 import ./proofs/angles
 import ./proofs/axes
+import ./proofs/budget { precision }
 import ./proofs/directions
 import ./proofs/norms
 import ./proofs/numbers { is_near, product_is_bounded, square_is_not_negative }

@@ -3,6 +3,7 @@
 part proofs/frames
 
 import ../proofs/axes { is_parallel, is_square }
+import ../proofs/budget
 import ../proofs/directions
 import ../proofs/norms
 import ../proofs/numbers { is_near, product_is_bounded }
@@ -28,7 +29,7 @@ pub fn of(x: i128, y: i128, z: i128) -> Quad {
   spec v = Exact { w: 0, x, y, z }
   proved require is_within(v, 1 << 124)
   claim if is_within(v, 0) { result == fine.zero } else { is_scaled(result) }
-  claim is_within(v, 0) or is_parallel(result.exact(), v, 4)
+  claim is_within(v, 0) or is_parallel(result.exact(), v, budget.scaling)
 
   largest = max(max(x.abs(), y.abs()), max(z.abs(), 1))
   scale = scale_for(largest)
@@ -72,8 +73,10 @@ pub fn in_body(pose: Quad, v: Quad) -> Quad {
 pub fn across(a: Quad, b: Quad) -> Quad {
   proved require fits(a), fits(b)
   claim (result == fine.zero) == is_within(exact.cross(a.exact(), b.exact()), 0)
-  claim result == fine.zero or is_scaled(result) and is_square(result.exact(), b.exact(), 4)
-  claim result == fine.zero or is_parallel(result.exact(), exact.cross(a.exact(), b.exact()), 4)
+  claim result == fine.zero
+    or is_scaled(result) and is_square(result.exact(), b.exact(), budget.scaling)
+  claim result == fine.zero
+    or is_parallel(result.exact(), exact.cross(a.exact(), b.exact()), budget.scaling)
 
   both = cross(a, b)
   normal = of(both.x, both.y, both.z)

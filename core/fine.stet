@@ -3,6 +3,7 @@
 
 part proofs/corrections
 
+import ../proofs/budget
 import ../proofs/directions
 import ../proofs/norms
 import ../proofs/numbers { is_near, product_is_bounded, square_is_not_negative }
@@ -153,7 +154,7 @@ pub fn Quad.normalized(self) -> Quad? {
 pub fn Quad.fully_normalized(self) -> Quad? {
   claim (result is none) == (self == zero)
   claim if result is some(q) { is_unit(q) and is_within(q.exact(), max_part) }
-  claim if result is some(q) { is_along(q.exact(), @exact(), 2050) }
+  claim if result is some(q) { is_along(q.exact(), @exact(), budget.normalizing_distance) }
 
   rough = Carried { value: try @normalized() }
   unit = rough.corrected()

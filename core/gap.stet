@@ -4,6 +4,7 @@
 part proofs/gaps
 
 import ../proofs/axes { is_multiple, is_parallel, is_square }
+import ../proofs/budget
 import ../proofs/norms
 import ../proofs/numbers { is_near, product_is_bounded }
 import ./arctangent
@@ -25,7 +26,7 @@ const z_axis = Quad { w: 0, x: 0, y: 0, z: fine.one }
 // The smallest turn that takes `seen` to `known`. Opposites have many, so they use `flip`.
 pub fn tilt(seen: Quad, known: Quad) -> Gap {
   proved require fits(seen), fits(known), not are_opposite(seen, known)
-  claim result.angle == 0 or is_square(result.axis.exact(), known.exact(), 2300)
+  claim result.angle == 0 or is_square(result.axis.exact(), known.exact(), budget.gap_axis)
 
   axis = axis_across(seen, known) else return Gap { axis: x_axis, angle: 0 }
   Gap { axis, angle: angle_about(axis, seen, known).abs() }
@@ -44,14 +45,28 @@ fn axis_across(a: Quad, b: Quad) -> Quad? {
   spec both = exact.cross(a.exact(), b.exact())
   proved require fits(a), fits(b)
   claim (result is none) == is_within(both, 0)
-  claim if result is some(axis) { is_axis(axis) and is_square(axis.exact(), b.exact(), 2055) }
-  claim if result is some(axis) { is_parallel(axis.exact(), both, 2055) }
+  claim if result is some(axis) {
+    is_axis(axis) and is_square(axis.exact(), b.exact(), budget.cross_axis)
+  }
+
+  claim if result is some(axis) { is_parallel(axis.exact(), both, budget.cross_axis) }
 
   normal = across(a, b)
   axis = try normal.fully_normalized()
-  proof axes.along_is_parallel(axis.exact(), normal.exact(), 2050, 2051)
-  proof axes.parallel_keeps_square(axis.exact(), normal.exact(), b.exact(), 2051, 4)
-  proof axes.parallels_chain(axis.exact(), normal.exact(), both, 2051, 4)
+  proof axes.along_is_parallel(
+    axis.exact(),
+    normal.exact(),
+    budget.normalizing_distance,
+    budget.normalizing,
+  )
+  proof axes.parallel_keeps_square(
+    axis.exact(),
+    normal.exact(),
+    b.exact(),
+    budget.normalizing,
+    budget.scaling,
+  )
+  proof axes.parallels_chain(axis.exact(), normal.exact(), both, budget.normalizing, budget.scaling)
   axis
 }
 
@@ -73,7 +88,7 @@ pub fn are_opposite(a: Quad, b: Quad) -> Bool {
 // either is too near to `up` or its opposite.
 pub fn heading(seen: Quad, known: Quad, up: Quad) -> Gap? {
   proved require fits(seen), fits(known), is_direction(up)
-  claim if result is some(gap) { is_parallel(gap.axis.exact(), up.exact(), 2300) }
+  claim if result is some(gap) { is_parallel(gap.axis.exact(), up.exact(), budget.gap_axis) }
 
   axis = try up.fully_normalized()
   proof either_way_is_parallel(axis.exact(), up.exact())

@@ -5,6 +5,7 @@ import ../core/exact {
   Exact, conjugate, cross, dot, in_body, is_along, is_within, minus, norm, off_line, plus, product,
   scaled,
 }
+import ./budget { precision }
 import ./directions { across }
 import ./norms
 
@@ -198,31 +199,36 @@ pub spec fn is_about(turn: Exact, axis: Exact) -> Bool {
   any length: Int { 0 <= length <= 51 << 56 and is_multiple(turn, axis, length) }
 }
 
-// Half a circle times an error of 2,500 in its axis is within 2^12 of a Turn's units.
+// Half a circle times the whole budget for its axis is within the promised precision.
 pub proof fn turn_keeps_axis(turn: Exact, axis: Exact, target: Exact) {
   require is_about(turn, axis), norm(axis) <= 129 << 115, target.w == 0
-  claim if is_parallel(axis, target, 2500) { off_line(turn, target) <= (1 << 24) * norm(target) }
-  claim if is_square(axis, target, 2500) {
-    dot(turn, target) * dot(turn, target) <= (1 << 24) * norm(target)
+  claim if is_parallel(axis, target, budget.total) {
+    off_line(turn, target) <= precision * precision * norm(target)
+  }
+
+  claim if is_square(axis, target, budget.total) {
+    dot(turn, target) * dot(turn, target) <= precision * precision * norm(target)
   }
 
   prove every length: Int {
     if 0 <= length <= 51 << 56 and is_multiple(turn, axis, length) {
-      (if is_parallel(axis, target, 2500) { off_line(turn, target) <= (1 << 24) * norm(target) })
-        and if is_square(axis, target, 2500) {
-          dot(turn, target) * dot(turn, target) <= (1 << 24) * norm(target)
+      (if is_parallel(axis, target, budget.total) {
+        off_line(turn, target) <= precision * precision * norm(target)
+      })
+        and if is_square(axis, target, budget.total) {
+          dot(turn, target) * dot(turn, target) <= precision * precision * norm(target)
         }
     }
   } by {
-    if is_parallel(axis, target, 2500) { multiple_is_parallel(turn, axis, length, target) }
-    if is_square(axis, target, 2500) { multiple_is_square(turn, axis, length, target) }
+    if is_parallel(axis, target, budget.total) { multiple_is_parallel(turn, axis, length, target) }
+    if is_square(axis, target, budget.total) { multiple_is_square(turn, axis, length, target) }
   }
 }
 
 proof fn multiple_is_parallel(turn: Exact, axis: Exact, length: Int, target: Exact) {
   require 0 <= length <= 51 << 56, is_multiple(turn, axis, length), norm(axis) <= 129 << 115
-  require target.w == 0, is_parallel(axis, target, 2500)
-  claim off_line(turn, target) <= (1 << 24) * norm(target)
+  require target.w == 0, is_parallel(axis, target, budget.total)
+  claim off_line(turn, target) <= precision * precision * norm(target)
 
   vector = Exact { ..axis, w: 0 }
   error = minus(scaled(turn, 1 << 61), scaled(vector, length))
@@ -238,8 +244,8 @@ proof fn multiple_is_parallel(turn: Exact, axis: Exact, length: Int, target: Exa
 
 proof fn multiple_is_square(turn: Exact, axis: Exact, length: Int, target: Exact) {
   require 0 <= length <= 51 << 56, is_multiple(turn, axis, length), norm(axis) <= 129 << 115
-  require target.w == 0, is_square(axis, target, 2500)
-  claim dot(turn, target) * dot(turn, target) <= (1 << 24) * norm(target)
+  require target.w == 0, is_square(axis, target, budget.total)
+  claim dot(turn, target) * dot(turn, target) <= precision * precision * norm(target)
 
   error = minus(scaled(turn, 1 << 61), scaled(Exact { ..axis, w: 0 }, length))
   norms.parts_bound_norm(error, 1 << 60)
@@ -262,9 +268,9 @@ proof fn rounding_adds(
   require norm(of_axis) * (1 << 122) <= 2500 * 2500 * (norm_axis * n),
     norm(of_error) <= norm_error * n
   require scaled(of_turn, 1 << 61) == plus(scaled(of_axis, length), of_error)
-  claim norm(of_turn) <= (1 << 24) * n
+  claim norm(of_turn) <= precision * precision * n
 
   mul_nonnegative((129 << 115) - norm_axis, n)
   product_grows(length, length, 51 << 56, 51 << 56)
-  distances_add(scaled(of_axis, length), of_error, n, 4095 << 61, 1 << 61)
+  distances_add(scaled(of_axis, length), of_error, n, (precision - 1) << 61, 1 << 61)
 }

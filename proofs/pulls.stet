@@ -20,15 +20,15 @@ spec fn never_tilts(whole: Gap, about: Exact) -> Bool {
 }
 
 proof fn square_gap_never_spins(whole: Gap, known: Exact, truth: Exact) {
-  require whole.angle == 0 or axes.is_square(whole.axis.exact(), known, 2300)
-  require norm(known) > 0, axes.is_parallel(known, truth, 200), truth.w == 0
+  require whole.angle == 0 or axes.is_square(whole.axis.exact(), known, budget.gap_axis)
+  require norm(known) > 0, axes.is_parallel(known, truth, budget.in_body), truth.w == 0
   claim never_spins(whole, truth)
 
   axis = whole.axis.exact()
   if whole.angle != 0 {
-    axes.is_symmetric(known, truth, 200)
-    axes.parallel_keeps_square(truth, known, axis, 200, 2300)
-    axes.is_symmetric(truth, axis, 2500)
+    axes.is_symmetric(known, truth, budget.in_body)
+    axes.parallel_keeps_square(truth, known, axis, budget.in_body, budget.gap_axis)
+    axes.is_symmetric(truth, axis, budget.total)
   }
 
   prove every turn: Turn {
@@ -39,11 +39,11 @@ proof fn square_gap_never_spins(whole: Gap, known: Exact, truth: Exact) {
 }
 
 proof fn parallel_gap_never_tilts(whole: Gap, up: Exact, truth: Exact) {
-  require axes.is_parallel(whole.axis.exact(), up, 2300)
-  require norm(up) > 0, axes.is_parallel(up, truth, 200), truth.w == 0
+  require axes.is_parallel(whole.axis.exact(), up, budget.gap_axis)
+  require norm(up) > 0, axes.is_parallel(up, truth, budget.in_body), truth.w == 0
   claim never_tilts(whole, truth)
 
-  axes.parallels_chain(whole.axis.exact(), up, truth, 2300, 200)
+  axes.parallels_chain(whole.axis.exact(), up, truth, budget.gap_axis, budget.in_body)
   prove every turn: Turn {
     if turn.follows(whole) { turn.has_no_tilt(truth) }
   } by {

@@ -194,10 +194,19 @@ proof fn last_correction_keeps_direction(q: Carried, next: Carried, start: Quad)
   require is_unit(q.value), points_along(q.value, start.exact()), q.residue == zero
   require is_unit(next.value), next.has_small_residue()
   require next.total() == scaled(q.value.exact(), correction(q.value))
-  claim is_along(next.value.exact(), start.exact(), 2050)
+  claim is_along(next.value.exact(), start.exact(), budget.normalizing_distance)
     and is_within(next.value.exact(), max_part)
 
   (from, to, factor) = (q.value.exact(), next.value.exact(), correction(q.value))
   norms.norm_bounds_parts(to, max_part)
-  directions.rounding_keeps_direction(from, to, start.exact(), factor, one, one / 2, 2048, 2050)
+  directions.rounding_keeps_direction(
+    from,
+    to,
+    start.exact(),
+    factor,
+    one,
+    one / 2,
+    2048,
+    budget.normalizing_distance,
+  )
 }

@@ -15,13 +15,13 @@ proof fn top_bits_keep_direction(v: Exact, scale: Int, q: Quad) {
   require v.w == 0, scale > 0, is_within(wide, 1 << 124), not is_within(wide, 1 << 123)
   require q.w == 0, q.x == wide.x >> 63, q.y == wide.y >> 63, q.z == wide.z >> 63
 
-  claim is_scaled(q) and is_parallel(q.exact(), v, 4)
+  claim is_scaled(q) and is_parallel(q.exact(), v, budget.scaling)
 
   long_vector_is_scaled(q)
   if norm(wide) <= 1 << 246 { norms.norm_bounds_parts(wide, 1 << 123) }
   directions.rounding_keeps_direction(wide, q.exact(), wide, 1, 1 << 63, 1 << 63, 0, 2)
   directions.scaling_keeps_direction(q.exact(), v, 2, scale)
-  axes.along_is_parallel(q.exact(), v, 2, 4)
+  axes.along_is_parallel(q.exact(), v, 2, budget.scaling)
 }
 
 proof fn long_vector_is_scaled(q: Quad) {
@@ -116,21 +116,21 @@ pub proof fn negatives_see_alike(a: Quad, b: Quad, v: Quad) {
 proof fn cross_is_square(a: Exact, b: Exact, normal: Exact) {
   spec both = exact.cross(a, b)
 
-  require a.w == 0, b.w == 0, not is_within(both, 0), is_parallel(normal, both, 4)
+  require a.w == 0, b.w == 0, not is_within(both, 0), is_parallel(normal, both, budget.scaling)
 
-  claim is_square(normal, b, 4)
+  claim is_square(normal, b, budget.scaling)
 
   // The exact cross product is exactly square to b.
   prove exact.dot(both, b) == 0
-  axes.parallel_keeps_square(normal, both, b, 4, 0)
+  axes.parallel_keeps_square(normal, both, b, budget.scaling, 0)
 }
 
 // q is the scaled vector v, taken into the body's frame without the pose's residue.
 pub proof fn in_body_is_true(pose: Carried, given: Exact, v: Quad, q: Quad) {
   require fine.is_unit(pose.value), pose.has_small_residue()
-  require is_scaled(v), is_parallel(v.exact(), given, 4)
+  require is_scaled(v), is_parallel(v.exact(), given, budget.scaling)
   require is_direction(q), is_in_body(q.exact(), pose.value.exact(), v.exact())
-  claim is_parallel(q.exact(), exact.in_body(pose.total(), given), 200)
+  claim is_parallel(q.exact(), exact.in_body(pose.total(), given), budget.in_body)
 
   truth = exact.in_body(pose.total(), v.exact())
   residue_adds_little(pose.value.exact(), pose.residue.exact(), v.exact())
@@ -139,9 +139,15 @@ pub proof fn in_body_is_true(pose: Carried, given: Exact, v: Quad, q: Quad) {
   if norm(truth) <= 1 << 600 { norms.norm_bounds_parts(truth, 1 << 300) }
   directions.is_along_itself(truth)
   directions.rounding_keeps_direction(truth, q.exact(), truth, 1, 1 << 244, 23 << 244, 0, 46)
-  axes.along_is_parallel(q.exact(), truth, 46, 196)
-  axes.frames_keep_angles(pose.total(), v.exact(), given, 4)
-  axes.parallels_chain(q.exact(), truth, exact.in_body(pose.total(), given), 196, 4)
+  axes.along_is_parallel(q.exact(), truth, 46, budget.rotating)
+  axes.frames_keep_angles(pose.total(), v.exact(), given, budget.scaling)
+  axes.parallels_chain(
+    q.exact(),
+    truth,
+    exact.in_body(pose.total(), given),
+    budget.rotating,
+    budget.scaling,
+  )
 }
 
 proof fn residue_adds_little(value: Exact, residue: Exact, v: Exact) {

@@ -46,8 +46,8 @@ proof fn rounding_adds_little(axis: Quad, length: Int, turn: Quad, limit: Int) {
 
 pub spec fn is_flip_axis(axis: Quad, v: Quad) -> Bool {
   if v.x == 0 and v.y == 0 { return axis == x_axis }
-  is_square(axis.exact(), v.exact(), 2055)
-    and is_parallel(axis.exact(), exact.cross(z_axis.exact(), v.exact()), 2055)
+  is_square(axis.exact(), v.exact(), budget.cross_axis)
+    and is_parallel(axis.exact(), exact.cross(z_axis.exact(), v.exact()), budget.cross_axis)
 }
 
 // `seen` is the reading, scaled. What's flipped is either that, or the reading's x and y alone.
@@ -59,7 +59,7 @@ pub proof fn flip_is_square(reading: Exact, seen: Quad, bearing: Quad, known: Qu
   require bearing == seen or bearing == direction.of(reading.x, reading.y, 0)
   require is_direction(known), are_opposite(seen, known), is_flip_axis(axis, bearing)
 
-  claim is_square(axis.exact(), known.exact(), 2300)
+  claim is_square(axis.exact(), known.exact(), budget.gap_axis)
 
   if bearing != seen and not is_within(level, 0) {
     flattening_keeps_normal(reading, seen, bearing, axis)
@@ -72,52 +72,72 @@ pub proof fn flip_is_square(reading: Exact, seen: Quad, bearing: Quad, known: Qu
 proof fn flattening_keeps_normal(reading: Exact, seen: Quad, flat: Quad, axis: Quad) {
   spec z = z_axis.exact()
 
-  require reading.w == 0, reading.x != 0 or reading.y != 0, is_parallel(seen.exact(), reading, 4)
-  require is_scaled(flat), flat.z == 0, is_parallel(flat.exact(), Exact { ..reading, z: 0 }, 4)
-  require is_parallel(axis.exact(), exact.cross(z, flat.exact()), 2055)
+  require reading.w == 0,
+    reading.x != 0 or reading.y != 0,
+    is_parallel(seen.exact(), reading, budget.scaling)
+  require is_scaled(flat),
+    flat.z == 0,
+    is_parallel(flat.exact(), Exact { ..reading, z: 0 }, budget.scaling)
+  require is_parallel(axis.exact(), exact.cross(z, flat.exact()), budget.cross_axis)
 
-  claim is_square(axis.exact(), seen.exact(), 2063)
+  claim is_square(axis.exact(), seen.exact(), budget.flip_axis)
 
   (of_flat, of_reading) = (exact.cross(z, flat.exact()), exact.cross(z, reading))
   crossing_keeps_angle(flat.exact(), reading)
-  axes.parallel_keeps_square(of_flat, of_reading, reading, 4, 0)
-  axes.parallel_keeps_square(axis.exact(), of_flat, reading, 2055, 4)
-  axes.parallel_keeps_square(seen.exact(), reading, axis.exact(), 4, 2059)
+  axes.parallel_keeps_square(of_flat, of_reading, reading, budget.scaling, 0)
+  axes.parallel_keeps_square(axis.exact(), of_flat, reading, budget.cross_axis, budget.scaling)
+  axes.parallel_keeps_square(
+    seen.exact(),
+    reading,
+    axis.exact(),
+    budget.scaling,
+    budget.cross_axis + budget.scaling,
+  )
 }
 
 proof fn crossing_keeps_angle(flat: Exact, v: Exact) {
   spec z = z_axis.exact()
 
-  require flat.w == 0, flat.z == 0, v.w == 0, is_parallel(flat, Exact { ..v, z: 0 }, 4)
+  require flat.w == 0, flat.z == 0, v.w == 0, is_parallel(flat, Exact { ..v, z: 0 }, budget.scaling)
 
-  claim is_parallel(exact.cross(z, flat), exact.cross(z, v), 4)
+  claim is_parallel(exact.cross(z, flat), exact.cross(z, v), budget.scaling)
   claim is_square(exact.cross(z, v), v, 0)
 
   (a, b, level) = (exact.cross(z, flat), exact.cross(z, v), Exact { ..v, z: 0 })
   (before, after) = (exact.dot(flat, level), exact.dot(a, b))
-  axes.scaling_keeps_angle(norm(z), norm(flat), norm(level), before, norm(a), norm(b), after, 4)
+  axes.scaling_keeps_angle(
+    norm(z),
+    norm(flat),
+    norm(level),
+    before,
+    norm(a),
+    norm(b),
+    after,
+    budget.scaling,
+  )
 }
 
 proof fn opposites_share_normals(seen: Quad, known: Quad, axis: Quad) {
   spec (s, k) = (seen.exact(), known.exact())
 
   require is_scaled(seen), is_direction(known), is_within(exact.cross(s, k), max_cross_error)
-  require is_square(axis.exact(), s, 2063) or axis == x_axis and seen.x == 0
+  require is_square(axis.exact(), s, budget.flip_axis) or axis == x_axis and seen.x == 0
 
-  claim is_square(axis.exact(), k, 2300)
+  claim is_square(axis.exact(), k, budget.gap_axis)
 
   prove exact.off_line(k, s) == norm(exact.cross(s, k))
   norms.parts_bound_norm(exact.cross(s, k), max_cross_error)
   product_grows(1 << 119, 1 << 120, norm(k), norm(s))
 
   // The two are so nearly in line that what's square to one is square to the other.
-  prove is_parallel(k, s, 237)
-  axes.parallel_keeps_square(k, s, axis.exact(), 237, 2063)
+  prove is_parallel(k, s, budget.opposites)
+  axes.parallel_keeps_square(k, s, axis.exact(), budget.opposites, budget.flip_axis)
 }
 
 proof fn either_way_is_parallel(axis: Exact, up: Exact) {
-  require exact.is_along(axis, up, 2050), norm(axis) >= 7 << 119, up.w == 0
-  claim is_parallel(axis, up, 2300) and is_parallel(exact.conjugate(axis), up, 2300)
+  require exact.is_along(axis, up, budget.normalizing_distance), norm(axis) >= 7 << 119, up.w == 0
+  claim is_parallel(axis, up, budget.gap_axis)
+    and is_parallel(exact.conjugate(axis), up, budget.gap_axis)
 
-  axes.along_is_parallel(axis, up, 2050, 2300)
+  axes.along_is_parallel(axis, up, budget.normalizing_distance, budget.gap_axis)
 }
