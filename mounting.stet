@@ -2,6 +2,10 @@
 
 part of quaternion
 
+// Rotating keeps a sample's length, so one that's no longer than this fits in a Turn about any
+// axis. It's the most whole degrees that an Int holds.
+const safe_length = 458 * degree
+
 // Whether the true rotation of the sample rounds to beyond an Int about some axis.
 spec fn leaves_range(mounting: Rotation, sample: Turn) -> Bool {
   opaque
@@ -26,9 +30,9 @@ pub fn Tracker.turn_mounted(edit self, sample: Turn, mounting: Rotation) -> Turn
   claim (result is none) == leaves_range(mounting, sample)
   claim self == if result is some(turn) { turned(old self, turn) } else { old self }
 
-  // No sample is lost for being small, and none of up to 458 degrees for being large.
+  // No sample is lost for being small, and none of a safe length for being large.
   claim (result == Turn {}) == (sample == Turn {})
-  claim if norm(sample.exact()) <= (458 * degree) * (458 * degree) { result is not none }
+  claim if norm(sample.exact()) <= safe_length * safe_length { result is not none }
 
   claim terminates
   claim never allocates

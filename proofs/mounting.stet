@@ -20,7 +20,7 @@ proof fn quotient_fits(answer: Int, wide: Int, n: Int) {
 }
 
 proof fn short_sample_stays_in_range(mounting: Rotation, sample: Turn) {
-  claim if leaves_range(mounting, sample) { norm(sample.exact()) > (458 * degree) * (458 * degree) }
+  claim if leaves_range(mounting, sample) { norm(sample.exact()) > safe_length * safe_length }
 
   (q, v) = (mounting.exact(), sample.exact())
 
@@ -31,9 +31,9 @@ proof fn short_sample_stays_in_range(mounting: Rotation, sample: Turn) {
 
 proof fn short_quotients_fit(wide: Exact, n: Int, square: Int) {
   require n > 0, norm(wide) == n * n * square
-  claim if square <= (458 * degree) * (458 * degree) { exact.is_within(wide, 458 * degree * n) }
+  claim if square <= safe_length * safe_length { exact.is_within(wide, safe_length * n) }
 
-  if square <= (458 * degree) * (458 * degree) { norms.norm_bounds_parts(wide, 458 * degree * n) }
+  if square <= safe_length * safe_length { norms.norm_bounds_parts(wide, safe_length * n) }
 }
 
 proof fn only_zero_rounds_to_zero(mounting: Rotation, sample: Turn, made: Turn) {
