@@ -53,20 +53,7 @@ fn axis_across(a: Quad, b: Quad) -> Quad? {
 
   normal = across(a, b)
   axis = try normal.fully_normalized()
-  proof axes.along_is_parallel(
-    axis.exact(),
-    normal.exact(),
-    budget.normalizing_distance,
-    budget.normalizing,
-  )
-  proof axes.parallel_keeps_square(
-    axis.exact(),
-    normal.exact(),
-    b.exact(),
-    budget.normalizing,
-    budget.scaling,
-  )
-  proof axes.parallels_chain(axis.exact(), normal.exact(), both, budget.normalizing, budget.scaling)
+  proof normalizing_keeps_normal(axis, normal, a, b)
   axis
 }
 

@@ -44,6 +44,23 @@ proof fn rounding_adds_little(axis: Quad, length: Int, turn: Quad, limit: Int) {
   }
 }
 
+// `normal` is a x b, scaled, and `axis` is that at unit length.
+proof fn normalizing_keeps_normal(axis: Quad, normal: Quad, a: Quad, b: Quad) {
+  spec (unit, n) = (axis.exact(), normal.exact())
+  spec both = exact.cross(a.exact(), b.exact())
+
+  require fine.is_unit(axis), exact.is_along(unit, n, budget.normalizing_distance)
+  require is_scaled(normal), is_parallel(n, both, budget.scaling)
+  require is_square(n, b.exact(), budget.scaling)
+
+  claim is_square(unit, b.exact(), budget.cross_axis)
+  claim is_parallel(unit, both, budget.cross_axis)
+
+  axes.along_is_parallel(unit, n, budget.normalizing_distance, budget.normalizing)
+  axes.parallel_keeps_square(unit, n, b.exact(), budget.normalizing, budget.scaling)
+  axes.parallels_chain(unit, n, both, budget.normalizing, budget.scaling)
+}
+
 pub spec fn is_flip_axis(axis: Quad, v: Quad) -> Bool {
   if v.x == 0 and v.y == 0 { return axis == x_axis }
   is_square(axis.exact(), v.exact(), budget.cross_axis)
@@ -72,12 +89,9 @@ pub proof fn flip_is_square(reading: Exact, seen: Quad, bearing: Quad, known: Qu
 proof fn flattening_keeps_normal(reading: Exact, seen: Quad, flat: Quad, axis: Quad) {
   spec z = z_axis.exact()
 
-  require reading.w == 0,
-    reading.x != 0 or reading.y != 0,
-    is_parallel(seen.exact(), reading, budget.scaling)
-  require is_scaled(flat),
-    flat.z == 0,
-    is_parallel(flat.exact(), Exact { ..reading, z: 0 }, budget.scaling)
+  require reading.w == 0, reading.x != 0 or reading.y != 0, is_scaled(flat), flat.z == 0
+  require is_parallel(seen.exact(), reading, budget.scaling)
+  require is_parallel(flat.exact(), Exact { ..reading, z: 0 }, budget.scaling)
   require is_parallel(axis.exact(), exact.cross(z, flat.exact()), budget.cross_axis)
 
   claim is_square(axis.exact(), seen.exact(), budget.flip_axis)
