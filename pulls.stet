@@ -115,13 +115,13 @@ fn Tracker.tilt(self, sighting: Sighting) -> Gap? {
   whole = if gap.are_opposite(seen, known) {
     bearing = if is_near_z(seen) { direction.of(sighting.seen.x, sighting.seen.y, 0) } else { seen }
     flip = gap.flip(bearing)
-    proof gap.flip_is_square(sighting.seen.exact(), seen, bearing, known, flip.axis)
+    proof gap.flip_is_perpendicular(sighting.seen.exact(), seen, bearing, known, flip.axis)
     flip
   } else {
     gap.tilt(seen, known)
   }
 
-  proof square_gap_never_spins(whole, known.exact(), @sees(sighting.known))
+  proof perpendicular_gap_never_spins(whole, known.exact(), @sees(sighting.known))
   whole
 }
 

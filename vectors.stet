@@ -143,7 +143,7 @@ inline fn entry(wide: Int, divisor: Divisor) -> i32 {
 
   lower = (wide - Int((i128(wide) * divisor.shrink) >> 90)) >> 30
   proof reciprocal_divides(wide * one, divisor, lower)
-  i32(nearer(lower, i128(wide) * one, divisor))
+  i32(round_by_remainder(lower, i128(wide) * one, divisor))
 }
 
 // Divides by the norm, to the nearest integer.
@@ -156,12 +156,12 @@ inline fn over_norm(wide: i128, divisor: Divisor) -> i128 {
   lower = (wide - ((rough * divisor.shrink) >> 30)) >> 60
   proof product_is_bounded(rough * (1 << 60) - wide, divisor.shrink, 1 << 60, 1 << 63)
   proof reciprocal_divides(wide, divisor, lower)
-  nearer(lower, wide, divisor)
+  round_by_remainder(lower, wide, divisor)
 }
 
 // Multiplying can't tell which side of a half a quotient is on. So it only narrows the answer to
 // `lower` or the next integer, and the exact remainder chooses between them.
-inline fn nearer(lower: i128, wide: i128, divisor: Divisor) -> i128 {
+inline fn round_by_remainder(lower: i128, wide: i128, divisor: Divisor) -> i128 {
   proved require is_near(lower, 0, 1 << 65), divisor.is_accurate()
   proved require is_roughly_floor(lower, wide, divisor.norm)
   claim is_within_thousandths(result, wide, divisor.norm, 500)

@@ -17,11 +17,11 @@ pub fn point(a: Quad, end: Quad, share: Int) -> Quad {
   proved require is_unit(a), is_unit(end), 0 <= share <= one
   claim is_unit(result)
 
-  b = nearer(a, end)
+  b = nearer_sign(a, end)
   proof arcs.dot_is_within_norms(a.exact(), b.exact())
-  gap = one - rounded(dot(a, b), fine.bits)
-  of_a = i128(weight(one - share, gap))
-  of_b = i128(weight(share, gap))
+  versine = one - rounded(dot(a, b), fine.bits)
+  of_a = i128(weight(one - share, versine))
+  of_b = i128(weight(share, versine))
   proof arcs.weighted_sum_fits(a.exact(), b.exact(), of_a, of_b)
   sum = Quad {
     w: rounded(of_a * a.w + of_b * b.w, fine.bits),
@@ -36,7 +36,7 @@ pub fn point(a: Quad, end: Quad, share: Int) -> Quad {
 
 // Poses that are half a circle apart are a tie, which is broken so that the arc doesn't depend on
 // their signs.
-fn nearer(a: Quad, b: Quad) -> Quad {
+fn nearer_sign(a: Quad, b: Quad) -> Quad {
   proved require is_unit(a), is_unit(b)
   claim is_unit(result) and exact.dot(a.exact(), result.exact()) >= 0
 
@@ -61,7 +61,7 @@ inline fn dot(a: Quad, b: Quad) -> i128 {
 const max_terms = 40
 const last_term = one >> max_terms
 
-// Term n is the one before it times gap * (base - slope * t^2).
+// Term n is the one before it times versine * (base - slope * t^2).
 data Ratio { base: UpToHalf, slope: UpToHalf }
 type UpToHalf = Int where 0 <= it <= one / 2
 
@@ -71,9 +71,9 @@ const ratios: List<Ratio> = List.filled_by(max_terms, i => {
   Ratio { base: one / (2 * n + 1) * n, slope: one / (2 * n + 1) / n }
 })
 
-// Returns sin(tθ) / sin θ, where gap is 1 - cos θ.
-fn weight(t: Int, gap: Int) -> Int {
-  proved require 0 <= t <= one, is_near(gap, 0, one)
+// Returns sin(tθ) / sin θ, where the versine is 1 - cos θ.
+fn weight(t: Int, versine: Int) -> Int {
+  proved require 0 <= t <= one, is_near(versine, 0, one)
   claim t <= result <= 2 * t
 
   t_squared = times(t, t)
@@ -81,7 +81,7 @@ fn weight(t: Int, gap: Int) -> Int {
   for ratio in ratios {
     invariant 0 <= term <= t <= sum <= 2 * t - term
 
-    factor = times(ratio.base - times(ratio.slope, t_squared), gap)
+    factor = times(ratio.base - times(ratio.slope, t_squared), versine)
     term = times(term, factor)
     if term < last_term { break }
     sum += term

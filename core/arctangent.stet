@@ -5,12 +5,13 @@ import ./units { half_circle }
 
 const quarter_circle = half_circle / 2
 
-pub const max_coordinate = 1 << 60
+// The largest x or y that's taken, since the steps stretch the point.
+const max_side = 1 << 60
 
 // The angle from the x axis to (x, y), counterclockwise. It's right to about 2^-54 if the point is
-// at least half of `max_coordinate` from the origin.
+// at least half of `max_side` from the origin.
 pub fn angle_of(x: Int, y: Int) -> Int {
-  proved require is_near(x, 0, max_coordinate), is_near(y, 0, max_coordinate)
+  proved require is_near(x, 0, max_side), is_near(y, 0, max_side)
   claim is_near(result, 0, half_circle)
 
   (run, rise) = (x.abs(), y.abs())
@@ -22,7 +23,7 @@ pub fn angle_of(x: Int, y: Int) -> Int {
 // Turns the point down by each step's angle, unless that would take it below the x axis. No turn
 // is ever taken back, so a point on the axis gives exactly 0.
 fn in_octant(run: Int, rise: Int) -> Int {
-  proved require 0 <= rise <= run <= max_coordinate
+  proved require 0 <= rise <= run <= max_side
   claim 0 <= result <= 1 << 60
 
   // y is doubled at each step, so that it keeps its bits as it shrinks.

@@ -1,7 +1,7 @@
-type Coordinate = Int where -max_coordinate <= it <= max_coordinate
+type Coordinate = Int where -max_side <= it <= max_side
 
 test "a point on an axis has its exact angle" {
-  size = each(1 << 59, 1000 << 50, max_coordinate)
+  size = each(1 << 59, 1000 << 50, max_side)
   expect angle_of(size, 0) == 0
   expect angle_of(0, size) == quarter_circle
   expect angle_of(-size, 0) == half_circle
@@ -10,7 +10,7 @@ test "a point on an axis has its exact angle" {
 
 test "the smallest angles keep their last unit" {
   y = each(1, -1, 2, 1000, -123_456_789)
-  expect angle_of(max_coordinate, y) == y
+  expect angle_of(max_side, y) == y
 }
 
 // The expected values were worked out to 80 digits. `half_circle` accounts for 61 units of error.
@@ -27,7 +27,7 @@ test "an angle is right to 2^-54" {
 }
 
 test "angles agree with floating point all the way round" (along: Coordinate) {
-  edge = each(max_coordinate, -max_coordinate / 2)
+  edge = each(max_side, -max_side / 2)
   (x, y) = each((edge, along), (along, edge))
   expect (F64(angle_of(x, y)) / F64(1 << 60) - F64(y).atan2(F64(x))).abs() <= 1.0e-15
 }

@@ -2,7 +2,7 @@
 
 part proofs/frames
 
-import ../proofs/axes { is_parallel, is_square }
+import ../proofs/axes { is_parallel, is_perpendicular }
 import ../proofs/budget
 import ../proofs/directions
 import ../proofs/norms
@@ -69,18 +69,18 @@ pub fn in_body(pose: Quad, v: Quad) -> Quad {
 }
 
 // The direction of a x b, or zero if they're in line. The product is exact before it's scaled, so
-// this is square to both, however nearly they're in line.
+// this is perpendicular to both, however nearly they're in line.
 pub fn across(a: Quad, b: Quad) -> Quad {
   proved require fits(a), fits(b)
   claim (result == fine.zero) == is_within(exact.cross(a.exact(), b.exact()), 0)
   claim result == fine.zero
-    or is_scaled(result) and is_square(result.exact(), b.exact(), budget.scaling)
+    or is_scaled(result) and is_perpendicular(result.exact(), b.exact(), budget.scaling)
   claim result == fine.zero
     or is_parallel(result.exact(), exact.cross(a.exact(), b.exact()), budget.scaling)
 
   both = cross(a, b)
   normal = of(both.x, both.y, both.z)
-  proof if normal != fine.zero { cross_is_square(a.exact(), b.exact(), normal.exact()) }
+  proof if normal != fine.zero { cross_is_perpendicular(a.exact(), b.exact(), normal.exact()) }
   normal
 }
 

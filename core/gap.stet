@@ -3,7 +3,7 @@
 
 part proofs/gaps
 
-import ../proofs/axes { is_multiple, is_parallel, is_square }
+import ../proofs/axes { is_multiple, is_parallel, is_perpendicular }
 import ../proofs/budget
 import ../proofs/norms
 import ../proofs/numbers { is_near, product_is_bounded }
@@ -26,7 +26,7 @@ const z_axis = Quad { w: 0, x: 0, y: 0, z: fine.one }
 // The smallest turn that takes `seen` to `known`. Opposites have many, so they use `flip`.
 pub fn tilt(seen: Quad, known: Quad) -> Gap {
   proved require fits(seen), fits(known), not are_opposite(seen, known)
-  claim result.angle == 0 or is_square(result.axis.exact(), known.exact(), budget.gap_axis)
+  claim result.angle == 0 or is_perpendicular(result.axis.exact(), known.exact(), budget.gap_axis)
 
   axis = axis_across(seen, known) else return Gap { axis: x_axis, angle: 0 }
   Gap { axis, angle: angle_about(axis, seen, known).abs() }
@@ -46,7 +46,7 @@ fn axis_across(a: Quad, b: Quad) -> Quad? {
   proved require fits(a), fits(b)
   claim (result is none) == is_within(both, 0)
   claim if result is some(axis) {
-    is_axis(axis) and is_square(axis.exact(), b.exact(), budget.cross_axis)
+    is_axis(axis) and is_perpendicular(axis.exact(), b.exact(), budget.cross_axis)
   }
 
   claim if result is some(axis) { is_parallel(axis.exact(), both, budget.cross_axis) }
@@ -103,8 +103,8 @@ fn is_steep(v: Quad, axis: Quad) -> Bool {
   along * along > (v.norm() >> fine.bits) * steepest
 }
 
-// The angle from one direction to another, counterclockwise about a unit axis that's square to
-// both.
+// The angle from one direction to another, counterclockwise about a unit axis that's perpendicular
+// to both.
 fn angle_about(axis: Quad, from: Quad, to: Quad) -> Int {
   proved require is_axis(axis), fits(from), fits(to)
   claim is_near(result, 0, half_circle)

@@ -120,8 +120,8 @@ proof fn defect_moves_little(a: Angle, cos: Int, sinc: Int, error: Int) {
   most = 3 * unit() * scale
   product_is_bounded(a.cos * scale - cos, a.cos * scale + cos, error * scale, most)
   product_is_bounded(a.sinc * scale - sinc, a.sinc * scale + sinc, error * scale, most)
-  gap = a.sinc * a.sinc * scale * scale - sinc * sinc
-  product_is_bounded(a.square, gap, 1 << 130, error * scale * most)
+  difference = a.sinc * a.sinc * scale * scale - sinc * sinc
+  product_is_bounded(a.square, difference, 1 << 130, error * scale * most)
 }
 
 // Each doubling makes both the square and the defect four times as large, at most.

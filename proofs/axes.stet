@@ -6,7 +6,7 @@ import ../core/exact {
   scaled,
 }
 import ./budget { precision }
-import ./directions { across }
+import ./directions { off_line_part }
 import ./norms
 
 // Whether a and b are within an angle of being in line, either way round.
@@ -16,14 +16,14 @@ pub spec fn is_parallel(a: Exact, b: Exact, angle: Int) -> Bool {
 }
 
 // Whether they're within an angle of being at right angles.
-pub spec fn is_square(a: Exact, b: Exact, angle: Int) -> Bool {
+pub spec fn is_perpendicular(a: Exact, b: Exact, angle: Int) -> Bool {
   opaque
   angle >= 0 and dot(a, b) * dot(a, b) * (1 << 122) <= angle * angle * (norm(a) * norm(b))
 }
 
 pub proof fn is_symmetric(a: Exact, b: Exact, angle: Int) {
   claim is_parallel(a, b, angle) == is_parallel(b, a, angle)
-  claim is_square(a, b, angle) == is_square(b, a, angle)
+  claim is_perpendicular(a, b, angle) == is_perpendicular(b, a, angle)
 }
 
 pub proof fn along_is_parallel(a: Exact, b: Exact, distance: Int, angle: Int) {
@@ -39,11 +39,11 @@ pub proof fn parallels_chain(a: Exact, b: Exact, c: Exact, first: Int, second: I
   claim is_parallel(a, c, first + second)
 
   rest = remainder(a, b)
-  (u, v) = (across(rest, c), scaled(across(b, c), dot(a, b)))
+  (u, v) = (off_line_part(rest, c), scaled(off_line_part(b, c), dot(a, b)))
   remainder_is_short(a, b)
-  directions.across_is_off_line(rest, c)
-  prove plus(u, v) == scaled(across(a, c), norm(b))
-  scaling_squares(across(a, c), norm(b))
+  directions.off_line_is_a_norm(rest, c)
+  prove plus(u, v) == scaled(off_line_part(a, c), norm(b))
+  scaling_squares(off_line_part(a, c), norm(b))
   errors_add(
     u,
     v,
@@ -58,14 +58,14 @@ pub proof fn parallels_chain(a: Exact, b: Exact, c: Exact, first: Int, second: I
   )
 }
 
-pub proof fn parallel_keeps_square(a: Exact, b: Exact, c: Exact, first: Int, second: Int) {
-  require is_parallel(a, b, first), is_square(b, c, second), norm(b) > 0
-  claim is_square(a, c, first + second)
+pub proof fn parallel_keeps_perpendicular(a: Exact, b: Exact, c: Exact, first: Int, second: Int) {
+  require is_parallel(a, b, first), is_perpendicular(b, c, second), norm(b) > 0
+  claim is_perpendicular(a, c, first + second)
 
   rest = remainder(a, b)
   (u, v) = (scalar(dot(rest, c)), scalar(dot(a, b) * dot(b, c)))
   remainder_is_short(a, b)
-  directions.across_is_off_line(rest, c)
+  directions.off_line_is_a_norm(rest, c)
   norms.norm_is_not_negative(a)
   norms.norm_is_not_negative(c)
   prove plus(u, v) == scalar(norm(b) * dot(a, c))
@@ -81,7 +81,7 @@ spec fn remainder(a: Exact, b: Exact) -> Exact { minus(scaled(a, norm(b)), scale
 proof fn remainder_is_short(a: Exact, b: Exact) {
   claim norm(remainder(a, b)) == norm(b) * off_line(a, b) and off_line(a, b) >= 0
 
-  directions.across_is_off_line(a, b)
+  directions.off_line_is_a_norm(a, b)
   norm_of_difference(a, b, norm(b), dot(a, b))
 }
 
@@ -145,7 +145,7 @@ proof fn distances_add(u: Exact, v: Exact, n: Int, of_u: Int, of_v: Int) {
   require n >= 0, of_u >= 0, of_v >= 0, norm(u) <= of_u * of_u * n, norm(v) <= of_v * of_v * n
   claim norm(plus(u, v)) <= (of_u + of_v) * (of_u + of_v) * n
 
-  directions.across_is_off_line(u, v)
+  directions.off_line_is_a_norm(u, v)
   directions.lengths_add(norm(u), norm(v), dot(u, v), n, of_u, of_v)
 }
 
@@ -206,7 +206,7 @@ pub proof fn turn_keeps_axis(turn: Exact, axis: Exact, target: Exact) {
     off_line(turn, target) <= precision * precision * norm(target)
   }
 
-  claim if is_square(axis, target, budget.total) {
+  claim if is_perpendicular(axis, target, budget.total) {
     dot(turn, target) * dot(turn, target) <= precision * precision * norm(target)
   }
 
@@ -215,13 +215,15 @@ pub proof fn turn_keeps_axis(turn: Exact, axis: Exact, target: Exact) {
       (if is_parallel(axis, target, budget.total) {
         off_line(turn, target) <= precision * precision * norm(target)
       })
-        and if is_square(axis, target, budget.total) {
+        and if is_perpendicular(axis, target, budget.total) {
           dot(turn, target) * dot(turn, target) <= precision * precision * norm(target)
         }
     }
   } by {
     if is_parallel(axis, target, budget.total) { multiple_is_parallel(turn, axis, length, target) }
-    if is_square(axis, target, budget.total) { multiple_is_square(turn, axis, length, target) }
+    if is_perpendicular(axis, target, budget.total) {
+      multiple_is_perpendicular(turn, axis, length, target)
+    }
   }
 }
 
@@ -233,23 +235,23 @@ proof fn multiple_is_parallel(turn: Exact, axis: Exact, length: Int, target: Exa
   vector = Exact { ..axis, w: 0 }
   error = minus(scaled(turn, 1 << 61), scaled(vector, length))
   norms.parts_bound_norm(error, 1 << 60)
-  directions.across_is_off_line(vector, target)
-  directions.across_is_off_line(error, target)
+  directions.off_line_is_a_norm(vector, target)
+  directions.off_line_is_a_norm(error, target)
   prove off_line(vector, target) == off_line(axis, target) - axis.w * axis.w * norm(target)
   mul_nonnegative(axis.w * axis.w, norm(target))
-  (u, e) = (across(vector, target), across(error, target))
-  prove scaled(across(turn, target), 1 << 61) == plus(scaled(u, length), e)
-  rounding_adds(across(turn, target), u, e, length, norm(axis), norm(error), norm(target))
+  (u, e) = (off_line_part(vector, target), off_line_part(error, target))
+  prove scaled(off_line_part(turn, target), 1 << 61) == plus(scaled(u, length), e)
+  rounding_adds(off_line_part(turn, target), u, e, length, norm(axis), norm(error), norm(target))
 }
 
-proof fn multiple_is_square(turn: Exact, axis: Exact, length: Int, target: Exact) {
+proof fn multiple_is_perpendicular(turn: Exact, axis: Exact, length: Int, target: Exact) {
   require 0 <= length <= 51 << 56, is_multiple(turn, axis, length), norm(axis) <= 129 << 115
-  require target.w == 0, is_square(axis, target, budget.total)
+  require target.w == 0, is_perpendicular(axis, target, budget.total)
   claim dot(turn, target) * dot(turn, target) <= precision * precision * norm(target)
 
   error = minus(scaled(turn, 1 << 61), scaled(Exact { ..axis, w: 0 }, length))
   norms.parts_bound_norm(error, 1 << 60)
-  directions.across_is_off_line(error, target)
+  directions.off_line_is_a_norm(error, target)
   (u, e) = (scalar(dot(axis, target)), scalar(dot(error, target)))
   rounding_adds(scalar(dot(turn, target)), u, e, length, norm(axis), norm(error), norm(target))
 }

@@ -131,7 +131,7 @@ proof fn nudge(a: Exact, next: Exact, target: Exact, distance: Int, error: Int) 
 
   claim is_along(next, target, distance + error)
 
-  (u, v) = (across(a, target), across(e, target))
+  (u, v) = (off_line_part(a, target), off_line_part(e, target))
   prove off_line(a, target) == norm(u) and off_line(e, target) == norm(v)
   prove off_line(next, target) == norm(u) + 2 * dot(u, v) + norm(v)
   prove dot(next, target) == dot(a, target) + dot(e, target)
@@ -164,19 +164,21 @@ pub proof fn lengths_add(norm_u: Int, norm_v: Int, both: Int, n: Int, of_u: Int,
 }
 
 // The part of `a` that's at right angles to b, as seen from b.
-pub spec fn across(a: Exact, b: Exact) -> Exact { Exact { ..product(conjugate(b), a), w: 0 } }
+pub spec fn off_line_part(a: Exact, b: Exact) -> Exact {
+  Exact { ..product(conjugate(b), a), w: 0 }
+}
 
 // The Cauchy-Schwarz inequality.
 proof fn off_line_is_not_negative(a: Exact, b: Exact) {
   claim off_line(a, b) >= 0
 
-  square_is_not_negative(across(a, b).x)
-  square_is_not_negative(across(a, b).y)
-  square_is_not_negative(across(a, b).z)
+  square_is_not_negative(off_line_part(a, b).x)
+  square_is_not_negative(off_line_part(a, b).y)
+  square_is_not_negative(off_line_part(a, b).z)
 }
 
-pub proof fn across_is_off_line(a: Exact, b: Exact) {
-  claim norm(across(a, b)) == off_line(a, b) and off_line(a, b) >= 0
+pub proof fn off_line_is_a_norm(a: Exact, b: Exact) {
+  claim norm(off_line_part(a, b)) == off_line(a, b) and off_line(a, b) >= 0
 
   off_line_is_not_negative(a, b)
 }

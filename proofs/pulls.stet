@@ -1,5 +1,5 @@
-// Why every part of a tilt gap is square to the known direction, and every part of a heading gap is
-// about its axis.
+// Why every part of a tilt gap is perpendicular to the known direction, and every part of a heading
+// gap is about its axis.
 
 part of quaternion
 
@@ -19,15 +19,15 @@ spec fn never_tilts(whole: Gap, about: Exact) -> Bool {
   }
 }
 
-proof fn square_gap_never_spins(whole: Gap, known: Exact, truth: Exact) {
-  require whole.angle == 0 or axes.is_square(whole.axis.exact(), known, budget.gap_axis)
+proof fn perpendicular_gap_never_spins(whole: Gap, known: Exact, truth: Exact) {
+  require whole.angle == 0 or axes.is_perpendicular(whole.axis.exact(), known, budget.gap_axis)
   require norm(known) > 0, axes.is_parallel(known, truth, budget.in_body), truth.w == 0
   claim never_spins(whole, truth)
 
   axis = whole.axis.exact()
   if whole.angle != 0 {
     axes.is_symmetric(known, truth, budget.in_body)
-    axes.parallel_keeps_square(truth, known, axis, budget.in_body, budget.gap_axis)
+    axes.parallel_keeps_perpendicular(truth, known, axis, budget.in_body, budget.gap_axis)
     axes.is_symmetric(truth, axis, budget.total)
   }
 

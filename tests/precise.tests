@@ -123,7 +123,7 @@ pub fn Precise.vector(self) -> Vector { Vector { x: as_int(@x), y: as_int(@y), z
 
 fn as_int(n: Integer) -> Int { n.to_int() else panic("it's too large") }
 
-const half_circle = 3_622_009_729_038_561_421
+const true_half_circle = 3_622_009_729_038_561_421
 
 // The angle between two vectors in a Turn's units. It's halved five times, and then comes from the
 // series t - t^3 / 3 + t^5 / 5 - ... in its tangent.
@@ -131,7 +131,7 @@ pub fn angle(a: Precise, b: Precise) -> Int {
   size = root(a.norm().mul(b.norm()).shl(256))
   rise = quotient(root(a.cross(b).norm().shl(256)).shl(128), size)
   var run = quotient(a.dot(b).shl(256), size)
-  if rise.is_zero() and run.sign() < 0 { return half_circle }
+  if rise.is_zero() and run.sign() < 0 { return true_half_circle }
   for _ in 0..5 { run = run.add(root(run.mul(run).add(rise.mul(rise)))) }
 
   tangent = quotient(rise.shl(128), run)
@@ -182,7 +182,7 @@ pub fn heading(tracker: Tracker, sighting: Sighting, axis: Vector) -> Int {
 pub fn clearance(tracker: Tracker, sighting: Sighting, axis: Vector) -> Int {
   of_seen = angle(in_world(tracker, of_vector(sighting.seen)), of_vector(axis))
   of_known = angle(of_vector(sighting.known), of_vector(axis))
-  min(min(of_seen, half_circle - of_seen), min(of_known, half_circle - of_known))
+  min(min(of_seen, true_half_circle - of_seen), min(of_known, true_half_circle - of_known))
 }
 
 // How much of a turn is about a direction in the body's frame, either way.

@@ -113,16 +113,16 @@ pub proof fn negatives_see_alike(a: Quad, b: Quad, v: Quad) {
   prove half_a.times(a) == half_b.times(b)
 }
 
-proof fn cross_is_square(a: Exact, b: Exact, normal: Exact) {
+proof fn cross_is_perpendicular(a: Exact, b: Exact, normal: Exact) {
   spec both = exact.cross(a, b)
 
   require a.w == 0, b.w == 0, not is_within(both, 0), is_parallel(normal, both, budget.scaling)
 
-  claim is_square(normal, b, budget.scaling)
+  claim is_perpendicular(normal, b, budget.scaling)
 
-  // The exact cross product is exactly square to b.
+  // The exact cross product is exactly perpendicular to b.
   prove exact.dot(both, b) == 0
-  axes.parallel_keeps_square(normal, both, b, budget.scaling, 0)
+  axes.parallel_keeps_perpendicular(normal, both, b, budget.scaling, 0)
 }
 
 // q is the scaled vector v, taken into the body's frame without the pose's residue.

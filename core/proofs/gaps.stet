@@ -51,24 +51,30 @@ proof fn normalizing_keeps_normal(axis: Quad, normal: Quad, a: Quad, b: Quad) {
 
   require fine.is_unit(axis), exact.is_along(unit, n, budget.normalizing_distance)
   require is_scaled(normal), is_parallel(n, both, budget.scaling)
-  require is_square(n, b.exact(), budget.scaling)
+  require is_perpendicular(n, b.exact(), budget.scaling)
 
-  claim is_square(unit, b.exact(), budget.cross_axis)
+  claim is_perpendicular(unit, b.exact(), budget.cross_axis)
   claim is_parallel(unit, both, budget.cross_axis)
 
   axes.along_is_parallel(unit, n, budget.normalizing_distance, budget.normalizing)
-  axes.parallel_keeps_square(unit, n, b.exact(), budget.normalizing, budget.scaling)
+  axes.parallel_keeps_perpendicular(unit, n, b.exact(), budget.normalizing, budget.scaling)
   axes.parallels_chain(unit, n, both, budget.normalizing, budget.scaling)
 }
 
 pub spec fn is_flip_axis(axis: Quad, v: Quad) -> Bool {
   if v.x == 0 and v.y == 0 { return axis == x_axis }
-  is_square(axis.exact(), v.exact(), budget.cross_axis)
+  is_perpendicular(axis.exact(), v.exact(), budget.cross_axis)
     and is_parallel(axis.exact(), exact.cross(z_axis.exact(), v.exact()), budget.cross_axis)
 }
 
 // `seen` is the reading, scaled. What's flipped is either that, or the reading's x and y alone.
-pub proof fn flip_is_square(reading: Exact, seen: Quad, bearing: Quad, known: Quad, axis: Quad) {
+pub proof fn flip_is_perpendicular(
+  reading: Exact,
+  seen: Quad,
+  bearing: Quad,
+  known: Quad,
+  axis: Quad,
+) {
   spec level = Exact { ..reading, z: 0 }
 
   require reading.w == 0, is_within(reading, 1 << 63), not is_within(reading, 0)
@@ -76,7 +82,7 @@ pub proof fn flip_is_square(reading: Exact, seen: Quad, bearing: Quad, known: Qu
   require bearing == seen or bearing == direction.of(reading.x, reading.y, 0)
   require is_direction(known), are_opposite(seen, known), is_flip_axis(axis, bearing)
 
-  claim is_square(axis.exact(), known.exact(), budget.gap_axis)
+  claim is_perpendicular(axis.exact(), known.exact(), budget.gap_axis)
 
   if bearing != seen and not is_within(level, 0) {
     flattening_keeps_normal(reading, seen, bearing, axis)
@@ -85,7 +91,7 @@ pub proof fn flip_is_square(reading: Exact, seen: Quad, bearing: Quad, known: Qu
   opposites_share_normals(seen, known, axis)
 }
 
-// z x flat is in line with z x reading, which is exactly square to the reading.
+// z x flat is in line with z x reading, which is exactly perpendicular to the reading.
 proof fn flattening_keeps_normal(reading: Exact, seen: Quad, flat: Quad, axis: Quad) {
   spec z = z_axis.exact()
 
@@ -94,13 +100,19 @@ proof fn flattening_keeps_normal(reading: Exact, seen: Quad, flat: Quad, axis: Q
   require is_parallel(flat.exact(), Exact { ..reading, z: 0 }, budget.scaling)
   require is_parallel(axis.exact(), exact.cross(z, flat.exact()), budget.cross_axis)
 
-  claim is_square(axis.exact(), seen.exact(), budget.flip_axis)
+  claim is_perpendicular(axis.exact(), seen.exact(), budget.flip_axis)
 
   (of_flat, of_reading) = (exact.cross(z, flat.exact()), exact.cross(z, reading))
   crossing_keeps_angle(flat.exact(), reading)
-  axes.parallel_keeps_square(of_flat, of_reading, reading, budget.scaling, 0)
-  axes.parallel_keeps_square(axis.exact(), of_flat, reading, budget.cross_axis, budget.scaling)
-  axes.parallel_keeps_square(
+  axes.parallel_keeps_perpendicular(of_flat, of_reading, reading, budget.scaling, 0)
+  axes.parallel_keeps_perpendicular(
+    axis.exact(),
+    of_flat,
+    reading,
+    budget.cross_axis,
+    budget.scaling,
+  )
+  axes.parallel_keeps_perpendicular(
     seen.exact(),
     reading,
     axis.exact(),
@@ -115,7 +127,7 @@ proof fn crossing_keeps_angle(flat: Exact, v: Exact) {
   require flat.w == 0, flat.z == 0, v.w == 0, is_parallel(flat, Exact { ..v, z: 0 }, budget.scaling)
 
   claim is_parallel(exact.cross(z, flat), exact.cross(z, v), budget.scaling)
-  claim is_square(exact.cross(z, v), v, 0)
+  claim is_perpendicular(exact.cross(z, v), v, 0)
 
   (a, b, level) = (exact.cross(z, flat), exact.cross(z, v), Exact { ..v, z: 0 })
   (before, after) = (exact.dot(flat, level), exact.dot(a, b))
@@ -135,17 +147,17 @@ proof fn opposites_share_normals(seen: Quad, known: Quad, axis: Quad) {
   spec (s, k) = (seen.exact(), known.exact())
 
   require is_scaled(seen), is_direction(known), is_within(exact.cross(s, k), max_cross_error)
-  require is_square(axis.exact(), s, budget.flip_axis) or axis == x_axis and seen.x == 0
+  require is_perpendicular(axis.exact(), s, budget.flip_axis) or axis == x_axis and seen.x == 0
 
-  claim is_square(axis.exact(), k, budget.gap_axis)
+  claim is_perpendicular(axis.exact(), k, budget.gap_axis)
 
   prove exact.off_line(k, s) == norm(exact.cross(s, k))
   norms.parts_bound_norm(exact.cross(s, k), max_cross_error)
   product_grows(1 << 119, 1 << 120, norm(k), norm(s))
 
-  // The two are so nearly in line that what's square to one is square to the other.
+  // The two are so nearly in line that what's perpendicular to one is perpendicular to the other.
   prove is_parallel(k, s, budget.opposites)
-  axes.parallel_keeps_square(k, s, axis.exact(), budget.opposites, budget.flip_axis)
+  axes.parallel_keeps_perpendicular(k, s, axis.exact(), budget.opposites, budget.flip_axis)
 }
 
 proof fn either_way_is_parallel(axis: Exact, up: Exact) {

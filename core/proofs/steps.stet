@@ -3,13 +3,13 @@
 part of step
 
 // `s` is the true square n, cut to 64 fraction bits.
-spec fn is_square(s: Int, n: Int) -> Bool {
+spec fn is_cut_square(s: Int, n: Int) -> Bool {
   0 <= s <= 3 << 54 and 0 <= n - s * (1 << 74) <= 65 << 68
 }
 
 // One step of Horner's rule, where `inner` stands for exact / scale.
 proof fn high_word_is_near(s: Int, n: Int, inner: Int, exact: Int, scale: Int) {
-  require is_square(s, n), is_near(inner, 0, one), scale > 0
+  require is_cut_square(s, n), is_near(inner, 0, one), scale > 0
   require is_near(inner * scale, exact, 2 * scale)
   claim is_near(((s * inner) >> 64) * scale * unit(), n * exact, scale * (5 << 136))
 
@@ -28,7 +28,7 @@ spec fn exact_cubic(n: Int, t: [Int; 4]) -> Int {
 }
 
 proof fn cubic_is_near(s: Int, n: Int, t: [Int; 4]) {
-  require is_square(s, n), every term in t { 0 <= term <= one / 2 }
+  require is_cut_square(s, n), every term in t { 0 <= term <= one / 2 }
   claim is_near(cut_cubic(s, t) * (1 << 414), exact_cubic(n, t), 5 << 412)
   claim is_near(((s * cut_cubic(s, t)) >> 64) * (1 << 552), n * exact_cubic(n, t), 5 << 550)
 
@@ -41,7 +41,7 @@ proof fn cubic_is_near(s: Int, n: Int, t: [Int; 4]) {
 }
 
 proof fn series_are_near(s: Int, n: Int) {
-  require is_square(s, n), n <= 3 << 128
+  require is_cut_square(s, n), n <= 3 << 128
   claim is_fine(one - ((s * cut_cubic(s, cos_terms)) >> 64), trig.small(n).cos, 2)
   claim is_fine(one - ((s * cut_cubic(s, sinc_terms)) >> 64), trig.small(n).sinc, 2)
 
