@@ -1,5 +1,6 @@
 import quaternion { Fraction, Rotation, Turn, Vector, degree, one }
 import random
+import ./generate { TurnBits }
 import ./plain
 
 test "a blend moves at a steady speed" {
@@ -16,7 +17,7 @@ test "a blend takes the shorter way round" {
 
 test "a blend starts and ends exactly at its poses" (seed: Int) {
   var rng = random.new(seed)
-  (a, b) = (plain.any_rotation(edit rng), plain.any_rotation(edit rng))
+  (a, b) = (generate.any_rotation(edit rng), generate.any_rotation(edit rng))
   expect a.blend(b, 0) == a and a.blend(b, one) == b
 }
 
@@ -26,15 +27,13 @@ test "a blend that would move by less than half an output unit stays where it is
   expect Rotation.identity().blend(to, one / 4096) == Rotation.of(one, 0, 0, z)
 }
 
-type TurnBits = Int where 0 <= it <= 61
-
 test "a blend of near or far poses is the true one, rounded" (seed: Int, bits: TurnBits) {
   var rng = random.new(seed)
-  a = plain.any_rotation(edit rng)
+  a = generate.any_rotation(edit rng)
   for b in [
     a,
-    a.compose(Rotation.of_turn(plain.any_turn(edit rng, bits))),
-    plain.any_rotation(edit rng),
+    a.compose(Rotation.of_turn(generate.any_turn(edit rng, bits))),
+    generate.any_rotation(edit rng),
   ] {
     (start, end) = (plain.of(a), plain.of(b))
     if start.dot(end) == 0.0 { continue }  // Either arc would do. The next test covers this.
@@ -50,7 +49,7 @@ test "a blend of near or far poses is the true one, rounded" (seed: Int, bits: T
 
 test "poses half a circle apart blend along one of their two arcs" (seed: Int) {
   var rng = random.new(seed)
-  a = plain.any_rotation(edit rng)
+  a = generate.any_rotation(edit rng)
   b = half_circle_from(a)
   share = 1 + rng.below(one - 1)
   expect [1.0, -1.0].any(sign => {
@@ -61,8 +60,8 @@ test "poses half a circle apart blend along one of their two arcs" (seed: Int) {
 
 test "a blend doesn't depend on its poses' signs, even in a tie" (seed: Int, share: Fraction) {
   var rng = random.new(seed)
-  a = plain.any_rotation(edit rng)
-  for b in [plain.any_rotation(edit rng), half_circle_from(a)] {
+  a = generate.any_rotation(edit rng)
+  for b in [generate.any_rotation(edit rng), half_circle_from(a)] {
     want = a.blend(b, share).matrix()
     expect a.negated().blend(b, share).matrix() == want
     expect a.blend(b.negated(), share).matrix() == want

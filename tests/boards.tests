@@ -1,16 +1,16 @@
 import quaternion { Rotation, Sighting, Tracker, Turn, Vector, degree, one }
 import random
-import ./plain
+import ./generate
 
 test "a board that joins late holds the same bits from then on" (seed: Int, turns: List<Turn>) {
   var rng = random.new(seed)
-  var first = Tracker.new(plain.any_rotation(edit rng))
+  var first = Tracker.new(generate.any_rotation(edit rng))
   for turn in turns { first.turn(turn) }
 
   var second = Tracker.of_words(first.words()) else panic("a tracker's own words were refused")
   for _ in 0..100 {
     expect second == first
-    turn = plain.any_turn(edit rng, 50)
+    turn = generate.any_turn(edit rng, 50)
     first.turn(turn)
     second.turn(turn)
   }
@@ -53,7 +53,7 @@ test "a fixed stream of turns always gives the same bits" {
 
 test "a fixed stream of ordinary samples always gives the same bits" {
   var rng = random.new(3), tracker = Tracker.new()
-  for i in 0..5000 { tracker.turn(plain.any_turn(edit rng, i % 57)) }
+  for i in 0..5000 { tracker.turn(generate.any_turn(edit rng, i % 57)) }
 
   expect tracker.words() == [
     2_295_492_817_162_748_301, 3_942_444_709_387_478, 202_990_462_687_911_014,
@@ -87,7 +87,7 @@ test "a fixed stream of pulls always gives the same bits, on the board that's se
   var rng = random.new(5), sensing = Tracker.new(), other = Tracker.new()
   for i in 0..500 {
     [seen, known, axis] = [i % 62, 10, 61].map(bits => {
-      t = plain.any_turn(edit rng, bits)
+      t = generate.any_turn(edit rng, bits)
       Vector { x: t.x, y: t.y, z: t.z }
     }) else panic("there are three")
 
@@ -108,9 +108,9 @@ test "a fixed stream of pulls always gives the same bits, on the board that's se
 test "a fixed stream of mounted samples always gives the same bits, on both boards" {
   var rng = random.new(9), sensing = Tracker.new(), other = Tracker.new(), refused = 0
   for i in 0..1000 {
-    t = plain.any_turn(edit rng, i % 62)
+    t = generate.any_turn(edit rng, i % 62)
     sample = Turn { x: 4 * t.x, y: 4 * t.y + 1, z: 4 * t.z + 3 }
-    mounting = Rotation.of_turn(plain.any_turn(edit rng, 61))
+    mounting = Rotation.of_turn(generate.any_turn(edit rng, 61))
     if sensing.turn_mounted(sample, mounting) is some(turn) {
       other.turn(turn)
     } else {

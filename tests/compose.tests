@@ -1,5 +1,6 @@
 import quaternion { Rotation, Tracker, Vector, one }
 import random
+import ./generate
 import ./plain { Plain }
 
 test "integers of any scale are normalized to the nearest rotation" (parts: [Int; 4]) {
@@ -31,7 +32,7 @@ test "the right-hand rotation is applied first" {
 
 test "a composed rotation is the true product, whichever signs are used" (seed: Int) {
   var rng = random.new(seed)
-  (a, b) = (plain.any_rotation(edit rng), plain.any_rotation(edit rng))
+  (a, b) = (generate.any_rotation(edit rng), generate.any_rotation(edit rng))
   got = a.compose(b)
   expect plain.of(a).times(plain.of(b)).distance(plain.of(got)) <= 1.0
   expect a.negated().compose(b) == got.negated()
@@ -40,7 +41,7 @@ test "a composed rotation is the true product, whichever signs are used" (seed: 
 
 test "composing with the identity changes nothing" (seed: Int) {
   var rng = random.new(seed)
-  q = plain.any_rotation(edit rng)
+  q = generate.any_rotation(edit rng)
   expect q.compose(Rotation.identity()) == q
   expect Rotation.identity().compose(q) == q
 }
@@ -54,7 +55,7 @@ test "composing corrects a length once it's out of tolerance, and a new tracker 
 
 test "a rotation's inverse undoes it, from either side" (seed: Int) {
   var rng = random.new(seed)
-  q = plain.any_rotation(edit rng)
+  q = generate.any_rotation(edit rng)
   for rest in [q.compose(q.inverse()), q.inverse().compose(q)] {
     expect rest.w > 0 and rest.x == 0 and rest.y == 0 and rest.z == 0
   }
@@ -62,7 +63,7 @@ test "a rotation's inverse undoes it, from either side" (seed: Int) {
 
 test "repeated squaring, which doubles any error in length, stays in tolerance" (seed: Int) {
   var rng = random.new(seed)
-  var q = plain.any_rotation(edit rng)
+  var q = generate.any_rotation(edit rng)
   for _ in 0..200 {
     q = q.compose(q)
     expect plain.length_error(q) <= 2.0

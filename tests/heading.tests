@@ -1,6 +1,6 @@
 import quaternion { Rotation, Sighting, Tracker, Turn, Vector, degree }
 import random
-import ./plain
+import ./generate
 import ./precise
 import ./sightings { answered, degrees, is_about, negated, norm, precision, turned, up, vector }
 
@@ -24,12 +24,12 @@ test "a direction that's less than a degree from the axis has no heading" {
 
 test "the edge is within a millionth of a degree, in any pose" (seed: Int) {
   var rng = random.new(seed)
-  tracker = plain.any_tracker(edit rng)
-  axis = sightings.any_vector(edit rng)
+  tracker = generate.any_tracker(edit rng)
+  axis = generate.any_vector(edit rng)
   in_world = precise.of_vector(axis)
   (of_seen, of_known) = each((1.000_001, 1.000_001), (0.999_999, 50.0), (50.0, 0.999_999))
-  seen = sightings.any_at(edit rng, precise.in_body(tracker, in_world), of_seen)
-  known = sightings.any_at(edit rng, in_world, of_known)
+  seen = generate.any_at(edit rng, precise.in_body(tracker, in_world), of_seen)
+  known = generate.any_at(edit rng, in_world, of_known)
   gap = tracker.heading_gap(Sighting { seen, known }, axis)
   expect (gap is none) == (min(of_seen, of_known) < 1.0)
 }
@@ -55,7 +55,7 @@ test "a heading within rounding of half a circle counts as one, from either side
 
 test "half a circle is counterclockwise about the axis, whatever the pose" (seed: Int) {
   var rng = random.new(seed)
-  (tracker, pose) = sightings.any_simple_pose(edit rng)
+  (tracker, pose) = generate.any_simple_pose(edit rng)
 
   // In the body's frame, the two are on exactly opposite sides of the axis, and may be steep.
   a = vector(rng.below(2001) - 1000, rng.below(2001) - 1000, rng.below(500) + 500)
@@ -90,9 +90,9 @@ fn check_gap(tracker: Tracker, sighting: Sighting, axis: Vector) {
 
 test "a heading gap is the true one, about any axis" (seed: Int) {
   var rng = random.new(seed)
-  tracker = plain.any_tracker(edit rng)
-  axis = sightings.any_vector(edit rng)
-  check_gap(tracker, sightings.any_heading(edit rng, tracker, axis), axis)
+  tracker = generate.any_tracker(edit rng)
+  axis = generate.any_vector(edit rng)
+  check_gap(tracker, generate.any_heading(edit rng, tracker, axis), axis)
 }
 
 test "any integers at all have the true heading gap" (

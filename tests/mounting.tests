@@ -1,6 +1,6 @@
 import quaternion { Rotation, Tracker, Turn, Vector, degree, max_coordinate, one }
 import random
-import ./plain
+import ./generate
 import ./precise
 
 fn rotation(w: Int, x: Int, y: Int, z: Int) -> Rotation {
@@ -69,9 +69,9 @@ test "the pose makes no difference to the turn" {
 
 test "each sample is rotated by its own mounting, just as a vector would be" (seed: Int) {
   var rng = random.new(seed)
-  var tracker = plain.any_tracker(edit rng)
+  var tracker = generate.any_tracker(edit rng)
   for bits in 0..=61 {
-    (mounting, sample) = (plain.any_rotation(edit rng), plain.any_turn(edit rng, bits))
+    (mounting, sample) = (generate.any_rotation(edit rng), generate.any_turn(edit rng, bits))
     made = tracker.turn_mounted(sample, mounting) else panic("it was refused")
     expect vector(made) == mounting.rotate(vector(sample))
   }
@@ -87,11 +87,11 @@ test "the smallest sample isn't dropped when it's spread over all three axes" {
 
 test "any reading keeps boards in step, and only a huge one is refused" (seed: Int, odd: Turn) {
   var rng = random.new(seed)
-  var sensing = plain.any_tracker(edit rng)
+  var sensing = generate.any_tracker(edit rng)
   var opposite = copy sensing, other = copy sensing
-  large = plain.any_turn(edit rng, 61)
+  large = generate.any_turn(edit rng, 61)
   for sample in [odd, Turn { x: 4 * large.x, y: 4 * large.y, z: 4 * large.z }] {
-    mounting = plain.any_rotation(edit rng)
+    mounting = generate.any_rotation(edit rng)
     answer = sensing.turn_mounted(sample, mounting)
     expect opposite.turn_mounted(sample, mounting.negated()) == answer
     expect answer.map(vector) == precise.rotated(mounting, vector(sample))
@@ -115,7 +115,7 @@ test "a turn that doesn't fit is refused, and changes no bit" {
   )
 
   var rng = random.new(1)
-  before = plain.any_tracker(edit rng)
+  before = generate.any_tracker(edit rng)
   var after = copy before
   expect after.turn_mounted(sample, mounting) is none
   expect after == before

@@ -1,8 +1,7 @@
 // The textbook's rotations, in floating point, for the tests to compare with. None of this calls
 // the package's arithmetic.
 
-import quaternion { Rotation, Tracker, Turn, Vector }
-import random
+import quaternion { Rotation, Turn, Vector }
 
 pub const scale = 1_073_741_824.0
 
@@ -36,23 +35,6 @@ pub fn Plain.rotate(self, v: Vector) -> Plain {
   @times(Plain { w: 0.0, x: F64(v.x), y: F64(v.y), z: F64(v.z) }).times(conjugate)
 }
 
-pub fn nearest(value: F64) -> Int { value.round().to_int() else panic("it's too large") }
-
-// A random rotation. Its length may be anywhere in the tolerance, and parts are often 0.
-pub fn any_rotation(edit rng: random.Rng) -> Rotation {
-  loop {
-    (w, x, y, z) = (any_part(edit rng), any_part(edit rng), any_part(edit rng), any_part(edit rng))
-    if [w, x, y, z].all(n => n == 0.0) { continue }
-    q = Plain { w, x, y, z }.normalized().scaled(scale + 4.0 * rng.float() - 2.0)
-    found = Rotation.of(nearest(q.w), nearest(q.x), nearest(q.y), nearest(q.z))
-    if found is some(rotation) { return rotation }
-  }
-}
-
-fn any_part(edit rng: random.Rng) -> F64 {
-  if rng.below(5) == 0 { 0.0 } else { 2.0 * rng.float() - 1.0 }
-}
-
 // The largest difference between the parts of the two, in output units.
 pub fn Plain.distance(self, b: Plain) -> F64 {
   scale * max(max((@w - b.w).abs(), (@x - b.x).abs()), max((@y - b.y).abs(), (@z - b.z).abs()))
@@ -66,23 +48,6 @@ pub fn of_turn(turn: Turn) -> Plain {
   angle = v.dot(v).sqrt()
   if angle == 0.0 { return Plain { ..v, w: 1.0 } }
   Plain { ..v.scaled((angle / 2.0).sin() / angle), w: (angle / 2.0).cos() }
-}
-
-// A random turn of up to 2^bits units about each axis.
-pub fn any_turn(edit rng: random.Rng, bits: Int) -> Turn {
-  limit = 1 << bits
-  Turn {
-    x: rng.below(2 * limit) - limit,
-    y: rng.below(2 * limit) - limit,
-    z: rng.below(2 * limit) - limit,
-  }
-}
-
-// A random tracker that has been running, so that it has residues.
-pub fn any_tracker(edit rng: random.Rng) -> Tracker {
-  var tracker = Tracker.new(any_rotation(edit rng))
-  tracker.turn(any_turn(edit rng, rng.below(62)))
-  tracker
 }
 
 // The point a share t of the way along the arc from this quaternion to b.

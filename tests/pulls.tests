@@ -1,6 +1,6 @@
 import quaternion { Fraction, Rotation, Sighting, Tracker, Turn, Vector, degree, one }
 import random
-import ./plain
+import ./generate
 import ./precise
 import ./sightings { answered, degrees, is_about, negated, norm, precision, turned, up, vector }
 
@@ -150,8 +150,8 @@ fn check_length(made: Turn, share: Fraction, limit: Int?, before: Int, after: In
 
 test "a tilt pull closes its share of the gap, and doesn't spin the body" (seed: Int) {
   var rng = random.new(seed)
-  before = plain.any_tracker(edit rng)
-  sighting = sightings.any_sighting(edit rng, before)
+  before = generate.any_tracker(edit rng)
+  sighting = generate.any_sighting(edit rng, before)
   gap = precise.tilt(before, sighting)
   share = any_share(edit rng)
   limit = any_limit(edit rng, gap, share)
@@ -166,9 +166,9 @@ test "a tilt pull closes its share of the gap, and doesn't spin the body" (seed:
 
 test "a heading pull closes its share of the gap, and doesn't tilt the body" (seed: Int) {
   var rng = random.new(seed)
-  before = plain.any_tracker(edit rng)
-  axis = sightings.any_vector(edit rng)
-  sighting = sightings.any_heading(edit rng, before, axis)
+  before = generate.any_tracker(edit rng)
+  axis = generate.any_vector(edit rng)
+  sighting = generate.any_heading(edit rng, before, axis)
   if before.heading_gap(sighting, axis) is none { return }
   gap = precise.heading(before, sighting, axis)
   share = any_share(edit rng)

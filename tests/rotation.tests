@@ -2,6 +2,7 @@ import quaternion { Rotation, Vector, max_coordinate, one }
 import random
 import sim
 import tasks
+import ./generate
 import ./plain
 import ./precise
 
@@ -26,7 +27,7 @@ test "a quarter turn about z takes x to y" {
 
 test "a rotated vector is the true one, rounded" (seed: Int, x: i32, y: i32, z: i32) {
   var rng = random.new(seed)
-  q = plain.any_rotation(edit rng)
+  q = generate.any_rotation(edit rng)
   v = Vector { x, y, z }
   got = q.rotate(v)
   want = plain.of(q).rotate(v)
@@ -38,8 +39,8 @@ test "a rotated vector is the true one, rounded" (seed: Int, x: i32, y: i32, z: 
 test "a vector of any size is rotated to the nearest unit" (seed: Int) {
   var rng = random.new(seed)
   for bits in 0..=61 {
-    q = plain.any_rotation(edit rng)
-    parts = plain.any_turn(edit rng, bits)
+    q = generate.any_rotation(edit rng)
+    parts = generate.any_turn(edit rng, bits)
     v = Vector { x: parts.x, y: parts.y, z: parts.z }
     expect q.rotate(v) == precise.rotated(q, v)
   }
@@ -53,7 +54,7 @@ test "an error in length doesn't shorten even the largest vector" {
 
 test "the largest vectors rotate without overflow" (seed: Int, is_negative: [Bool; 3]) {
   var rng = random.new(seed)
-  q = plain.any_rotation(edit rng)
+  q = generate.any_rotation(edit rng)
   ends = is_negative.map(it_is => if it_is { -max_coordinate } else { max_coordinate })
   v = Vector { x: ends[0], y: ends[1], z: ends[2] }
   got = q.rotate(v)
@@ -64,7 +65,7 @@ test "the largest vectors rotate without overflow" (seed: Int, is_negative: [Boo
 
 test "a quaternion and its negative give the same integers" (seed: Int, x: i32, y: i32, z: i32) {
   var rng = random.new(seed)
-  q = plain.any_rotation(edit rng)
+  q = generate.any_rotation(edit rng)
   expect q.negated() != q
   expect q.negated().rotate(Vector { x, y, z }) == q.rotate(Vector { x, y, z })
   expect q.negated().matrix() == q.matrix()
@@ -72,7 +73,7 @@ test "a quaternion and its negative give the same integers" (seed: Int, x: i32, 
 
 test "a matrix's columns are the rotated axes" (seed: Int) {
   var rng = random.new(seed)
-  q = plain.any_rotation(edit rng)
+  q = generate.any_rotation(edit rng)
   rows = q.matrix().rows
   axes = [
     Vector { x: one, y: 0, z: 0 },

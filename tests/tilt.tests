@@ -1,6 +1,6 @@
 import quaternion { Rotation, Sighting, Tracker, Turn, Vector, degree, one }
 import random
-import ./plain
+import ./generate
 import ./precise
 import ./sightings { answered, degrees, is_about, negated, norm, precision, turned, up, vector }
 
@@ -33,7 +33,7 @@ test "a body that's upside down turns over about x" {
 
 test "any other half circle is about z x seen, whatever the pose" (seed: Int) {
   var rng = random.new(seed)
-  (tracker, pose) = sightings.any_simple_pose(edit rng)
+  (tracker, pose) = generate.any_simple_pose(edit rng)
   seen = vector(rng.below(2001) - 1000, rng.below(1000) + 1, rng.below(2001) - 1000)
   known = sightings.exactly_rotated(pose, vector(-seen.x, -seen.y, -seen.z))
   want = precise.of_parts(0, -seen.y, seen.x, 0).with_length(180 * degree)
@@ -54,8 +54,8 @@ fn check_gap(tracker: Tracker, sighting: Sighting) {
 
 test "a tilt gap is the true one, and closes even if it's nearly half a circle" (seed: Int) {
   var rng = random.new(seed)
-  tracker = plain.any_tracker(edit rng)
-  check_gap(tracker, sightings.any_sighting(edit rng, tracker))
+  tracker = generate.any_tracker(edit rng)
+  check_gap(tracker, generate.any_sighting(edit rng, tracker))
 }
 
 test "any integers at all have the true tilt gap" (turn: Turn, sighting: Sighting) {
@@ -87,7 +87,7 @@ test "the last bits of x and y don't spoil a half circle's axis, at any distance
 
 // A random Int of any size, which is often beyond 2^61.
 fn any_coordinate(edit rng: random.Rng) -> Int {
-  n = 4 * plain.any_turn(edit rng, 61).x + rng.below(4)
+  n = 4 * generate.any_turn(edit rng, 61).x + rng.below(4)
   if rng.below(3) == 0 { n } else { n >> rng.below(64) }
 }
 
@@ -102,7 +102,7 @@ test "any integers follow the rule at half a circle, in gaps and pulls" (seed: I
     want = Turn { x: whole.x, y: whole.y, z: whole.z }
 
     // This is opposite to within 2^-63 radians, which counts as half a circle.
-    var tracker = plain.any_tracker(edit rng)
+    var tracker = generate.any_tracker(edit rng)
     known = precise.in_world(tracker, precise.of_vector(seen)).with_length(-Int.max_value())
     expect is_about(tracker.tilt_gap(Sighting { seen, known }), want)
     expect is_about(tracker.pull_tilt(Sighting { seen, known }, one), want)

@@ -1,5 +1,6 @@
 import quaternion { Rotation, Tracker, Turn, Vector, degree, one, radian }
 import random
+import ./generate { TurnBits }
 import ./plain
 import ./precise
 
@@ -32,7 +33,7 @@ test "turns of a thousandth of an output unit add up" (seed: Int) {
   // It takes 2^-29 radians to move a part by one output unit.
   tiny = (radian >> 29) / 1000
   var rng = random.new(seed)
-  start = plain.any_rotation(edit rng)
+  start = generate.any_rotation(edit rng)
   var tracker = Tracker.new(start)
   for _ in 0..10_000 { tracker.turn(Turn { x: tiny, z: -tiny }) }
 
@@ -52,7 +53,7 @@ test "a turn that a rotation rounds away adds up in a tracker" {
 
 test "the smallest turn that can be written isn't dropped" (seed: Int) {
   var rng = random.new(seed)
-  before = Tracker.new(plain.any_rotation(edit rng))
+  before = Tracker.new(generate.any_rotation(edit rng))
   var after = copy before
   after.turn(Turn {})
   expect after == before
@@ -108,13 +109,13 @@ test "tiny turns keep their direction through half circles that cancel" {
 test "each axis gets its true share of a turn, whatever the others' sizes" (seed: Int, odd: Turn) {
   var rng = random.new(seed)
   mixed = Turn {
-    x: plain.any_turn(edit rng, rng.below(62)).x,
-    y: plain.any_turn(edit rng, rng.below(62)).y,
-    z: plain.any_turn(edit rng, 50 + rng.below(12)).z,
+    x: generate.any_turn(edit rng, rng.below(62)).x,
+    y: generate.any_turn(edit rng, rng.below(62)).y,
+    z: generate.any_turn(edit rng, 50 + rng.below(12)).z,
   }
 
-  var tracker = Tracker.new(plain.any_rotation(edit rng))
-  for turn in [plain.any_turn(edit rng, 56), mixed, odd] {
+  var tracker = Tracker.new(generate.any_rotation(edit rng))
+  for turn in [generate.any_turn(edit rng, 56), mixed, odd] {
     before = copy tracker
     tracker.turn(turn)
     errors = precise.step_errors(precise.step_between(before, tracker), precise.of_turn(turn))
@@ -128,12 +129,12 @@ test "each axis gets its true share of a turn, whatever the others' sizes" (seed
 
 test "starting and composing keep the bits that an output leaves out" (seed: Int) {
   var rng = random.new(seed)
-  start = plain.any_rotation(edit rng)
+  start = generate.any_rotation(edit rng)
   var tracker = Tracker.new(start)
   expect precise.angle_between(precise.total(tracker), precise.of(start)) <= 1.0
 
   for _ in 0..3 {
-    by = plain.any_rotation(edit rng)
+    by = generate.any_rotation(edit rng)
     want = precise.total(tracker).times(precise.of(by))
     tracker.compose(by)
     expect precise.angle_between(precise.total(tracker), want) <= 0.000_001
@@ -142,15 +143,14 @@ test "starting and composing keep the bits that an output leaves out" (seed: Int
 
 test "composing with a quaternion's negative negates every word" (seed: Int) {
   var rng = random.new(seed)
-  var first = plain.any_tracker(edit rng)
+  var first = generate.any_tracker(edit rng)
   var second = copy first
-  by = plain.any_rotation(edit rng)
+  by = generate.any_rotation(edit rng)
   first.compose(by)
   second.compose(by.negated())
   expect first.words().map(word => -word) == second.words()
 }
 
-type TurnBits = Int where 0 <= it <= 61
 type Update = turns(TurnBits) | turn(Turn) | compose
 
 test "a tracker agrees with floating point, and so does its negative" (
@@ -158,11 +158,11 @@ test "a tracker agrees with floating point, and so does its negative" (
   updates: List<Update>,
 ) {
   var rng = random.new(seed)
-  start = plain.any_rotation(edit rng)
+  start = generate.any_rotation(edit rng)
   var tracker = Tracker.new(start), opposite = Tracker.new(start.negated()), model = plain.of(start)
   for update in updates {
     turns: List<Turn> = match update {
-      :turns(bits) => List.filled_by(50, _ => plain.any_turn(edit rng, bits))
+      :turns(bits) => List.filled_by(50, _ => generate.any_turn(edit rng, bits))
       :turn(turn) => [turn]
       :compose => []
     }
@@ -174,7 +174,7 @@ test "a tracker agrees with floating point, and so does its negative" (
     }
 
     if update is :compose {
-      by = plain.any_rotation(edit rng)
+      by = generate.any_rotation(edit rng)
       tracker.compose(by)
       opposite.compose(by)
       model = model.times(plain.of(by))
@@ -188,7 +188,7 @@ test "a tracker agrees with floating point, and so does its negative" (
 
 test "a hundred thousand turns, undone in reverse, leave no drift" {
   var rng = random.new(7)
-  turns = List.filled_by(100_000, _ => plain.any_turn(edit rng, 55))
+  turns = List.filled_by(100_000, _ => generate.any_turn(edit rng, 55))
   var tracker = Tracker.new()
   for turn in turns { tracker.turn(turn) }
   expect tracker.rotation().w != one
