@@ -1,6 +1,7 @@
 import quaternion { Fraction, Rotation, Turn, Vector, degree, one }
 import random
 import ./generate { TurnBits }
+import ./helpers { rotation }
 import ./plain
 
 test "a blend moves at a steady speed" {
@@ -23,7 +24,7 @@ test "a blend starts and ends exactly at its poses" (seed: Int) {
 
 test "a blend that would move by less than half an output unit stays where it is" {
   (goal, z) = each((2000, 0), (2100, 1))
-  to = Rotation.of(one, 0, 0, goal) else panic("it's in tolerance")
+  to = rotation(one, 0, 0, goal)
   expect Rotation.identity().blend(to, one / 4096) == Rotation.of(one, 0, 0, z)
 }
 
@@ -69,6 +70,4 @@ test "a blend doesn't depend on its poses' signs, even in a tie" (seed: Int, sha
   }
 }
 
-fn half_circle_from(q: Rotation) -> Rotation {
-  Rotation.of(-q.x, q.w, q.z, -q.y) else panic("it has the same length")
-}
+fn half_circle_from(q: Rotation) -> Rotation { rotation(-q.x, q.w, q.z, -q.y) }

@@ -1,6 +1,7 @@
 import quaternion { Rotation, Sighting, Tracker, Turn, Vector, degree, one }
 import random
 import ./generate
+import ./helpers { as_vector, normalized, rotation }
 
 test "a board that joins late holds the same bits from then on" (seed: Int, turns: List<Turn>) {
   var rng = random.new(seed)
@@ -28,8 +29,7 @@ test "a damaged word loads unless it spoils the length" {
   expect words == [1 << 61, 0, 0, 0, 0, 0, 0, 0]
 
   words[1] = 1 << 36
-  expect Tracker.of_words(words)?.rotation()
-    == (Rotation.of(one, 32, 0, 0) else panic("it's in tolerance"))
+  expect Tracker.of_words(words)?.rotation() == rotation(one, 32, 0, 0)
 
   words[1] = 1 << 37
   expect Tracker.of_words(words) is none
@@ -68,7 +68,7 @@ test "a fixed chain of the other calls always gives the same bits" {
   for i in 1..=200 {
     pose = tracker.rotation()
     row = pose.matrix().rows[i % 3]
-    goal = Rotation.normalized(v.x % one, row[0], row[1], row[2]) else panic("a row isn't zero")
+    goal = normalized(v.x % one, row[0], row[1], row[2])
     between = pose.inverse().compose(goal).blend(goal, i * (one / 201))
     tracker = Tracker.new(between)
     tracker.compose(pose)
@@ -86,10 +86,8 @@ test "a fixed chain of the other calls always gives the same bits" {
 test "a fixed stream of pulls always gives the same bits, on the board that's sent them too" {
   var rng = random.new(5), sensing = Tracker.new(), other = Tracker.new()
   for i in 0..500 {
-    [seen, known, axis] = [i % 62, 10, 61].map(bits => {
-      t = generate.any_turn(edit rng, bits)
-      Vector { x: t.x, y: t.y, z: t.z }
-    }) else panic("there are three")
+    vectors = [i % 62, 10, 61].map(bits => as_vector(generate.any_turn(edit rng, bits)))
+    [seen, known, axis] = vectors else panic("there are three")
 
     sighting = Sighting { seen, known }
     if sensing.pull_tilt(sighting, one >> (i % 31), 100 * degree) is some(turn) { other.turn(turn) }

@@ -1,6 +1,7 @@
 import quaternion { Rotation, Tracker, Vector, one }
 import random
 import ./generate
+import ./helpers { normalized, rotation }
 import ./plain { Plain }
 
 test "integers of any scale are normalized to the nearest rotation" (parts: [Int; 4]) {
@@ -23,8 +24,8 @@ test "the smallest and largest integers are normalized" {
 }
 
 test "the right-hand rotation is applied first" {
-  about_z = Rotation.normalized(1, 0, 0, 1) else panic("it isn't zero")
-  about_x = Rotation.normalized(1, 1, 0, 0) else panic("it isn't zero")
+  about_z = normalized(1, 0, 0, 1)
+  about_x = normalized(1, 1, 0, 0)
   v = Vector { x: 100, y: 0, z: 0 }
   expect about_x.compose(about_z).rotate(v) == Vector { x: 0, y: 0, z: 100 }
   expect about_z.compose(about_x).rotate(v) == Vector { x: 0, y: 100, z: 0 }
@@ -47,7 +48,7 @@ test "composing with the identity changes nothing" (seed: Int) {
 }
 
 test "composing corrects a length once it's out of tolerance, and a new tracker always does" {
-  long = Rotation.of(one + 2, 0, 0, 0) else panic("it's in tolerance")
+  long = rotation(one + 2, 0, 0, 0)
   expect long.compose(long) == Rotation.identity()
   expect long.compose(Rotation.identity()) == long
   expect Tracker.new(long).rotation() == Rotation.identity()

@@ -2,9 +2,9 @@
 
 import quaternion { Rotation, Sighting, Tracker, Turn, Vector }
 import random
+import ./helpers { as_vector, vector }
 import ./plain { Plain, scale }
 import ./precise
-import ./sightings { vector }
 
 fn nearest(value: F64) -> Int { value.round().to_int() else panic("it's too large") }
 
@@ -46,9 +46,8 @@ pub fn any_tracker(edit rng: random.Rng) -> Tracker {
 // A random vector that isn't zero, of any size. Its coordinates are sometimes of different sizes.
 pub fn any_vector(edit rng: random.Rng) -> Vector {
   loop {
-    t = any_turn(edit rng, rng.below(62))
-    v = vector(t.x, t.y, t.z)
-    mixed = vector(t.x >> rng.below(62), t.y >> rng.below(62), t.z >> rng.below(62))
+    v = as_vector(any_turn(edit rng, rng.below(62)))
+    mixed = vector(v.x >> rng.below(62), v.y >> rng.below(62), v.z >> rng.below(62))
     found = if rng.below(4) == 0 { mixed } else { v }
     if found != vector(0, 0, 0) { return found }
   }

@@ -1,8 +1,9 @@
-import quaternion { Rotation, Sighting, Tracker, Turn, Vector, degree }
+import quaternion { Sighting, Tracker, Turn, Vector, degree }
 import random
 import ./generate
+import ./helpers { as_turn, vector }
 import ./precise
-import ./sightings { answered, degrees, is_about, negated, norm, precision, turned, up, vector }
+import ./sightings { degrees, is_about, negated, norm, precision, turned, up }
 
 const north = Vector { x: 1, y: 0, z: 0 }
 
@@ -68,7 +69,7 @@ test "half a circle is counterclockwise about the axis, whatever the pose" (seed
 
   want = precise.of_vector(a).with_length(180 * degree)
   gap = tracker.heading_gap(sighting, axis)
-  expect is_about(gap, Turn { x: want.x, y: want.y, z: want.z })
+  expect is_about(gap, as_turn(want))
   expect negated(tracker).heading_gap(sighting, axis) == gap
 }
 

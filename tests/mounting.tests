@@ -1,17 +1,13 @@
-import quaternion { Rotation, Tracker, Turn, Vector, degree, max_coordinate, one }
+import quaternion { Rotation, Tracker, Turn, degree, max_coordinate, one }
 import random
 import ./generate
+import ./helpers { answered, as_vector, at_45_degrees, normalized, rotation }
 import ./precise
-
-fn rotation(w: Int, x: Int, y: Int, z: Int) -> Rotation {
-  Rotation.of(w, x, y, z) else panic("it isn't of unit length")
-}
 
 // The sensor's x is the body's y, its y is the body's z, and its z is the body's x.
 fn x_to_y() -> Rotation { rotation(one / 2, one / 2, one / 2, one / 2) }
 
 fn upside_down() -> Rotation { rotation(0, one, 0, 0) }
-fn at_45_degrees() -> Rotation { rotation(992_008_094, 0, 0, 410_903_207) }
 
 // Gives a new tracker the same sample many times. Each has to give back `want`, and leave the same
 // bits as `want` does on another board.
@@ -72,15 +68,13 @@ test "each sample is rotated by its own mounting, just as a vector would be" (se
   var tracker = generate.any_tracker(edit rng)
   for bits in 0..=61 {
     (mounting, sample) = (generate.any_rotation(edit rng), generate.any_turn(edit rng, bits))
-    made = tracker.turn_mounted(sample, mounting) else panic("it was refused")
-    expect vector(made) == mounting.rotate(vector(sample))
+    made = answered(tracker.turn_mounted(sample, mounting))
+    expect as_vector(made) == mounting.rotate(as_vector(sample))
   }
 }
 
-fn vector(turn: Turn) -> Vector { Vector { x: turn.x, y: turn.y, z: turn.z } }
-
 test "the smallest sample isn't dropped when it's spread over all three axes" {
-  x_to_diagonal = Rotation.normalized(2732, 0, -1000, 1000) else panic("it isn't zero")
+  x_to_diagonal = normalized(2732, 0, -1000, 1000)
   n = each(1, -1)
   _ = tracked(Turn { x: n }, x_to_diagonal, want: Turn { x: n, y: n, z: n })
 }
@@ -94,7 +88,7 @@ test "any reading keeps boards in step, and only a huge one is refused" (seed: I
     mounting = generate.any_rotation(edit rng)
     answer = sensing.turn_mounted(sample, mounting)
     expect opposite.turn_mounted(sample, mounting.negated()) == answer
-    expect answer.map(vector) == precise.rotated(mounting, vector(sample))
+    expect answer.map(as_vector) == precise.rotated(mounting, as_vector(sample))
     if answer is some(made) { other.turn(made) }
     expect other == sensing and opposite == sensing
   }

@@ -3,6 +3,7 @@
 
 import big { Integer }
 import quaternion { Rotation, Sighting, Tracker, Turn, Vector }
+import ./helpers { as_turn, as_vector }
 
 pub data Precise { w: Integer, x: Integer, y: Integer, z: Integer }
 
@@ -55,7 +56,7 @@ const bits = 256
 
 // A turn's quaternion, as the exponential of half of it: 1 + h + h^2 / 2! + h^3 / 3! + ...
 pub fn of_turn(turn: Turn) -> Precise {
-  half = of_parts(0, turn.x, turn.y, turn.z)
+  half = of_vector(as_vector(turn))
   var term = of_parts(1, 0, 0, 0).map(n => n.shl(bits)), sum = of_parts(0, 0, 0, 0)
   for k in 1..=70 {
     sum = sum.plus(term)
@@ -148,8 +149,7 @@ pub fn angle(a: Precise, b: Precise) -> Int {
 fn turn_between(tracker: Tracker, from: Precise, to: Precise) -> Turn {
   size = angle(from, to)
   if size == 0 { return Turn {} }
-  v = in_body(tracker, from.cross(to)).with_length(size)
-  Turn { x: v.x, y: v.y, z: v.z }
+  as_turn(in_body(tracker, from.cross(to)).with_length(size))
 }
 
 // The true gap, for anything but half a circle.
@@ -187,5 +187,5 @@ pub fn clearance(tracker: Tracker, sighting: Sighting, axis: Vector) -> Int {
 
 // How much of a turn is about a direction in the body's frame, either way.
 pub fn spin(turn: Turn, about: Precise) -> Int {
-  as_int(quotient(of_parts(0, turn.x, turn.y, turn.z).dot(about), root(about.norm()))).abs()
+  as_int(quotient(of_vector(as_vector(turn)).dot(about), root(about.norm()))).abs()
 }

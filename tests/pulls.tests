@@ -1,8 +1,9 @@
 import quaternion { Fraction, Rotation, Sighting, Tracker, Turn, Vector, degree, one }
 import random
 import ./generate
+import ./helpers { answered, vector }
 import ./precise
-import ./sightings { answered, degrees, is_about, negated, norm, precision, turned, up, vector }
+import ./sightings { degrees, is_about, negated, norm, precision, turned, up }
 
 const on_its_side = Sighting { seen: Vector { x: 0, y: 1000, z: 0 }, known: up }
 

@@ -3,6 +3,7 @@ import random
 import sim
 import tasks
 import ./generate
+import ./helpers { as_vector, at_45_degrees, rotation }
 import ./plain
 import ./precise
 
@@ -15,11 +16,11 @@ test "four integers are a rotation only if their length is within two units" {
 }
 
 test "a rotation prints as its four integers" {
-  expect "{Rotation.of(1, -2, 3, one) else panic("it's in tolerance")}" == "(1, -2, 3, 1073741824)"
+  expect "{rotation(1, -2, 3, one)}" == "(1, -2, 3, 1073741824)"
 }
 
 test "a quarter turn about z takes x to y" {
-  q = Rotation.of(759_250_125, 0, 0, 759_250_125) else panic("it's in tolerance")
+  q = rotation(759_250_125, 0, 0, 759_250_125)
   expect q.rotate(Vector { x: 1000, y: 20, z: 3 }) == Vector { x: -20, y: 1000, z: 3 }
   expect q.inverse().rotate(Vector { x: -20, y: 1000, z: 3 }) == Vector { x: 1000, y: 20, z: 3 }
   expect q.matrix().rows == [[0, -one, 0], [one, 0, 0], [0, 0, one]]
@@ -40,14 +41,13 @@ test "a vector of any size is rotated to the nearest unit" (seed: Int) {
   var rng = random.new(seed)
   for bits in 0..=61 {
     q = generate.any_rotation(edit rng)
-    parts = generate.any_turn(edit rng, bits)
-    v = Vector { x: parts.x, y: parts.y, z: parts.z }
+    v = as_vector(generate.any_turn(edit rng, bits))
     expect q.rotate(v) == precise.rotated(q, v)
   }
 }
 
 test "an error in length doesn't shorten even the largest vector" {
-  q = Rotation.of(one + each(-2..=2), 0, 0, 0) else panic("it's in tolerance")
+  q = rotation(one + each(-2..=2), 0, 0, 0)
   v = Vector { x: max_coordinate, y: each(0, 1 - max_coordinate), z: 0 }
   expect q.rotate(v) == v
 }
@@ -91,14 +91,14 @@ fn columns(q: Rotation) -> List<(Int, Int, Int)> {
 }
 
 test "a matrix's entry that's just short of a half rounds down" {
-  q = Rotation.of(one, 16_384, 16_384, 0) else panic("it's in tolerance")
+  q = rotation(one, 16_384, 16_384, 0)
   expect columns(each(q, q.negated()))
     == [(one, 0, -32_768), (0, one, 32_768), (32_768, -32_768, one - 1)]
 }
 
 test "a matrix has the nearest integers in a pose that a tracker came to" {
-  q = Rotation.of(717_687_007, 484_670_223, 632_229_614, -56_809_806)
-  expect columns(q else panic("it's in tolerance")) == [
+  q = rotation(717_687_007, 484_670_223, 632_229_614, -56_809_806)
+  expect columns(q) == [
     (323_204_534, 494_813_935, -896_448_271),
     (646_700_203, 630_185_330, 581_004_992),
     (793_876_049, -714_805_655, -108_329_128),
@@ -106,14 +106,14 @@ test "a matrix has the nearest integers in a pose that a tracker came to" {
 }
 
 test "opposite vectors come out opposite when a coordinate is just past a half" {
-  q = Rotation.of(one - 2, 2, 2, -2) else panic("it's in tolerance")
+  q = rotation(one - 2, 2, 2, -2)
   sign = each(1, -1)
   expect q.rotate(Vector { x: sign * 3, y: sign * 134_217_728, z: sign * 687_194_767_360 })
     == Vector { x: sign * 2564, y: sign * 134_215_168, z: sign * 687_194_767_360 }
 }
 
 test "a large vector is rounded the right way on either side of a half" {
-  q = Rotation.of(992_008_094, 0, 0, 410_903_207) else panic("it's in tolerance")
+  q = at_45_degrees()
   (length, x, y) = each(
     (8_423_769_861_775_753, 5_956_504_787_482_865, 5_956_504_797_350_138),
     (48_745_891_497_781_157, 34_468_550_404_515_217, 34_468_550_461_614_238),
@@ -123,7 +123,7 @@ test "a large vector is rounded the right way on either side of a half" {
 }
 
 test "a vector beyond the limit panics, even if it came from rotating one within it" {
-  q = Rotation.of(992_008_094, 0, 0, 410_903_207) else panic("it's in tolerance")
+  q = at_45_degrees()
   beyond = q.rotate(Vector { x: 1 << 61, y: 1 << 61, z: 0 })
   expect beyond == Vector { x: -2_700_973_859, y: 3_260_954_456_333_195_552, z: 0 }
 

@@ -1,6 +1,7 @@
 // What the tests of gaps and of pulls share.
 
 import quaternion { Tracker, Turn, Vector, degree }
+import ./helpers { answered }
 import ./precise
 
 // 2^-48 radians, in a Turn's units.
@@ -8,13 +9,9 @@ pub const precision = 1 << 12
 
 pub const up = Vector { x: 0, y: 0, z: 1 }
 
-pub fn vector(x: Int, y: Int, z: Int) -> Vector { Vector { x, y, z } }
-
 pub fn degrees(x: Int, y: Int, z: Int) -> Turn {
   Turn { x: x * degree, y: y * degree, z: z * degree }
 }
-
-pub fn answered(turn: Turn?) -> Turn { turn else panic("it was refused") }
 
 // The length of the difference between two turns.
 pub fn error(got: Turn?, want: Turn) -> F64 {

@@ -1,8 +1,9 @@
 import quaternion { Rotation, Sighting, Tracker, Turn, Vector, degree, one }
 import random
 import ./generate
+import ./helpers { answered, as_turn, vector }
 import ./precise
-import ./sightings { answered, degrees, is_about, negated, norm, precision, turned, up, vector }
+import ./sightings { degrees, is_about, negated, norm, precision, turned, up }
 
 test "a body on its side is a right angle from level, at any size of reading" {
   seen = vector(0, each(1000, 1, 1 << 61, Int.max_value()), 0)
@@ -38,7 +39,7 @@ test "any other half circle is about z x seen, whatever the pose" (seed: Int) {
   known = sightings.exactly_rotated(pose, vector(-seen.x, -seen.y, -seen.z))
   want = precise.of_parts(0, -seen.y, seen.x, 0).with_length(180 * degree)
   gap = tracker.tilt_gap(Sighting { seen, known })
-  expect is_about(gap, Turn { x: want.x, y: want.y, z: want.z })
+  expect is_about(gap, as_turn(want))
   expect negated(tracker).tilt_gap(Sighting { seen, known }) == gap
 }
 
@@ -82,7 +83,7 @@ test "the last bits of x and y don't spoil a half circle's axis, at any distance
   seen = vector(size + 3, 3 - size / 2, Int.max_value())
   known = vector(-seen.x, -seen.y, -seen.z)
   want = precise.of_parts(0, -seen.y, seen.x, 0).with_length(180 * degree)
-  expect is_about(Tracker.new().tilt_gap(Sighting { seen, known }), Turn { x: want.x, y: want.y })
+  expect is_about(Tracker.new().tilt_gap(Sighting { seen, known }), as_turn(want))
 }
 
 // A random Int of any size, which is often beyond 2^61.
@@ -98,8 +99,7 @@ test "any integers follow the rule at half a circle, in gaps and pulls" (seed: I
     if seen == vector(0, 0, 0) { continue }
     across = precise.of_vector(up).cross(precise.of_vector(seen))
     axis = if seen.x == 0 and seen.y == 0 { precise.of_parts(0, 1, 0, 0) } else { across }
-    whole = axis.with_length(180 * degree)
-    want = Turn { x: whole.x, y: whole.y, z: whole.z }
+    want = as_turn(axis.with_length(180 * degree))
 
     // This is opposite to within 2^-63 radians, which counts as half a circle.
     var tracker = generate.any_tracker(edit rng)

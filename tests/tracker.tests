@@ -1,6 +1,7 @@
 import quaternion { Rotation, Tracker, Turn, Vector, degree, one, radian }
 import random
 import ./generate { TurnBits }
+import ./helpers { normalized, rotation }
 import ./plain
 import ./precise
 
@@ -93,8 +94,8 @@ test "the smallest turns add up beside three quarters of a circle" {
 }
 
 test "tiny turns keep their direction through half circles that cancel" {
-  half_circle = Rotation.of(0, 0, 0, one) else panic("it has unit length")
-  var still = Tracker.new(Rotation.normalized(10, 1, 2, 3) else panic("it isn't zero"))
+  half_circle = rotation(0, 0, 0, one)
+  var still = Tracker.new(normalized(10, 1, 2, 3))
   var spun = copy still
   for _ in 0..1000 {
     still.turn(Turn { x: 1 })
