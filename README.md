@@ -4,27 +4,59 @@ bit. It folds gyroscope turns into a fixed-point quaternion, carries the bits th
 discard, and restores unit length by multiplying. It gives you rotated vectors, matrices and blends,
 and it can hold a tracker to gravity and a compass.
 
-Add it to your project with `stet add DIR robot/quaternion`, where DIR is this folder. Then:
+Add it to your project with `stet add DIR robot/quaternion`, where DIR is this folder.
+
+## Following a gyroscope
+Make a `Turn` of each reading, give it to a `Tracker`, and ask the tracker for the pose whenever you
+need it. This is demo/counts.stet:
 
 ```stet
-import robot/quaternion { Rotation, Tracker, Turn, Vector, degree, one }
+import robot/quaternion { Tracker, Turn, Vector, degree }
+
+// One count's angle in a Turn's units, and 32 bits of the fraction that `whole` leaves out.
+pub data Scale { whole: Int, fraction: Int }
+
+fn scale_for(divisor: Int) -> Scale {
+  Scale { whole: degree / divisor, fraction: ((degree % divisor) << 32) / divisor }
+}
+
+// Counts in a degree a second, times samples in a second. The compiler does the divisions.
+pub const sixteenths = scale_for(16 * 1000)
+pub const thousandths = scale_for(1000 * 1000)
+
+pub fn Scale.angle(self, count: Int) -> Int {
+  count * @whole + ((count * @fraction + (1 << 31)) >> 32)
+}
 
 fn main() {
-  // One second at 90 degrees a second about z, sampled at 1 kHz.
-  // Dividing first drifts over a longer run: see "Building a turn from counts".
+  // One second of readings at 1 kHz, in sixteenths of a degree a second. It's 90 degrees about z.
+  readings = List.filled(1000, (0, 0, 90 * 16))
+
   var tracker = Tracker.new()
-  for _ in 0..1000 { tracker.turn(Turn { z: 90 * (degree / 1000) }) }
+  for (x, y, z) in readings {
+    tracker.turn(Turn { x: sixteenths.angle(x), y: sixteenths.angle(y), z: sixteenths.angle(z) })
+  }
 
   pose = tracker.rotation()
   Console.print("{pose}")  // (759250125, 0, 0, 759250125)
 
-  halfway = Rotation.identity().blend(pose, one / 2)
-  tip = halfway.rotate(Vector { x: 1000, y: 0, z: 0 })
-  Console.print("{tip.x} {tip.y} {tip.z}")  // 707 707 0
+  // A point on the body's x axis is now on the world's y axis.
+  tip = pose.rotate(Vector { x: 1000, y: 0, z: 0 })
+  Console.print("{tip.x} {tip.y} {tip.z}")  // 0 1000 0
 }
 ```
 
-For a longer example, run `stet run demo/main.stet`.
+**Copy `Scale` as it is,** and give `scale_for` your own gyroscope's divisor. A count is a turn of
+count × `degree` ÷ divisor, and both of the shorter ways to work that out go wrong:
+- `count * degree` overflows from a count of 459 up.
+- `count * (degree / divisor)` drifts, since it multiplies what the division dropped. At 2,000
+  degrees a second, that's 15 output units an hour for sixteenths, and 1,463 for thousandths.
+
+For both divisors, and every count up to ±2,000 degrees a second, `Scale.angle` is within 0.501 of a
+Turn's unit, and opposite counts give opposite turns. Nothing overflows, and nothing divides at run
+time so long as the Scale is a `const`.
+
+For a longer example, with matrices and blends, run `stet run demo/main.stet`.
 
 ## Units
 - A **Rotation** is four 32-bit integers `w`, `x`, `y` and `z`, in which `one` (2^30) stands for 1.
@@ -72,59 +104,33 @@ It adds little error of its own, but a steady spin repeats the same error in eve
 | Any size | 18 hours |
 
 **These figures are measured, and are not bounds.** Each is the worst of 20 million random samples in
-its range, rounded down. Rounding a count or a mounted sample to a Turn adds its own drift, as below.
+its range, rounded down.
 
-## Building a turn from counts
-A gyroscope's count is a turn of count × `degree` ÷ divisor. At 1 kHz, the divisor is 16,000 if it
-counts sixteenths of a degree a second, and 1,000,000 for thousandths.
-
-`count * degree` overflows from a count of 459 up. **`count * (degree / divisor)` drifts,** since it
-multiplies what the division dropped. At 2,000 degrees a second, that's 15 output units an hour for
-sixteenths, and 1,463 for thousandths. So copy this from demo/counts.stet, and write
-`Turn { z: sixteenths.angle(count) }`:
-
-```stet
-// One count's angle in a Turn's units, and 32 bits of the fraction that `whole` leaves out.
-pub data Scale { whole: Int, fraction: Int }
-
-fn scale_for(divisor: Int) -> Scale {
-  Scale { whole: degree / divisor, fraction: ((degree % divisor) << 32) / divisor }
-}
-
-// Counts in a degree a second, times samples in a second. The compiler does the divisions.
-pub const sixteenths = scale_for(16 * 1000)
-pub const thousandths = scale_for(1000 * 1000)
-
-pub fn Scale.angle(self, count: Int) -> Int {
-  count * @whole + ((count * @fraction + (1 << 31)) >> 32)
-}
-```
-
-For both divisors, and every count up to ±2,000 degrees a second, that's within 0.501 of a Turn's
-unit, and opposite counts give opposite turns. Nothing overflows, and nothing divides at run time so
-long as the Scale is a `const`. At worst, a steady spin about all three axes would add its rounding
-up to an output unit in four weeks.
+Rounding a count or a mounted sample to a Turn adds its own drift, since what's rounded away isn't
+carried forward. At worst, a steady spin about all three axes at 1 kHz would add either up to an
+output unit in four weeks.
 
 ## A gyroscope that's mounted askew
 A *mounting* is the Rotation that takes a vector **from the sensor's frame to the body's.** It's how
-you'd turn a sensor that sat square to make it sit as yours does. This is from demo/mounted.stet:
+you'd turn a sensor that sat square to make it sit as yours does. This is demo/mounted.stet:
 
 ```stet
-// The sensor was turned a quarter circle counterclockwise about z, so its x is the body's y.
-mounting = Rotation.of_turn(Turn { z: 90 * degree })
+import robot/quaternion { Rotation, Tracker, Turn, degree }
 
-var tracker = Tracker.new(), other = Tracker.new()
-if tracker.turn_mounted(Turn { x: 1000 }, mounting) is some(turn) {
-  other.turn(turn)  // Another board needs no mounting.
-  Console.print("{turn.x} {turn.y} {turn.z} {other == tracker}")  // 0 1000 0 true
+fn main() {
+  // The sensor was turned a quarter circle counterclockwise about z, so its x is the body's y.
+  mounting = Rotation.of_turn(Turn { z: 90 * degree })
+
+  var tracker = Tracker.new(), other = Tracker.new()
+  if tracker.turn_mounted(Turn { x: 1000 }, mounting) is some(turn) {
+    other.turn(turn)  // Another board needs no mounting.
+    Console.print("{turn.x} {turn.y} {turn.z} {other == tracker}")  // 0 1000 0 true
+  }
 }
 ```
 
 If what you have goes from the body's frame to the sensor's, pass its `inverse()`. A tracker doesn't
 remember a mounting, so each sample can have its own.
-
-The turn is rounded as a vector is, by less than half a Turn's unit on each axis, and that isn't
-carried forward. At worst, a steady spin at 1 kHz would add it up to an output unit in four weeks.
 
 No sample panics. One that's longer than 458 degrees may come out too large for an Int about one of
 the body's axes, and then the call returns none and changes no bit.

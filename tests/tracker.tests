@@ -12,7 +12,7 @@ test "turns are about the body's own axes" {
   expect tracker.rotation().rotate(Vector { x: 1, y: 20, z: 300 }) == Vector { x: 300, y: 1, z: 20 }
 }
 
-test "the README's example works across a gyroscope's range" {
+test "a second of samples ends on the exact pose, across a gyroscope's range" {
   rate = each(90, 90 + 720, 90 - 5 * 720)
   var tracker = Tracker.new()
   for _ in 0..1000 { tracker.turn(Turn { z: rate * (degree / 1000) }) }
