@@ -1,8 +1,9 @@
 # quaternion
-Integer rotations without drift, for boards that have no floating point and have to agree bit for
-bit. It folds gyroscope turns into a fixed-point quaternion, carries the bits that rounding would
-discard, and restores unit length by multiplying. It gives you rotated vectors, matrices and blends,
-and it can hold a tracker to gravity and a compass.
+This package follows a body's orientation from its gyroscope, using integers alone. It's for boards
+that have no floating point and have to agree bit for bit, such as those in a robot's joints. It
+folds each turn into a fixed-point quaternion, carries the bits that rounding would discard, and
+restores unit length by multiplying. It also gives you rotated vectors, matrices and blends, and it
+can hold the orientation to gravity and a compass. It needs a 64-bit processor.
 
 Add it to your project with `stet add DIR robot/quaternion`, where DIR is this folder.
 
@@ -60,12 +61,26 @@ For a longer example, with matrices and blends, run `stet run demo/main.stet`.
 
 ## Units
 - A **Rotation** is four 32-bit integers `w`, `x`, `y` and `z`, in which `one` (2^30) stands for 1.
-  A step of 1 in them is an *output unit*. **Its length is always within 2 units of `one`.**
+  A step of 1 in them is an *output unit*.
 - A **Turn** is a rate times a sample period, about the body's own axes, in units of 2^-60 radians.
-  Build it from `degree` or `radian`, as below. A turn of 2^-29 radians is one output unit.
+  Its direction is the axis, and its length is the angle. `degree` and `radian` are in those units,
+  and a turn of 2^-29 radians is one output unit.
 - A **Vector** is three Ints in any unit, up to ±2^61. Rotating a larger one panics, even if it
   came from `rotate`. Gaps, pulls and mounted samples take any Ints.
 - Axes are right-handed, and a rotation takes a vector from the body's frame to the world's.
+
+## The three promises
+1. **Every Rotation's length is within 2 output units of `one`, after any number of updates.** This
+   is proved.
+2. **A tracker never drops a turn for being small.** Turns below an output unit add up until they
+   show. It's proved that each one moves the tracker's bits by that turn, and only tested that many
+   of them reach the output.
+3. **A quaternion and its negative rotate every vector to exactly the same integers,** and give the
+   same matrix. This is proved.
+
+Only a tracker keeps what's smaller than an output unit. `Rotation.of_turn`, `a.compose(b)` and
+`blend` round it away, so give a small turn straight to `tracker.turn`. For the same reason,
+repeated small blends may stop short.
 
 ## Calls
 | Call | What it does | Time |
@@ -90,7 +105,7 @@ For a longer example, with matrices and blends, run `stet run demo/main.stet`.
 | `a.blend(b, share)` | The shorter arc at a steady speed, for a `share` from 0 to `one` | 200 ns |
 
 The times are from bench/main.stet on an x86-64 server. They vary with the input, since the length
-is corrected only when it strays. The package needs a 64-bit processor.
+is corrected only when it strays.
 
 ## Drift
 A tracker follows whatever it's given, so take your gyroscope's bias out first, or pull against it.
@@ -132,8 +147,8 @@ fn main() {
 If what you have goes from the body's frame to the sensor's, pass its `inverse()`. A tracker doesn't
 remember a mounting, so each sample can have its own.
 
-No sample panics. One that's longer than 458 degrees may come out too large for an Int about one of
-the body's axes, and then the call returns none and changes no bit.
+A sample that's longer than 458 degrees may come out too large for an Int about one of the body's
+axes, and then the call returns none.
 
 ## Holding a tracker to gravity and a compass
 A **Sighting** is one direction, as it's `seen` in the body's frame and as it's `known` in the
@@ -203,9 +218,9 @@ radians of half a circle counts as one, and so does a tilt within 2^-54 or less.
 closes, but a pull may go the other way round.
 
 ## What's proved
+These finer rules are proved too.
+
 **Rotations**
-- Every Rotation's length is within 2 units of `one`, after any number of updates.
-- A quaternion and its negative give exactly the same rotated vectors and the same matrix.
 - **Each coordinate of a rotated vector, and each entry of a matrix, is the integer nearest to its
   true value,** which has the quaternion's error in length taken out. There's never a tie.
 - A matrix's columns are exactly the rotated axes.
@@ -238,7 +253,7 @@ closes, but a pull may go the other way round.
 - A sample is refused just when one of those nearest integers doesn't fit in an Int, so never at 458
   degrees or less.
 
-**Gaps and pulls.** That they close the gap is only tested. These are proved:
+**Gaps and pulls**
 - **A pull is never longer than its limit,** by even one unit, and no gap or pull is longer than
   half a circle.
 - A share or a limit of zero gives the zero turn, and a full pull with no limit is exactly the gap.
@@ -246,7 +261,7 @@ closes, but a pull may go the other way round.
   about the known direction, and at most that much of a heading's is off its axis.
 - A tracker and its negative give exactly the same gaps and pulls.
 - A tilt gap is refused just when a vector is zero. A heading gap is refused if a vector or the axis
-  is zero, and its other refusals are only tested.
+  is zero.
 - A pull is refused just when its gap is, or its limit is negative.
 
 **Every call**
@@ -257,9 +272,6 @@ closes, but a pull may go the other way round.
 
 **Where the proofs stop**
 - Apart from the length, each rule is about one call. What many calls add up to is only tested.
-- Only a tracker keeps what's smaller than an output unit. `Rotation.of_turn`, `a.compose(b)` and
-  `blend` round it away, so give a small turn straight to `tracker.turn`. Repeated small blends may
-  stop short.
 - A "true" turn uses the sine and cosine that core/trig.stet defines. That they're within 2^-70 of
   the real ones was worked out by hand.
 - Stet doesn't carry the proof that nothing panics over to your program, so `must not panic` there
@@ -267,23 +279,25 @@ closes, but a pull may go the other way round.
   claims.
 
 ## What's only tested
-- That blends point the right way. They're compared with a textbook floating-point version, to 0.51
-  of an output unit. Only their length and their two ends are proved.
-- **How large a gap or a pull is, and which way it goes.** That includes that a pull never widens or
-  overshoots its gap, and the rule at half a circle. They're compared with a textbook version in
-  large integers, to 2^-48 radians, with many sightings that are nearly right, nearly opposite or as
-  steep as they may be. The claims alone would allow a gap that was always zero.
-- That a heading is refused within a degree of its axis, and answered outside it.
-- That turns agree with a sine and cosine that are worked out another way, to 256 bits.
-- That errors barely build up. Thousands of tiny turns, mounted samples or pulls reach the output,
-  and eight hours of ordinary samples, spinning or tumbling at 1 kHz, end on exactly the right
-  integers.
-- The figures for drift, on the worst samples that were found and on a hundred more of each size.
-- That demo/counts.stet is as close as it's said to be. Every count in its range is tried.
-- That negating a quaternion doesn't change the rotation that's composed, tracked or blended from it.
-- That boards agree. Tests pin the exact bits of two streams of turns, one of pulls, one of mounted
+- **How large a gap or a pull is, and which way it goes, are only tested.** That includes that a gap
+  closes, that a pull never widens or overshoots it, and the rule at half a circle. They're compared
+  with a textbook version in large integers, to 2^-48 radians, with many sightings that are nearly
+  right, nearly opposite or as steep as they may be. The claims alone would allow a gap that was
+  always zero.
+- A heading is refused within a degree of its axis, and answered outside it.
+- Blends point the right way. They're compared with a textbook floating-point version, to 0.51 of an
+  output unit. Only their length and their two ends are proved.
+- Turns agree with a sine and cosine that are worked out another way, to 256 bits.
+- Errors barely build up. Thousands of tiny turns, mounted samples or pulls reach the output, and
+  eight hours of ordinary samples, spinning or tumbling at 1 kHz, end on exactly the right integers.
+- The figures for drift hold on the worst samples that were found, and on a hundred more of each
+  size.
+- `Scale.angle` is as close as it's said to be. Every count in its range is tried.
+- Negating a quaternion doesn't change the rotation that's composed, tracked or blended from it.
+- Boards agree. Tests pin the exact bits of two streams of turns, one of pulls, one of mounted
   samples and a chain of the other calls, as plain and optimized native code, Wasm and JavaScript.
-- That nothing divides or calculates in floating point. test/machine_code.py builds every call in
-  the table for x86-64, and allows only listed integer instructions in it. It needs Python and
-  binutils. Other processors' code isn't read, and nor is the code that prints a Rotation. The
-  compiler does copy some records through floating-point registers, on x86-64 and ARM64.
+- Nothing divides or calculates in floating point. test/machine_code.py builds every call in the
+  table for x86-64, and allows only listed integer instructions in it. It needs Python and binutils.
+  Other processors' code isn't read, and nor is the code that prints a Rotation. The compiler does
+  copy some records through floating-point registers, on x86-64 and ARM64.
+- The examples on this page print what their comments say.
