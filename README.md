@@ -73,8 +73,8 @@ For a longer example, with matrices and blends, run `stet run demo/main.stet`.
 1. **Every Rotation's length is within 2 output units of `one`, after any number of updates.** This
    is proved.
 2. **A tracker never drops a turn for being small.** Turns below an output unit add up until they
-   show. It's proved that each one moves the tracker's bits by that turn, and only tested that many
-   of them reach the output.
+   show. It's proved that each one moves the tracker's bits by that turn. That their sum reaches
+   the output is only tested.
 3. **A quaternion and its negative rotate every vector to exactly the same integers,** and give the
    same matrix. This is proved.
 
@@ -122,8 +122,9 @@ It adds little error of its own, but a steady spin repeats the same error in eve
 its range, rounded down.
 
 Rounding a count or a mounted sample to a Turn adds its own drift, since what's rounded away isn't
-carried forward. At worst, a steady spin about all three axes at 1 kHz would add either up to an
-output unit in four weeks.
+carried forward. For a mounted sample, that's less than half a Turn's unit on each axis. At worst, a
+steady spin about all three axes at 1 kHz would add either rounding up to an output unit in four
+weeks.
 
 ## A gyroscope that's mounted askew
 A *mounting* is the Rotation that takes a vector **from the sensor's frame to the body's.** It's how
@@ -218,7 +219,7 @@ radians of half a circle counts as one, and so does a tilt within 2^-54 or less.
 closes, but a pull may go the other way round.
 
 ## What's proved
-These finer rules are proved too.
+These finer rules add to the three promises above.
 
 **Rotations**
 - **Each coordinate of a rotated vector, and each entry of a matrix, is the integer nearest to its
